@@ -1,4 +1,5 @@
 // The genetics of an ink cap: which spores can fruit together, and what their own spores inherit.
+import json { Json }
 
 pub type Pigment = soot | woad | madder | ochre
 pub type Drip = runs | beads | spatter | feather
@@ -124,3 +125,9 @@ pub proof fn has_a_match(couple: Couple, sisters: Sisters, place: Int) {
   require couple.is_shared_by(sisters) and 0 <= place < 4
   claim any other in 0..4 { can_fruit(sisters[place], sisters[other]) }
 }
+
+pub Pigment is Json
+pub Drip is Json
+pub Genome is Json
+pub Reaction is Json
+pub Couple is Json

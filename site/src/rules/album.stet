@@ -1,0 +1,112 @@
+// The family: every strain, and every spore that has been taken from one. Strains and spores are
+// known by their positions, and are never removed.
+import json { Json }
+import unicode
+import ./genes { Couple, Deal, Genome, Sisters }
+import ./inks { Ink }
+import ./names
+
+pub data Strain {
+  name: Text,
+  couple: Couple,
+  // The two spores that it grew from. A wild strain has none.
+  parents: (Size, Size)? = none,
+  generation: Size = 0,
+  day: Int = 1,
+}
+
+// Four sister spores, and the strain whose ink they came from.
+pub data SporeSet { strain: Size, sisters: Sisters }
+
+pub type Album { pub readonly strains: List<Strain>, pub readonly sets: List<SporeSet> }
+  // Each set carries exactly two copies of each parent's version of every gene.
+  claim every set in @sets {
+    set.strain < @strains.size and @strains[set.strain].couple.is_shared_by(set.sisters)
+  }
+  // A strain's genes are those of the two spores that the album names as its parents.
+  claim every strain in @strains {
+    if strain.parents is some((one, other)) {
+      one < 4 * @sets.size
+        and other < 4 * @sets.size
+        and strain.couple.first == @sets[one / 4].sisters[one % 4]
+        and strain.couple.second == @sets[other / 4].sisters[other % 4]
+    }
+  }
+
+pub Strain is Json
+pub SporeSet is Json
+pub Album is Json
+
+// Each wild strain is half plain black ink, and half something rarer that can be bred out of it.
+pub fn Album.new() -> Album {
+  plain = Genome { mating_a: 1, mating_b: 1, pigment: :soot, drip: :runs }
+  barn = Genome { mating_a: 2, mating_b: 2, pigment: :woad, drip: :feather }
+  hedge = Genome { mating_a: 2, mating_b: 3, pigment: :madder, drip: :beads }
+  stable = Genome { mating_a: 3, mating_b: 3, pigment: :ochre, drip: :spatter }
+  Album {
+    strains: [
+      Strain { name: "Barn", couple: Couple(plain, barn) },
+      Strain { name: "Hedge", couple: Couple(plain, hedge) },
+      Strain { name: "Stable", couple: Couple(plain, stable) },
+    ],
+    sets: [],
+  }
+}
+
+pub fn Strain.ink(self) -> Ink { inks.ink_of(@couple.first, @couple.second) }
+
+pub fn Album.spore_count(self) -> Int { 4 * @sets.size }
+
+pub fn Album.genome(self, spore: Size) -> Genome { @sets[spore / 4].sisters[spore % 4] }
+
+pub fn Album.source_of(self, spore: Size) -> Size { @sets[spore / 4].strain }
+
+// Such as "Barn 6", for the second spore of the second set that was taken from Barn.
+pub fn Album.spore_name(self, spore: Size) -> Text {
+  "{@strains[@source_of(spore)].name} {@spore_number(spore)}"
+}
+
+pub fn Album.spore_number(self, spore: Size) -> Int {
+  earlier_sets = @sets[..spore / 4].count(set => set.strain == @source_of(spore))
+  4 * earlier_sets + spore % 4 + 1
+}
+
+pub fn Album.child_of(self, one: Size, other: Size) -> Size? {
+  @strains.find_where(
+    strain => strain.parents == some((one, other)) or strain.parents == some((other, one))
+  )
+}
+
+pub fn Album.take_spores(edit self, strain: Size, deal: Deal) {
+  @sets.push(SporeSet { strain, sisters: @strains[strain].couple.shed(deal) })
+}
+
+// Enters the strain that two spores have raised. The same two always raise the same strain, so it's
+// entered only once.
+pub fn Album.enter(edit self, one: Size, other: Size, day: Int) {
+  require one < @spore_count() and other < @spore_count()
+  proved require genes.can_fruit(@genome(one), @genome(other))
+  claim @sets == old @sets
+
+  if @child_of(one, other) is not none { return }
+  latest = max(@strains[@source_of(one)].generation, @strains[@source_of(other)].generation)
+  @strains.push(Strain {
+    name: names.first_free(@strains.map(strain => strain.name)),
+    couple: Couple(@genome(one), @genome(other)),
+    parents: (one, other),
+    generation: latest + 1,
+    day,
+  })
+}
+
+// Returns why the name was refused, if it was.
+pub fn Album.rename(edit self, strain: Size, typed: Str) -> Text? {
+  claim @sets == old @sets
+
+  name = unicode.trim(typed)
+  var others = @strains.map(other => other.name)
+  _ = others.remove(strain)
+  objection = names.objection(name, others)
+  if objection is none { @strains[strain].name = name }
+  objection
+}
