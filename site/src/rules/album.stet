@@ -59,6 +59,13 @@ pub fn Album.spore_count(self) -> Int { 4 * @sets.size }
 
 pub fn Album.genome(self, spore: Size) -> Genome { @sets[spore / 4].sisters[spore % 4] }
 
+// Whether these are two of the album's spores, and this is what they do when they meet.
+pub fn Album.would_react(self, one: Size, other: Size, reaction: genes.Reaction) -> Bool {
+  one < @spore_count()
+    and other < @spore_count()
+    and reaction == genes.reaction_between(@genome(one), @genome(other))
+}
+
 pub fn Album.source_of(self, spore: Size) -> Size { @sets[spore / 4].strain }
 
 // Such as "Barn 6", for the second spore of the second set that was taken from Barn.

@@ -1,0 +1,176 @@
+// A dish of straw. While it's damp, each colony spreads as a circle, and keeps whatever straw it
+// reaches first. Positions are measured from the middle of the dish.
+import json { Json }
+import ./album { Album }
+import ./clock { ticks_per_hour }
+import ./genes { Reaction }
+import ./geometry { Circle, Point }
+
+pub const radius = 100.0
+pub const most_colonies = 4
+pub const growth_per_tick = 0.2
+pub const damp_ticks = 9 * ticks_per_hour
+pub const ripening_ticks = 4 * ticks_per_hour
+
+// A spore needs this much bare straw between it and any colony.
+const elbow_room = 16.0
+
+pub data Colony { spore: Size, at: Point, sown_at: Size }
+
+// A cap's stages, with the ticks that it has spent in those that take a set time.
+pub type Cap = growing(Size) | ripe | melting(Size) | ink | collected
+
+// Where the colonies of two spores first touched, and what came of it.
+pub data Meeting { one: Size, other: Size, at: Point, reaction: Reaction, cap: Cap? }
+
+pub table Refusal | message: Str {
+  full            | "A dish has room for four colonies."
+  already_sown    | "That spore is already in this dish. Pick another to be its partner."
+  off_the_straw   | "Sow the spore on the straw."
+  crowded         | "A spore needs some bare straw around it."
+}
+
+pub type Dish {
+  pub readonly colonies: List<Colony> = [],
+  pub readonly meetings: List<Meeting> = [],
+  // The ticks that the dish has spent damp, and those that are left before it dries.
+  pub readonly age: Size = 0,
+  pub readonly moisture: Size = 0,
+}
+  // A cap stands wherever two colonies have joined, and nowhere else.
+  claim every meeting in @meetings { (meeting.cap is not none) == (meeting.reaction == :joined) }
+
+pub Colony is Json
+pub Cap is Json
+pub Meeting is Json
+pub Dish is Json
+
+pub fn Dish.new() -> Dish { Dish {} }
+
+// Whether every meeting shows what its two spores' genes call for.
+pub fn Dish.is_true_to(self, family: Album) -> Bool {
+  @meetings.all(meeting => family.would_react(meeting.one, meeting.other, meeting.reaction))
+}
+
+pub fn Colony.front(self, age: Int) -> Circle {
+  Circle { center: @at, radius: F64(age - @sown_at) * growth_per_tick }
+}
+
+pub fn Dish.refusal(self, spore: Size, at: Point) -> Refusal? {
+  if @colonies.size >= most_colonies { return :full }
+  if @colonies.any(colony => colony.spore == spore) { return :already_sown }
+  if not (at.length() <= radius - 4.0) { return :off_the_straw }
+  if @colonies.any(colony => at.distance_to(colony.at) < colony.front(@age).radius + elbow_room) {
+    return :crowded
+  }
+
+  none
+}
+
+pub fn Dish.sow(edit self, spore: Size, at: Point) {
+  claim identical(@meetings, old @meetings)
+
+  if @refusal(spore, at) is some(refusal) { fail refusal }
+  @colonies.push(Colony { spore, at, sown_at: @age })
+}
+
+// A place to sow for someone who doesn't choose one. The first four make a diamond, in which five
+// of the six pairs meet, and the rest go round the rim, where straw stays bare longest.
+pub fn Dish.good_spot(self, spore: Size) -> Point {
+  var spots: List<Point> = [
+    Point(-30.0, 26.0), Point(30.0, -26.0), Point(-52.0, -44.0), Point(52.0, 44.0),
+  ]
+  for step in 0..63 { spots.push(Point {}.moved(F64(step) / 10.0, radius - 6.0)) }
+  spots.first_where(spot => @refusal(spore, spot) is none) else spots[0]
+}
+
+pub fn Dish.mist(edit self) {
+  if not @colonies.is_empty() { @moisture = damp_ticks }
+}
+
+// The points where two colonies' fronts are touching when the dish has this age. There are none if
+// the glass or a third colony is in the way.
+pub fn Dish.contacts(self, one: Colony, other: Colony, age: Int) -> List<Point> {
+  one.front(age).crossings(other.front(age)).filter(point => {
+    point.length() < radius and @colonies.all(third => {
+      third.spore == one.spore
+        or third.spore == other.spore
+        or point.distance_to(third.at) > third.front(age).radius
+    })
+  })
+}
+
+pub fn Dish.meeting_of(self, one: Size, other: Size) -> Meeting? {
+  @meetings.first_where(
+    met => (met.one == one and met.other == other) or (met.one == other and met.other == one)
+  )
+}
+
+fn Dish.strangers(self) -> List<(Colony, Colony)> {
+  var pairs = List<(Colony, Colony)>()
+  for index, later in @colonies {
+    for earlier in @colonies[..index] {
+      if @meeting_of(earlier.spore, later.spore) is none { pairs.push((earlier, later)) }
+    }
+  }
+
+  pairs
+}
+
+// Whether keeping the dish damp would raise a cap, or bring any more colonies together.
+pub fn Dish.has_growing_to_do(self) -> Bool {
+  if @meetings.any(meeting => meeting.cap is some(:growing(_))) { return true }
+  for (one, other) in @strangers() {
+    var age = @age + 1
+    while one.front(age).radius < 2.0 * radius {
+      if not @contacts(one, other, age).is_empty() { return true }
+      age += 1
+    }
+  }
+
+  false
+}
+
+// Whether a cap needs nothing more than time to reach the album.
+pub fn Dish.has_ink_coming(self) -> Bool {
+  @meetings.any(meeting => meeting.cap is some(:ripe | :melting(_) | :ink))
+}
+
+pub fn Dish.tick(edit self, family: Album, time: Size) {
+  claim if (old self).is_true_to(family) { @is_true_to(family) }
+
+  is_damp = @moisture > 0
+  @meetings = @meetings.map(meeting => Meeting {
+    ..meeting,
+    cap: meeting.cap.map(cap => cap.next(is_damp, time)),
+  })
+
+  if is_damp {
+    @moisture -= 1
+    @age += 1
+    @note_meetings(family)
+  }
+}
+
+fn Dish.note_meetings(edit self, family: Album) {
+  claim if (old self).is_true_to(family) { @is_true_to(family) }
+
+  for (one, other) in @strangers() {
+    at = @contacts(one, other, @age).first() else continue
+    reaction = genes.reaction_between(family.genome(one.spore), family.genome(other.spore))
+    cap: Cap? = if reaction == :joined { :growing(0) } else { none }
+    @meetings.push(Meeting { one: one.spore, other: other.spore, at, reaction, cap })
+  }
+}
+
+// A cap needs damp straw to grow, but once it's ripe it dissolves by itself.
+fn Cap.next(self, is_damp: Bool, time: Size) -> Cap {
+  match self {
+    :growing(_) if not is_damp => self
+    :growing(ticks) => if ticks + 1 < ripening_ticks { :growing(ticks + 1) } else { :ripe }
+    :ripe => if clock.can_start_melting(time) { :melting(0) } else { :ripe }
+    :melting(ticks) => if ticks + 1 < clock.melting_ticks { :melting(ticks + 1) } else { :ink }
+    :ink => if clock.is_dawn(time) { :collected } else { :ink }
+    :collected => :collected
+  }
+}
