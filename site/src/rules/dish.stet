@@ -48,8 +48,8 @@ pub Dish is Json
 pub fn Dish.new() -> Dish { Dish {} }
 
 // Whether every meeting shows what its two spores' genes call for.
-pub fn Dish.is_true_to(self, family: Album) -> Bool {
-  @meetings.all(meeting => family.would_react(meeting.one, meeting.other, meeting.reaction))
+pub fn Dish.is_true_to(self, album: Album) -> Bool {
+  @meetings.all(meeting => album.would_react(meeting.one, meeting.other, meeting.reaction))
 }
 
 pub fn Colony.front(self, age: Int) -> Circle {
@@ -136,8 +136,8 @@ pub fn Dish.has_ink_coming(self) -> Bool {
   @meetings.any(meeting => meeting.cap is some(:ripe | :melting(_) | :ink))
 }
 
-pub fn Dish.tick(edit self, family: Album, time: Size) {
-  claim if (old self).is_true_to(family) { @is_true_to(family) }
+pub fn Dish.tick(edit self, album: Album, time: Size) {
+  claim if (old self).is_true_to(album) { @is_true_to(album) }
 
   is_damp = @moisture > 0
   @meetings = @meetings.map(meeting => Meeting {
@@ -148,16 +148,16 @@ pub fn Dish.tick(edit self, family: Album, time: Size) {
   if is_damp {
     @moisture -= 1
     @age += 1
-    @note_meetings(family)
+    @note_meetings(album)
   }
 }
 
-fn Dish.note_meetings(edit self, family: Album) {
-  claim if (old self).is_true_to(family) { @is_true_to(family) }
+fn Dish.note_meetings(edit self, album: Album) {
+  claim if (old self).is_true_to(album) { @is_true_to(album) }
 
   for (one, other) in @strangers() {
     at = @contacts(one, other, @age).first() else continue
-    reaction = genes.reaction_between(family.genome(one.spore), family.genome(other.spore))
+    reaction = genes.reaction_between(album.genome(one.spore), album.genome(other.spore))
     cap: Cap? = if reaction == :joined { :growing(0) } else { none }
     @meetings.push(Meeting { one: one.spore, other: other.spore, at, reaction, cap })
   }

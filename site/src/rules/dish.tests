@@ -2,9 +2,9 @@ import ./genes { Deal }
 
 // Barn's four spores have the mating types A1 B1, A1 B2, A2 B1 and A2 B2.
 fn barn() -> Album {
-  var family = Album()
-  family.take_spores(0, Deal { mating_a: :front, mating_b: :even, pigment: :front, drip: :front })
-  family
+  var album = Album()
+  album.take_spores(0, Deal { mating_a: :front, mating_b: :even, pigment: :front, drip: :front })
+  album
 }
 
 // Sows each spore at its distance to the right of the middle.
@@ -15,8 +15,8 @@ fn sown(places: [(Size, F64)]) -> Dish {
 }
 
 fn run(edit dish: Dish, from_hour: Int, to_hour: Int) {
-  family = barn()
-  for time in from_hour * ticks_per_hour..to_hour * ticks_per_hour { dish.tick(family, time + 1) }
+  album = barn()
+  for time in from_hour * ticks_per_hour..to_hour * ticks_per_hour { dish.tick(album, time + 1) }
 }
 
 test "nothing grows on dry straw, and one misting lasts nine hours" {

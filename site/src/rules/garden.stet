@@ -1,0 +1,85 @@
+// The whole game as one value: the dishes on the bench, the album and the results seen so far.
+import json { Json }
+import ./album { Album }
+import ./clock
+import ./dish { Dish, Meeting }
+import ./genes { Deal }
+import ./geometry { Point }
+import ./notebook { Guess, Result }
+
+pub const dish_count = 3
+
+pub type Garden {
+  pub readonly album: Album,
+  pub readonly dishes: List<Dish>,
+  pub readonly results: List<Result> = [],
+  pub readonly time: Size = clock.start,
+}
+  // What each dish shows is what its spores' genes call for, and so is each result in the notebook.
+  claim every dish in @dishes { dish.is_true_to(@album) }
+  claim every seen in @results { @album.would_react(seen.one, seen.other, seen.reaction) }
+
+pub Garden is Json
+
+pub fn Garden.new() -> Garden {
+  Garden { album: Album(), dishes: List.filled(dish_count, Dish()) }
+}
+
+pub fn Garden.take_spores(edit self, strain: Size, deal: Deal) { @album.take_spores(strain, deal) }
+
+pub fn Garden.rename(edit self, strain: Size, name: Str) -> Text? { @album.rename(strain, name) }
+
+pub fn Garden.sow(edit self, place: Size, spore: Size, at: Point) {
+  require spore < @album.spore_count()
+
+  @dishes[place].sow(spore, at)
+}
+
+pub fn Garden.mist(edit self, place: Size) { @dishes[place].mist() }
+
+pub fn Garden.clear(edit self, place: Size) { @dishes[place] = Dish() }
+
+// The clock waits whenever nothing would come of its running.
+pub fn Garden.is_busy(self) -> Bool { @dishes.any(it => it.moisture > 0 or it.has_ink_coming()) }
+
+pub fn Garden.tick(edit self) {
+  // A result is written down only when its meeting is there to be seen in a dish.
+  claim every seen in @results { (old @results).has(seen) or is_on_show(seen, @dishes) }
+
+  @time += 1
+  for edit dish in @dishes { dish.tick(@album, @time) }
+  day = clock.day(@time)
+  for dish in @dishes {
+    for meeting in dish.meetings {
+      if not @results.any(seen => seen.is_between(meeting.one, meeting.other)) {
+        @results.push(Result {
+          one: meeting.one,
+          other: meeting.other,
+          reaction: meeting.reaction,
+          day,
+        })
+      }
+
+      if meeting.cap == some(:collected) { @album.enter(meeting.one, meeting.other, day) }
+    }
+  }
+}
+
+spec fn is_on_show(seen: Result, dishes: [Dish]) -> Bool {
+  any dish in dishes {
+    any meeting in dish.meetings {
+      meeting.one == seen.one and meeting.other == seen.other and meeting.reaction == seen.reaction
+    }
+  }
+}
+
+// The spores' real genes are among the guesses that fit the results. The notebook's verdicts hold
+// under every such guess, so it never rules out a pair that would really have fruited.
+pub proof fn truth_fits(garden: Garden, truth: Guess) {
+  require every spore in 0..garden.album.spore_count() {
+    truth.mating_a.get(spore) == garden.album.genome(spore).mating_a
+      and truth.mating_b.get(spore) == garden.album.genome(spore).mating_b
+  }
+
+  claim truth.fits(garden.album.sets.size, garden.results)
+}

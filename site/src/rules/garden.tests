@@ -1,0 +1,67 @@
+// Each set's first spore is A1 B1, and its last has both of the strain's other versions.
+const deal = Deal { mating_a: :front, mating_b: :even, pigment: :front, drip: :front }
+
+fn with_pair(one: Size, other: Size) -> Garden {
+  var garden = Garden()
+  for strain in 0..3 { garden.take_spores(strain, deal) }
+  garden.sow(0, one, Point(-20.0, 0.0))
+  garden.sow(0, other, Point(20.0, 0.0))
+  garden.mist(0)
+  garden
+}
+
+fn settle(edit garden: Garden) {
+  while garden.is_busy() { garden.tick() }
+}
+
+test "a match reaches the album at dawn, and then the clock waits" {
+  var garden = with_pair(3, 11)
+  settle(edit garden)
+  expect clock.describe(garden.time) == "Day 2, 06:00"
+  expect garden.results == [Result { one: 3, other: 11, reaction: :joined, day: 1 }]
+  expect garden.album.strains[3..].map(strain => (strain.parents, strain.day))
+    == [(some((3, 11)), 2)]
+}
+
+test "colonies that merely touch leave a result and no strain" {
+  var garden = with_pair(3, 7)
+  settle(edit garden)
+  expect garden.results == [Result { one: 3, other: 7, reaction: :thinned, day: 1 }]
+  expect garden.album.strains.size == 3
+}
+
+test "a dish that's cleared before its colonies meet leaves nothing in the notebook" {
+  var garden = with_pair(3, 7)
+  for _ in 0..99 { garden.tick() }
+  garden.clear(0)
+  for _ in 0..99 { garden.tick() }
+  expect garden.results.is_empty()
+}
+
+type Step = sow(u8, u8) | mist(u8) | clear(u8) | dip(u8, Deal) | rest
+
+test "in any game, each pair has one result at most, and each strain comes from a join" (
+  steps: List<Step>,
+) {
+  var garden = with_pair(3, 11)
+  for step in steps {
+    match step {
+      :sow(place, number) => {
+        spore = Int(number) % garden.album.spore_count()
+        garden.sow(place % 3, spore, garden.dishes[place % 3].good_spot(spore)) catch _ { continue }
+      }
+      :mist(place) => garden.mist(place % 3)
+      :clear(place) => garden.clear(place % 3)
+      :dip(number, luck) => garden.take_spores(Int(number) % garden.album.strains.size, luck)
+      :rest => settle(edit garden)
+    }
+  }
+
+  for seen in garden.results {
+    expect garden.results.count(it => it.is_between(seen.one, seen.other)) == 1
+  }
+
+  for (one, other) in garden.album.strains.filter_map(strain => strain.parents) {
+    expect garden.results.any(seen => seen.is_between(one, other) and seen.reaction == :joined)
+  }
+}
