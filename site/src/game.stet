@@ -1,0 +1,69 @@
+// The page's state, and everything that the player can do to it.
+import widgets/toasts
+import ./rules/clock
+import ./rules/garden { Garden }
+import ./rules/genes { Deal, Split }
+import ./rules/geometry { Point }
+
+pub var garden = new_garden()
+
+// The spore that's in the player's hand.
+pub var picked: Size? = none
+
+// The garden changes with every tick, but its album seldom does.
+pub live album = @garden.album
+
+fn new_garden() -> Garden {
+  var fresh = Garden()
+  for strain in 0..fresh.album.strains.size { fresh.take_spores(strain, random_deal()) }
+  fresh
+}
+
+fn random_deal() -> Deal {
+  Deal {
+    mating_a: random_split(),
+    mating_b: random_split(),
+    pigment: random_split(),
+    drip: random_split(),
+  }
+}
+
+fn random_split() -> Split { Split.all[Random.below(Split.all.size)] }
+
+// An hour on the bench takes a second.
+task keep_time {
+  run while @garden.is_busy()
+
+  var last_frame = await Window.next_frame(), ticks_due = 0.0
+  loop {
+    now = await Window.next_frame()
+
+    // A hidden tab gets no frames, and the bench doesn't catch up on what nobody was watching.
+    ticks_due += min(now - last_frame, 250.0) / 1000.0 * F64(clock.ticks_per_hour)
+    last_frame = now
+    while ticks_due >= 1.0 and @garden.is_busy() {
+      @garden.tick()
+      ticks_due -= 1.0
+    }
+  }
+}
+
+// Picking the spore that's already in hand puts it down.
+pub fn pick(spore: Size) {
+  @picked = if @picked == spore { none } else { spore }
+}
+
+// Sows the spore in hand, in a good spot unless the player has chosen one.
+pub fn sow(place: Size, at: Point? = none) {
+  spore = @picked else {
+    toasts.show("Pick a spore from the tray first.")
+    return
+  }
+
+  spot = at else @garden.dishes[place].good_spot(spore)
+  @garden.sow(place, spore, spot) catch refusal { toasts.show(refusal.message) }
+}
+
+pub fn mist(place: Size) { @garden.mist(place) }
+
+pub fn clear(place: Size) { @garden.clear(place) }

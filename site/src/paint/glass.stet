@@ -1,0 +1,114 @@
+// A dish as it's seen from a stool at the bench, with everything that's in it.
+import browser
+import math { pi, tau }
+import ../rules/album { Album }
+import ../rules/dish { Dish, damp_ticks, radius }
+import ../rules/geometry { Point }
+import ./brush { Pen }
+import ./color
+import ./threads { Mat }
+
+pub const width = 224.0
+pub const height = 200.0
+
+const center = Point(112.0, 118.0)
+const depth = 7.0
+
+// From this angle, a circle looks this tall for its width.
+const squash = 0.66
+
+fn to_picture(point: Point) -> Point { Point(center.x + point.x, center.y + point.y * squash) }
+
+// The place in the dish that's drawn at these shares of the picture's width and height.
+pub fn to_dish(across: F64, down: F64) -> Point {
+  Point(across * width - center.x, (down * height - center.y) / squash)
+}
+
+pub fn paint(canvas: HTMLCanvasElement, edit mat: Mat, dish: Dish, album: Album) {
+  pen = brush.start(canvas, width) else return
+  pigments = dish.colonies.map(colony => color.of_pigment(album.genome(colony.spore).pigment))
+  mat.catch_up(dish, pigments.map(pigment => pigment.toward(color.white, 0.8)))
+
+  paint_base(pen)
+  pen.draw_image(
+    mat.picture(),
+    center.x - radius,
+    center.y - radius * squash,
+    2.0 * radius,
+    2.0 * radius * squash,
+  )
+  paint_damp(pen, F64(dish.moisture) / F64(damp_ticks))
+  paint_rim(pen)
+  for index, colony in dish.colonies { paint_spore(pen, to_picture(colony.at), pigments[index]) }
+  for colony in dish.colonies {
+    paint_tag(pen, to_picture(colony.at), album.spore_name(colony.spore))
+  }
+}
+
+fn paint_base(pen: Pen) {
+  pen.fill_style = "rgb(10 5 0 / 0.09)"
+  for spread in 0..6 {
+    brush.oval(
+      pen,
+      Point(center.x + 1.0, center.y + depth + 1.0),
+      radius + 4.0 + F64(spread),
+      radius * squash + 2.0 + F64(spread),
+    )
+  }
+
+  pen.fill_style = "rgb(170 195 190 / 0.3)"
+  brush.oval(pen, Point(center.x, center.y + depth - 2.0), radius + 3.0, (radius + 3.0) * squash)
+  pen.fill_style = "#2a1c0e"
+  brush.oval(pen, Point(center.x, center.y + 3.0), radius, radius * squash)
+}
+
+// Dry straw looks dusty, and damp straw has drops on it that shrink as it dries.
+fn paint_damp(pen: Pen, dampness: F64) {
+  pen.fill_style = "rgb(222 196 140 / {0.2 * (1.0 - min(dampness * 4.0, 1.0))})"
+  brush.oval(pen, center, radius, radius * squash)
+  for count in 0..70 {
+    // The golden angle spreads the drops evenly.
+    at = to_picture(Point {}.moved(F64(count) * 2.4, (F64(count) / 72.0).sqrt() * radius))
+    size = max(dampness * 1.5 - F64(count * 7 % 10) * 0.13, 0.0)
+    pen.fill_style = "rgb(200 230 245 / 0.35)"
+    brush.oval(pen, at, size, size * 0.8)
+    pen.fill_style = "rgb(255 255 255 / 0.9)"
+    brush.dot(pen, Point(at.x - size * 0.3, at.y - size * 0.3), size * 0.28)
+  }
+}
+
+fn paint_rim(pen: Pen) {
+  trace_rim(pen, 0.0, 0.0, tau, 0.18, 4.0)
+  trace_rim(pen, -2.5, 0.0, tau, 0.12, 4.0)
+  trace_rim(pen, -5.0, 0.0, tau, 0.6, 0.9)
+  trace_rim(pen, depth - 2.0, 0.0, pi, 0.3, 0.6)
+  trace_rim(pen, -5.0, 3.6, 4.3, 0.9, 1.5)
+  trace_rim(pen, 0.5, 0.6, 1.0, 0.35, 3.0)
+}
+
+fn trace_rim(pen: Pen, drop: F64, from: F64, to: F64, alpha: F64, thickness: F64) {
+  pen.stroke_style = "rgb(232 246 244 / {alpha})"
+  pen.line_width = thickness
+  pen.begin_path()
+  pen.ellipse(center.x, center.y + drop, radius + 2.5, (radius + 2.5) * squash, 0, from, to)
+  pen.stroke()
+}
+
+fn paint_spore(pen: Pen, at: Point, pigment: color.Color) {
+  pen.fill_style = "#fffaf0"
+  brush.oval(pen, at, 4.6, 3.6)
+  pen.fill_style = pigment.css()
+  brush.oval(pen, at, 3.4, 2.5)
+}
+
+fn paint_tag(pen: Pen, above: Point, text: Str) {
+  pen.font = "7.5px {brush.serif}"
+  half = pen.measure_text(text).width / 2.0 + 3.0
+  x = above.x.clamp(min(half, center.x), max(width - half, center.x))
+  pen.fill_style = "rgb(30 22 14 / 0.8)"
+  pen.begin_path()
+  pen.round_rect(x - half, above.y + 5.0, 2.0 * half, 10.0, 2.0)
+  pen.fill()
+  pen.fill_style = "#fbf4e2"
+  pen.fill_text(text, x, above.y + 10.4)
+}

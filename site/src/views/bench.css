@@ -1,0 +1,40 @@
+.bench {
+  position: relative;
+  overflow: hidden;
+  border-radius: 14px;
+  color: #f6ecd6;
+  background:
+    repeating-linear-gradient(180deg, #0000 0 86px, #0005 86px 88px, #fff1 88px 89px),
+    repeating-linear-gradient(179.4deg, #0000 0 5px, #0000000f 5px 7px, #0000 7px 16px, #ffffff07 16px 19px),
+    linear-gradient(#6d4e31, #3b2818);
+}
+
+.dishes {
+  position: relative;
+  display: grid;
+  grid-template-columns: repeat(3, minmax(17.5rem, 1fr));
+  gap: 0 1.5rem;
+  padding: 0.75rem 1.5rem;
+  overflow-x: auto;
+  scroll-snap-type: x mandatory;
+}
+
+.place { scroll-snap-align: center; }
+.place canvas { display: block; width: 100%; height: auto; }
+.sowing { cursor: crosshair; }
+
+.tools { display: flex; justify-content: center; gap: 0.4rem; }
+
+.tools button {
+  position: relative;
+  isolation: isolate;
+  overflow: hidden;
+  color: inherit;
+  background: #1e140bb0;
+  border-color: #f6ecd640;
+}
+
+.tools button:enabled:hover { border-color: #f6ecd6; }
+.tools button:focus-visible { outline-color: #f6ecd6; }
+.mist { min-width: 6rem; }
+.water { position: absolute; z-index: -1; inset: 0 auto 0 0; background: #2f6f8f; }

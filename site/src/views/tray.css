@@ -1,0 +1,31 @@
+ul {
+  display: grid;
+  grid-template-columns: repeat(auto-fill, minmax(15rem, 1fr));
+  gap: 0.6rem;
+  max-height: 19rem;
+  overflow-y: auto;
+  margin: 0.4rem 0 0;
+  padding: 0;
+  list-style: none;
+}
+
+li { padding: 0.45rem 0.5rem; border: 1px solid var(--rule); border-radius: 8px; background: var(--sheet); }
+h3 { margin: 0 0.25rem 0.2rem; font-size: 1rem; }
+h3 small { font-weight: 400; font-style: italic; color: var(--faded); }
+
+.sisters { display: grid; grid-template-columns: repeat(4, 1fr); gap: 2px; }
+
+.spore {
+  position: relative;
+  display: grid;
+  justify-items: center;
+  justify-content: center;
+  gap: 0.15rem;
+  padding: 0.35rem 0 0.3rem;
+  border-radius: 6px;
+}
+
+.spore:hover { background: #0000000d; }
+.spore[aria-pressed="true"] { background: #f3dfa6; box-shadow: inset 0 0 0 2px var(--ink); }
+.spore b { position: absolute; top: 0.1rem; left: 0.3rem; font-size: 0.8rem; }
+.spore small { width: min-content; font-size: 0.8rem; line-height: 1.05; text-align: center; color: var(--faded); }

@@ -1,0 +1,39 @@
+import ../game
+import ./spore { Spore }
+
+// Every spore, in its set of sisters, with the newest set first.
+pub view Tray() {
+  <section class="tray" aria-label="Spore tray">
+    <h2>"Spore tray"</h2>
+    <ul>
+      for set in reverse 0..game.album.sets.size { <Sisters set={set}/> }
+    </ul>
+  </section>
+}
+
+view Sisters(set: Size) {
+  strain = game.album.strains[game.album.sets[set].strain]
+
+  <li>
+    <h3>"{strain.name} " <small>{strain.ink().title()}</small></h3>
+    <div class="sisters">
+      for spore in 4 * set..4 * set + 4 { <SporeButton spore={spore}/> }
+    </div>
+  </li>
+}
+
+view SporeButton(spore: Size) {
+  genome = game.album.genome(spore)
+
+  <button
+    class="plain spore"
+    aria-label={game.album.spore_name(spore)}
+    aria-describedby="traits-{spore}"
+    aria-pressed={game.picked == spore}
+    on.click={game.pick(spore)}
+  >
+    <Spore pigment={genome.pigment} drip={genome.drip}/>
+    <b>"{game.album.spore_number(spore)}"</b>
+    <small id="traits-{spore}">"{genome.pigment.name} {genome.drip.name}"</small>
+  </button>
+}
