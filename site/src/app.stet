@@ -1,12 +1,14 @@
+import widgets/dialog
 import widgets/toasts
-import ./views/bench { Bench }
+import ./views/bench { Bench, Timekeeper }
 import ./views/tray { Tray }
 
 view Page() {
   <main class="light">
-    <header class="masthead"><h1>"Ink Cap Matchmaking"</h1></header>
+    <header class="masthead"><h1>"Ink Cap Matchmaking"</h1><Timekeeper/></header>
     <Bench/>
     <div class="desk"><Tray/></div>
+    <dialog.ConfirmDialog/>
     <toasts.ToastList/>
   </main>
 }

@@ -1,4 +1,5 @@
-import test_tabs { css, open_tab }
+import test_tabs { css, open_tab, wait }
+import ./helpers { clock_face, first_condition, sow }
 
 with test_tabs
 
@@ -19,4 +20,42 @@ test "a click with no spore in hand, or the same one twice, is explained" {
   tab.click("Sow in dish 1")
   expect tab.is_visible("That spore is already in this dish. Pick another to be its partner.")
   expect tab.attribute(css("#dish-1"), "aria-label") == "Straw sown with Barn 1"
+}
+
+test "a dish says what it needs, from bare straw to ink" {
+  set_time_limit(120s)
+  tab = open_tab("/")
+  tab.set_frame_rate(5)
+  expect first_condition(tab) == "Bare straw"
+  sow(tab, 1, ["Barn 1"])
+  expect first_condition(tab) == "Needs a second spore"
+
+  // Among four sisters, some pair always joins.
+  sow(tab, 1, ["Barn 2", "Barn 3", "Barn 4"])
+  tab.click("Mist dish 1")
+  wait(5s)
+  expect first_condition(tab) == "Damp and growing"
+  wait(10s)
+  expect first_condition(tab) == "Dry. Mist it to make it grow"
+  expect clock_face(tab) == "Day 1, 17:00"
+  tab.click("Mist dish 1")
+  wait(3s)
+  expect first_condition(tab) == "Ripe, and waiting for night"
+  wait(3s)
+  expect first_condition(tab) == "Dissolving into ink"
+  wait(8s)
+  expect first_condition(tab) == "Nothing more will grow"
+}
+
+test "the clock can be paused and hurried" {
+  tab = open_tab("/")
+  tab.set_frame_rate(10)
+  sow(tab, 1, ["Barn 1"])
+  tab.click("Pause")
+  tab.click("Mist dish 1")
+  wait(3s)
+  expect clock_face(tab) == "Day 1, 08:00"
+  tab.click("Fast")
+  wait(1200ms)
+  expect clock_face(tab) == "Day 1, 12:00"
 }

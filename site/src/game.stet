@@ -1,11 +1,19 @@
 // The page's state, and everything that the player can do to it.
+import widgets/dialog
 import widgets/toasts
 import ./rules/clock
 import ./rules/garden { Garden }
 import ./rules/genes { Deal, Split }
 import ./rules/geometry { Point }
 
+pub table Pace | label: Str | hours_per_second: F64 {
+  paused       | "Pause"    | 0.0
+  steady       | "Steady"   | 1.0
+  fast         | "Fast"     | 4.0
+}
+
 pub var garden = new_garden()
+pub var pace = Pace.steady
 
 // The spore that's in the player's hand.
 pub var picked: Size? = none
@@ -30,16 +38,16 @@ fn random_deal() -> Deal {
 
 fn random_split() -> Split { Split.all[Random.below(Split.all.size)] }
 
-// An hour on the bench takes a second.
 task keep_time {
-  run while @garden.is_busy()
+  run while @pace != :paused and @garden.is_busy()
 
   var last_frame = await Window.next_frame(), ticks_due = 0.0
   loop {
     now = await Window.next_frame()
 
     // A hidden tab gets no frames, and the bench doesn't catch up on what nobody was watching.
-    ticks_due += min(now - last_frame, 250.0) / 1000.0 * F64(clock.ticks_per_hour)
+    seconds = min(now - last_frame, 250.0) / 1000.0
+    ticks_due += seconds * @pace.hours_per_second * F64(clock.ticks_per_hour)
     last_frame = now
     while ticks_due >= 1.0 and @garden.is_busy() {
       @garden.tick()
@@ -47,6 +55,8 @@ task keep_time {
     }
   }
 }
+
+pub fn set_pace(chosen: Pace) { @pace = chosen }
 
 // Picking the spore that's already in hand puts it down.
 pub fn pick(spore: Size) {
@@ -60,10 +70,26 @@ pub fn sow(place: Size, at: Point? = none) {
     return
   }
 
-  spot = at else @garden.dishes[place].good_spot(spore)
+  spot = at else @garden.dishes[place].good_spot()
   @garden.sow(place, spore, spot) catch refusal { toasts.show(refusal.message) }
 }
 
 pub fn mist(place: Size) { @garden.mist(place) }
 
-pub fn clear(place: Size) { @garden.clear(place) }
+pub action clear(place: Size) {
+  skip if running
+
+  if @garden.dishes[place].has_caps_to_lose() {
+    detail = "Its caps haven't reached the album yet. Their ink is collected at dawn."
+    if not await dialog.confirm(
+      "Clear dish {place + 1}?",
+      detail,
+      accept: "Throw them out",
+      is_destructive: true,
+    ) {
+      return
+    }
+  }
+
+  @garden.clear(place)
+}

@@ -4,7 +4,10 @@ import math { pi, tau }
 import ../rules/album { Album }
 import ../rules/dish { Dish, damp_ticks, radius }
 import ../rules/geometry { Point }
+import ../rules/inks
+import ../rules/wording
 import ./brush { Pen }
+import ./caps
 import ./color
 import ./threads { Mat }
 
@@ -24,7 +27,7 @@ pub fn to_dish(across: F64, down: F64) -> Point {
   Point(across * width - center.x, (down * height - center.y) / squash)
 }
 
-pub fn paint(canvas: HTMLCanvasElement, edit mat: Mat, dish: Dish, album: Album) {
+pub fn paint(canvas: HTMLCanvasElement, edit mat: Mat, dish: Dish, album: Album, darkness: F64) {
   pen = brush.start(canvas, width) else return
   pigments = dish.colonies.map(colony => color.of_pigment(album.genome(colony.spore).pigment))
   mat.catch_up(dish, pigments.map(pigment => pigment.toward(color.white, 0.8)))
@@ -39,10 +42,42 @@ pub fn paint(canvas: HTMLCanvasElement, edit mat: Mat, dish: Dish, album: Album)
   )
   paint_damp(pen, F64(dish.moisture) / F64(damp_ticks))
   paint_rim(pen)
+  paint_night(pen, darkness)
   for index, colony in dish.colonies { paint_spore(pen, to_picture(colony.at), pigments[index]) }
-  for colony in dish.colonies {
-    paint_tag(pen, to_picture(colony.at), album.spore_name(colony.spore))
+  paint_tags(pen, dish, album)
+  paint_caps(pen, dish, album)
+  paint_mist(pen, dish.moisture)
+}
+
+fn paint_caps(pen: Pen, dish: Dish, album: Album) {
+  for meeting in dish.meetings.sorted_by(meeting => meeting.at.y.to_int_clamped()) {
+    cap = meeting.cap else continue
+    ink = inks.ink_of(album.genome(meeting.one), album.genome(meeting.other))
+    caps.paint(pen, to_picture(meeting.at), cap, color.of_shade(ink.shade))
   }
+}
+
+fn paint_night(pen: Pen, darkness: F64) {
+  pen.global_composite_operation = :source_atop
+  pen.fill_style = "rgb(20 28 70 / {darkness * 0.2})"
+  pen.fill_rect(0, 0, width, height)
+  pen.global_composite_operation = :source_over
+}
+
+// A puff of mist settles over the dish in the second after it's misted.
+fn paint_mist(pen: Pen, moisture: Int) {
+  settled = F64(damp_ticks - moisture) / 30.0
+  if not 0.0 < settled < 1.0 { return }
+  pen.fill_style = "rgb(225 242 252 / {0.6 * (settled * pi).sin()})"
+  for count in 0..260 {
+    at = spread_evenly(count, 260)
+    brush.dot(pen, Point(at.x, at.y - (1.0 - settled) * F64(20 + count * 7 % 30)), 0.6)
+  }
+}
+
+// Turning by the golden angle each time covers the dish without rows or clumps.
+fn spread_evenly(count: Int, total: Int) -> Point {
+  to_picture(Point {}.moved(F64(count) * 2.4, (F64(count) / F64(total)).sqrt() * (radius - 2.0)))
 }
 
 fn paint_base(pen: Pen) {
@@ -67,8 +102,7 @@ fn paint_damp(pen: Pen, dampness: F64) {
   pen.fill_style = "rgb(222 196 140 / {0.2 * (1.0 - min(dampness * 4.0, 1.0))})"
   brush.oval(pen, center, radius, radius * squash)
   for count in 0..70 {
-    // The golden angle spreads the drops evenly.
-    at = to_picture(Point {}.moved(F64(count) * 2.4, (F64(count) / 72.0).sqrt() * radius))
+    at = spread_evenly(count, 70)
     size = max(dampness * 1.5 - F64(count * 7 % 10) * 0.13, 0.0)
     pen.fill_style = "rgb(200 230 245 / 0.35)"
     brush.oval(pen, at, size, size * 0.8)
@@ -101,14 +135,26 @@ fn paint_spore(pen: Pen, at: Point, pigment: color.Color) {
   brush.oval(pen, at, 3.4, 2.5)
 }
 
-fn paint_tag(pen: Pen, above: Point, text: Str) {
+fn paint_tags(pen: Pen, dish: Dish, album: Album) {
+  pen.font = "italic 7.5px {brush.serif}"
+  for meeting in dish.meetings.filter(meeting => meeting.cap is none) {
+    paint_tag(pen, to_picture(meeting.at), wording.meaning(meeting.reaction), "#f6ecd6", "#7a2a1c")
+  }
+
   pen.font = "7.5px {brush.serif}"
-  half = pen.measure_text(text).width / 2.0 + 3.0
-  x = above.x.clamp(min(half, center.x), max(width - half, center.x))
-  pen.fill_style = "rgb(30 22 14 / 0.8)"
+  for colony in dish.colonies {
+    below = to_picture(Point(colony.at.x, colony.at.y + 14.0))
+    paint_tag(pen, below, album.spore_name(colony.spore), "rgb(30 22 14 / 0.8)", "#fbf4e2")
+  }
+}
+
+fn paint_tag(pen: Pen, at: Point, text: Str, paper: Str, ink: Str) {
+  half = min(pen.measure_text(text).width / 2.0 + 3.0, center.x)
+  x = at.x.clamp(half, width - half)
+  pen.fill_style = paper
   pen.begin_path()
-  pen.round_rect(x - half, above.y + 5.0, 2.0 * half, 10.0, 2.0)
+  pen.round_rect(x - half, at.y - 4.8, 2.0 * half, 9.6, 2.0)
   pen.fill()
-  pen.fill_style = "#fbf4e2"
-  pen.fill_text(text, x, above.y + 10.4)
+  pen.fill_style = ink
+  pen.fill_text(text, x, at.y + 0.4)
 }

@@ -60,11 +60,11 @@ pub fn Dish.refusal(self, spore: Size, at: Point) -> Refusal? {
   if @colonies.size >= most_colonies { return :full }
   if @colonies.any(colony => colony.spore == spore) { return :already_sown }
   if not (at.length() <= radius - 4.0) { return :off_the_straw }
-  if @colonies.any(colony => at.distance_to(colony.at) < colony.front(@age).radius + elbow_room) {
-    return :crowded
-  }
+  if @is_bare_around(at) { none } else { :crowded }
+}
 
-  none
+fn Dish.is_bare_around(self, at: Point) -> Bool {
+  @colonies.all(colony => at.distance_to(colony.at) >= colony.front(@age).radius + elbow_room)
 }
 
 pub fn Dish.sow(edit self, spore: Size, at: Point) {
@@ -76,12 +76,16 @@ pub fn Dish.sow(edit self, spore: Size, at: Point) {
 
 // A place to sow for someone who doesn't choose one. The first four make a diamond, in which five
 // of the six pairs meet, and the rest go round the rim, where straw stays bare longest.
-pub fn Dish.good_spot(self, spore: Size) -> Point {
+pub fn Dish.good_spot(self) -> Point {
   var spots: List<Point> = [
-    Point(-30.0, 26.0), Point(30.0, -26.0), Point(-52.0, -44.0), Point(52.0, 44.0),
+    Point(-14.0, 40.0), Point(14.0, -40.0), Point(-70.0, -24.0), Point(70.0, 24.0),
   ]
   for step in 0..63 { spots.push(Point {}.moved(F64(step) / 10.0, radius - 6.0)) }
-  spots.first_where(spot => @refusal(spore, spot) is none) else spots[0]
+  spots.first_where(spot => @is_bare_around(spot)) else spots[0]
+}
+
+pub fn Dish.has_room(self) -> Bool {
+  @colonies.size < most_colonies and @is_bare_around(@good_spot())
 }
 
 pub fn Dish.mist(edit self) {
@@ -134,6 +138,10 @@ pub fn Dish.has_growing_to_do(self) -> Bool {
 // Whether a cap needs nothing more than time to reach the album.
 pub fn Dish.has_ink_coming(self) -> Bool {
   @meetings.any(meeting => meeting.cap is some(:ripe | :melting(_) | :ink))
+}
+
+pub fn Dish.has_caps_to_lose(self) -> Bool {
+  @meetings.any(meeting => meeting.cap is some(cap) and cap != :collected)
 }
 
 pub fn Dish.tick(edit self, album: Album, time: Size) {

@@ -81,13 +81,13 @@ test "a spore is refused where it couldn't grow" {
   dish.mist()
   run(edit dish, 8, 17)
   expect dish.sow(1, Point(60.0, 0.0)) fails Refusal.crowded
-  for spore in 1..4 { dish.sow(spore, dish.good_spot(spore)) }
+  for spore in 1..4 { dish.sow(spore, dish.good_spot()) }
   expect dish.sow(4, Point(0.0, -90.0)) fails Refusal.full
 }
 
 test "in the good spots, five of the six pairs meet" {
   var dish = Dish()
-  for spore in 0..4 { dish.sow(spore, dish.good_spot(spore)) }
+  for spore in 0..4 { dish.sow(spore, dish.good_spot()) }
   dish.mist()
   run(edit dish, 8, 17)
   expect dish.meetings.size == 5

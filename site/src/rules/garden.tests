@@ -48,7 +48,7 @@ test "in any game, each pair has one result at most, and each strain comes from 
     match step {
       :sow(place, number) => {
         spore = Int(number) % garden.album.spore_count()
-        garden.sow(place % 3, spore, garden.dishes[place % 3].good_spot(spore)) catch _ { continue }
+        garden.sow(place % 3, spore, garden.dishes[place % 3].good_spot()) catch _ { continue }
       }
       :mist(place) => garden.mist(place % 3)
       :clear(place) => garden.clear(place % 3)

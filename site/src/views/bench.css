@@ -9,19 +9,24 @@
     linear-gradient(#6d4e31, #3b2818);
 }
 
+.nightfall { position: absolute; inset: 0; background: #0d123090; }
+.window { position: absolute; width: 100%; height: 6.75rem; object-fit: cover; object-position: bottom; }
+
+.timekeeper { display: flex; align-items: center; gap: 0.75rem; margin-left: auto; font-variant-numeric: tabular-nums; }
+
 .dishes {
   position: relative;
   display: grid;
   grid-template-columns: repeat(3, minmax(17.5rem, 1fr));
   gap: 0 1.5rem;
-  padding: 0.75rem 1.5rem;
+  padding: 2.75rem 1.5rem 0.75rem;
   overflow-x: auto;
   scroll-snap-type: x mandatory;
 }
 
 .place { scroll-snap-align: center; }
-.place canvas { display: block; width: 100%; height: auto; }
-.sowing { cursor: crosshair; }
+.dish { display: block; width: 100%; height: auto; cursor: crosshair; }
+.condition { margin: 0 0 0.3rem; text-align: center; font-style: italic; }
 
 .tools { display: flex; justify-content: center; gap: 0.4rem; }
 
@@ -31,10 +36,11 @@
   overflow: hidden;
   color: inherit;
   background: #1e140bb0;
-  border-color: #f6ecd640;
+  border: 1px solid #f6ecd640;
 }
 
 .tools button:enabled:hover { border-color: #f6ecd6; }
 .tools button:focus-visible { outline-color: #f6ecd6; }
 .mist { min-width: 6rem; }
 .water { position: absolute; z-index: -1; inset: 0 auto 0 0; background: #2f6f8f; }
+.thirsty .mist { border-color: #9fd8f2; box-shadow: 0 0 0.7rem #9fd8f299; }

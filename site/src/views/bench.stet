@@ -1,33 +1,62 @@
-import browser
 import icons { Icon }
-import ../game
+import ../game { Pace }
 import ../paint/glass
+import ../paint/sky
 import ../paint/threads { Mat }
+import ../rules/clock
 import ../rules/dish { damp_ticks }
 import ../rules/garden { dish_count }
+import ../rules/wording
+import ./picture { Picture }
 
 pub view Bench() {
+  live hour = clock.hour(game.garden.time)
+
   <div class="bench">
+    <div class="nightfall" style.opacity={sky.darkness(@hour)}></div>
+    <Picture
+      class="window"
+      width="1800"
+      height="165"
+      aria-label="The sky"
+      subject={@hour}
+      on.paint={sky.paint(value, @hour)}
+    />
     <div class="dishes">
       for place in 0..dish_count { <Place place={place}/> }
     </div>
   </div>
 }
 
+pub view Timekeeper() {
+  <div class="timekeeper">
+    <time>{clock.describe(game.garden.time)}</time>
+    <div class="segmented" role="group" aria-label="Pace">
+      for pace in Pace.all {
+        <button class="small" aria-pressed={game.pace == pace} on.click={game.set_pace(pace)}>
+          {pace.label}
+        </button>
+      }
+    </div>
+  </div>
+}
+
 view Place(place: Size) {
   live dish = game.garden.dishes[place]
+  live condition = wording.condition(@dish)
   live name = "dish {place + 1}"
 
-  <section class="place" aria-label="Dish {place + 1}">
+  <section class="place" class.thirsty={@condition == :thirsty} aria-label="Dish {place + 1}">
     <DishPicture place={place}/>
+    <p class="condition">{@condition.caption}</p>
     <div class="tools">
-      <button aria-label="Sow in {@name}" disabled={game.picked is none} on.click={game.sow(place)}>
+      <button aria-label="Sow in {@name}" on.click={game.sow(place)}>
         <Icon name={icons.sprout}/>"Sow"
       </button>
       <button
         class="mist"
         aria-label="Mist {@name}"
-        disabled={@dish.colonies.is_empty()}
+        disabled={@condition == :bare}
         on.click={game.mist(place)}
       >
         <span class="water" style.width="{100 * @dish.moisture / damp_ticks}%"></span>
@@ -35,7 +64,7 @@ view Place(place: Size) {
       </button>
       <button
         aria-label="Clear {@name}"
-        disabled={@dish.colonies.is_empty()}
+        disabled={@condition == :bare}
         on.click={game.clear(place)}
       >
         <Icon name={icons.rotate_ccw}/>"Clear"
@@ -45,27 +74,21 @@ view Place(place: Size) {
 }
 
 view DishPicture(place: Size) {
-  var canvas: HTMLCanvasElement? = none
   var mat: Mat? = none
   live dish = game.garden.dishes[place]
-  live contents = @dish.colonies.map(colony => game.album.spore_name(colony.spore)).join(", ")
+  live darkness = sky.darkness(clock.hour(game.garden.time))
 
-  task paint {
-    restart on @canvas is none, @dish
-
-    surface = @canvas else return
-    if not (@mat?.can_grow_into(@dish) else false) { @mat = threads.bare_straw(place) }
-    if edit @mat is some(mat) { glass.paint(surface, edit mat, @dish, game.album) }
-  }
-
-  <canvas
+  <Picture
     id="dish-{place + 1}"
-    class.sowing={game.picked is not none}
+    class="dish"
     width="784"
     height="700"
-    role="img"
-    aria-label={if @contents.is_empty() { "Bare straw" } else { "Straw sown with {@contents}" }}
-    on.mount={@canvas = element}
+    aria-label={wording.describe(@dish, game.album)}
+    subject={(@dish, @darkness)}
+    on.paint={
+      if not (@mat?.can_grow_into(@dish) else false) { @mat = threads.bare_straw(place) }
+      if edit @mat is some(mat) { glass.paint(value, edit mat, @dish, game.album, @darkness) }
+    }
     on.click={game.sow(place, glass.to_dish(event.x / event.width, event.y / event.height))}
-  ></canvas>
+  />
 }

@@ -1,0 +1,50 @@
+// What the page says about dishes and results.
+import ./album { Album }
+import ./dish { Dish }
+import ./genes { Reaction }
+
+pub table Condition | caption: Str {
+  bare              | "Bare straw"
+  lonely            | "Needs a second spore"
+  thirsty           | "Dry. Mist it to make it grow"
+  growing           | "Damp and growing"
+  ripe              | "Ripe, and waiting for night"
+  melting           | "Dissolving into ink"
+  spent             | "Nothing more will grow"
+}
+
+pub fn condition(dish: Dish) -> Condition {
+  if dish.colonies.is_empty() { return :bare }
+  if dish.colonies.size == 1 and dish.has_room() { return :lonely }
+  if dish.has_growing_to_do() {
+    return if dish.moisture > 0 { :growing } else { :thirsty }
+  }
+
+  if dish.meetings.any(meeting => meeting.cap is some(:melting(_) | :ink)) { return :melting }
+  if dish.has_ink_coming() { :ripe } else { :spent }
+}
+
+pub table sight(reaction: Reaction) -> Str {
+  :joined  => "joined"
+  :thinned => "thinned out"
+  :walled  => "built a wall"
+  :mingled => "mingled"
+}
+
+pub table meaning(reaction: Reaction) -> Str {
+  :joined  => "A and B both differ"
+  :thinned => "same A"
+  :walled  => "same B"
+  :mingled => "same A and B"
+}
+
+// Everything in a dish's picture, for someone who can't see it.
+pub fn describe(dish: Dish, album: Album) -> Text {
+  if dish.colonies.is_empty() { return "Bare straw" }
+  var text = "Straw sown with " + dish.colonies.map(it => album.spore_name(it.spore)).join(", ")
+  for met in dish.meetings {
+    text += ". {album.spore_name(met.one)} and {album.spore_name(met.other)} {sight(met.reaction)}"
+  }
+
+  text
+}
