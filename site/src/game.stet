@@ -1,4 +1,5 @@
 // The page's state, and everything that the player can do to it.
+import storage
 import widgets/dialog
 import widgets/toasts
 import ./rules/clock
@@ -12,7 +13,10 @@ pub table Pace | label: Str | hours_per_second: F64 {
   fast         | "Fast"     | 4.0
 }
 
-pub var garden = new_garden()
+live saved = storage.slot("garden", Garden(), on.outside_change: follow_other_tab())
+
+// The garden ticks too often to save every change, so the page works on this copy.
+pub var garden = @saved.found else new_garden()
 pub var pace = Pace.steady
 
 // The spore that's in the player's hand.
@@ -20,6 +24,13 @@ pub var picked: Size? = none
 
 // The garden changes with every tick, but its album seldom does.
 pub live album = @garden.album
+
+fn save() { @saved.set(@garden) }
+
+fn follow_other_tab() {
+  @garden = @saved.found else return
+  if @picked is some(spore) and spore >= @garden.album.spore_count() { @picked = none }
+}
 
 fn new_garden() -> Garden {
   var fresh = Garden()
@@ -50,10 +61,17 @@ task keep_time {
     ticks_due += seconds * @pace.hours_per_second * F64(clock.ticks_per_hour)
     last_frame = now
     while ticks_due >= 1.0 and @garden.is_busy() {
-      @garden.tick()
+      tick()
       ticks_due -= 1.0
     }
   }
+}
+
+fn tick() {
+  results_before = @garden.results.size
+  @garden.tick()
+  is_on_the_hour = @garden.time % clock.ticks_per_hour == 0
+  if is_on_the_hour or @garden.results.size > results_before or not @garden.is_busy() { save() }
 }
 
 pub fn set_pace(chosen: Pace) { @pace = chosen }
@@ -72,9 +90,13 @@ pub fn sow(place: Size, at: Point? = none) {
 
   spot = at else @garden.dishes[place].good_spot()
   @garden.sow(place, spore, spot) catch refusal { toasts.show(refusal.message) }
+  save()
 }
 
-pub fn mist(place: Size) { @garden.mist(place) }
+pub fn mist(place: Size) {
+  @garden.mist(place)
+  save()
+}
 
 pub action clear(place: Size) {
   skip if running
@@ -92,4 +114,5 @@ pub action clear(place: Size) {
   }
 
   @garden.clear(place)
+  save()
 }

@@ -1,4 +1,48 @@
-import test_tabs { BrowserTab, css }
+import json
+import test_tabs { BrowserTab, css, open_blank_tab }
+import ./rules/garden { Garden }
+import ./rules/genes { Deal }
+import ./rules/geometry { Point }
+
+// A garden whose spores are known:
+//
+//            1, soot runs   2, soot runs   3                       4
+//   Barn     A1 B1          A1 B2          A2 B1, woad feather     A2 B2, woad feather
+//   Hedge    A1 B1          A1 B3          A2 B1, madder beads     A2 B3, madder beads
+//   Stable   A1 B1          A1 B3          A3 B1, ochre spatter    A3 B3, ochre spatter
+pub fn known_garden() -> Garden {
+  var garden = Garden()
+  for strain in 0..3 { garden.take_spores(strain, known_deal) }
+  garden
+}
+
+pub const known_deal = Deal { mating_a: :front, mating_b: :even, pigment: :front, drip: :front }
+
+// Sows two spores in the first dish, so close that one misting would raise their cap in its middle.
+pub fn plant(edit garden: Garden, one: Str, other: Str) {
+  spores = List.filled_by(garden.album.spore_count(), spore => garden.album.spore_name(spore))
+  for (name, x) in [(one, -20.0), (other, 20.0)] {
+    spore = spores.find_where(it => it == name) else panic("there's no such spore")
+    garden.sow(0, spore, Point(x, 0.0))
+  }
+
+  garden.mist(0)
+}
+
+// Sees a pairing through to its end, and clears the dish.
+pub fn cross(edit garden: Garden, one: Str, other: Str) {
+  plant(edit garden, one, other)
+  while garden.is_busy() { garden.tick() }
+  garden.clear(0)
+}
+
+pub fn open_garden(garden: Garden) -> BrowserTab {
+  tab = open_blank_tab()
+  tab.set_frame_rate(5)
+  tab.store(:local, "garden", json.encode(garden))
+  tab.visit("/")
+  tab
+}
 
 pub fn sow(tab: BrowserTab, dish: Int, spores: [Text]) {
   for spore in spores {

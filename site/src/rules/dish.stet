@@ -47,9 +47,11 @@ pub Dish is Json
 
 pub fn Dish.new() -> Dish { Dish {} }
 
-// Whether every meeting shows what its two spores' genes call for.
+// Whether every colony is of one of the album's spores, and every meeting shows what their genes
+// call for.
 pub fn Dish.is_true_to(self, album: Album) -> Bool {
-  @meetings.all(meeting => album.would_react(meeting.one, meeting.other, meeting.reaction))
+  @colonies.all(colony => colony.spore < album.spore_count())
+    and @meetings.all(meeting => album.would_react(meeting.one, meeting.other, meeting.reaction))
 }
 
 pub fn Colony.front(self, age: Int) -> Circle {

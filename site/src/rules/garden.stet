@@ -15,6 +15,7 @@ pub type Garden {
   pub readonly results: List<Result> = [],
   pub readonly time: Size = clock.start,
 }
+  claim @dishes.size == dish_count
   // What each dish shows is what its spores' genes call for, and so is each result in the notebook.
   claim every dish in @dishes { dish.is_true_to(@album) }
   claim every seen in @results { @album.would_react(seen.one, seen.other, seen.reaction) }

@@ -47,7 +47,13 @@ view Place(place: Size) {
   live name = "dish {place + 1}"
 
   <section class="place" class.thirsty={@condition == :thirsty} aria-label="Dish {place + 1}">
-    <DishPicture place={place}/>
+    // The Sow button does this for someone who has no pointer.
+    <div
+      role="presentation"
+      on.click={game.sow(place, glass.to_dish(event.x / event.width, event.y / event.height))}
+    >
+      <DishPicture place={place}/>
+    </div>
     <p class="condition">{@condition.caption}</p>
     <div class="tools">
       <button aria-label="Sow in {@name}" on.click={game.sow(place)}>
@@ -89,6 +95,5 @@ view DishPicture(place: Size) {
       if not (@mat?.can_grow_into(@dish) else false) { @mat = threads.bare_straw(place) }
       if edit @mat is some(mat) { glass.paint(value, edit mat, @dish, game.album, @darkness) }
     }
-    on.click={game.sow(place, glass.to_dish(event.x / event.width, event.y / event.height))}
   />
 }
