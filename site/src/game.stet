@@ -6,6 +6,7 @@ import ./rules/clock
 import ./rules/garden { Garden }
 import ./rules/genes { Deal, Split }
 import ./rules/geometry { Point }
+import ./rules/notebook { Notebook }
 
 pub table Pace | label: Str | hours_per_second: F64 {
   paused       | "Pause"    | 0.0
@@ -22,8 +23,11 @@ pub var pace = Pace.steady
 // The spore that's in the player's hand.
 pub var picked: Size? = none
 
-// The garden changes with every tick, but its album seldom does.
+// The garden changes with every tick, but these parts of it seldom do.
 pub live album = @garden.album
+pub live results = @garden.results
+
+pub live notebook = Notebook(@album.sets.size, @results)
 
 fn save() { @saved.set(@garden) }
 
@@ -76,10 +80,7 @@ fn tick() {
 
 pub fn set_pace(chosen: Pace) { @pace = chosen }
 
-// Picking the spore that's already in hand puts it down.
-pub fn pick(spore: Size) {
-  @picked = if @picked == spore { none } else { spore }
-}
+pub fn pick(spore: Size) { @picked = spore }
 
 // Sows the spore in hand, in a good spot unless the player has chosen one.
 pub fn sow(place: Size, at: Point? = none) {

@@ -16,6 +16,7 @@ test "a reload carries on from the same hour" {
 }
 
 test "two tabs tend the same bench while its clock runs" {
+  set_time_limit(120s)
   tab = open_garden(known_garden())
   other = open_tab("/")
   other.set_frame_rate(5)

@@ -70,6 +70,24 @@ pub fn Notebook.verdict(self, one: Size, other: Size) -> Verdict {
   }
 }
 
+pub data Partners { sure: List<Size>, ruled_out: List<Size>, open: List<Size> }
+
+// Every other spore, sorted by the verdict on pairing it with this one.
+pub fn Notebook.partners(self, spore: Size, spore_count: Size) -> Partners {
+  claim every guess: Guess {
+    if @is_true_of(guess) {
+      every other in result.ruled_out { not guess.fruits(spore, other) }
+    }
+  }
+
+  others = List.filled_by(spore_count, other => Size(other)).filter(other => other != spore)
+  Partners {
+    sure: others.filter(other => @verdict(spore, other) == :sure),
+    ruled_out: others.filter(other => @verdict(spore, other).is_ruled_out),
+    open: others.filter(other => @verdict(spore, other) == :open),
+  }
+}
+
 // A few of the results that are enough by themselves for the verdict on a pairing.
 pub fn evidence(set_count: Size, results: [Result], one: Size, other: Size) -> List<Result> {
   if results.first_where(seen => seen.is_between(one, other)) is some(direct) { return [direct] }

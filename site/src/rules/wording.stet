@@ -2,6 +2,7 @@
 import ./album { Album }
 import ./dish { Dish }
 import ./genes { Reaction }
+import ./notebook { Result, Verdict }
 
 pub table Condition | caption: Str {
   bare              | "Bare straw"
@@ -47,4 +48,17 @@ pub fn describe(dish: Dish, album: Album) -> Text {
   }
 
   text
+}
+
+pub fn recount(seen: Result, album: Album) -> Text {
+  pair = "{album.spore_name(seen.one)} and {album.spore_name(seen.other)}"
+  "Day {seen.day}: {pair} {sight(seen.reaction)} ({meaning(seen.reaction)})."
+}
+
+pub table conclusion(verdict: Verdict) -> Str {
+  :open      => "might fruit"
+  :sure      => "differ at both A and B"
+  :same_a    => "have the same A"
+  :same_b    => "have the same B"
+  :same_both => "have the same A and B"
 }

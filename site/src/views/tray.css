@@ -29,3 +29,4 @@ h3 small { font-weight: 400; font-style: italic; color: var(--faded); }
 .spore[aria-pressed="true"] { background: #f3dfa6; box-shadow: inset 0 0 0 2px var(--ink); }
 .spore b { position: absolute; top: 0.1rem; left: 0.3rem; font-size: 0.8rem; }
 .spore small { width: min-content; font-size: 0.8rem; line-height: 1.05; text-align: center; color: var(--faded); }
+.verdict { position: absolute; top: 0.1rem; right: 0.1rem; display: flex; }

@@ -1,5 +1,6 @@
 import ../game
 import ./spore { Spore }
+import ./verdicts { VerdictMark }
 
 // Every spore, in its set of sisters, with the newest set first.
 pub view Tray() {
@@ -35,5 +36,8 @@ view SporeButton(spore: Size) {
     <Spore pigment={genome.pigment} drip={genome.drip}/>
     <b>"{game.album.spore_number(spore)}"</b>
     <small id="traits-{spore}">"{genome.pigment.name} {genome.drip.name}"</small>
+    if game.picked is some(picked) and picked != spore {
+      <span class="verdict"><VerdictMark verdict={game.notebook.verdict(picked, spore)}/></span>
+    }
   </button>
 }

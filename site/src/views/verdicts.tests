@@ -1,0 +1,43 @@
+import test_tabs { BrowserTab, css, wait }
+import ../helpers { cross, known_garden, open_garden, sow }
+
+with test_tabs
+
+fn listed(tab: BrowserTab, title: Str) -> List<Text> {
+  tab.texts(css("[aria-label='{title}'] button"))
+}
+
+test "a doomed pairing isn't ruled out until its colonies have touched" {
+  tab = open_garden(known_garden())
+  sow(tab, 1, ["Barn 4", "Hedge 4"])
+  tab.click("Mist dish 1")
+  wait(6s)
+  expect listed(tab, "Ruled out").is_empty() and tab.count(css(".mark")) == 0
+  wait(2s)
+  expect listed(tab, "Ruled out") == ["Barn 4"]
+  expect tab.count(css(".spore .mark")) == 1
+  expect tab.count(css("[aria-label='Barn 4'] .ruled-out")) == 1
+}
+
+test "the notebook reasons from results, and cites just those that it needs" {
+  var garden = known_garden()
+  cross(edit garden, "Barn 1", "Barn 2")
+  cross(edit garden, "Stable 3", "Hedge 4")
+  cross(edit garden, "Barn 3", "Hedge 3")
+  tab = open_garden(garden)
+  tab.click("Barn 4")
+  expect listed(tab, "Ruled out") == ["Barn 3", "Hedge 3"]
+  expect listed(tab, "Sure to fruit").is_empty()
+  expect tab.texts(css(".tally")) == ["9 pairings still open. Choose a name for the reason."]
+
+  tab.click("Why Hedge 3?")
+  expect tab.texts(css(".reason li")) == [
+    "Day 1: Barn 1 and Barn 2 thinned out (same A).",
+    "Day 2: Barn 3 and Hedge 3 mingled (same A and B).",
+    "So Barn 4 and Hedge 3 have the same A. Remember that four sisters split each gene two and two.",
+  ]
+
+  tab.click("Hedge 4")
+  expect listed(tab, "Sure to fruit") == ["Stable 3"] and tab.count(css(".reason")) == 0
+  expect tab.count(css("[aria-label='Stable 3'] .sure")) == 1
+}
