@@ -15,6 +15,7 @@
 
 html, main { background: var(--paper); color: var(--ink); }
 main { max-width: 78rem; margin: 0 auto; padding: 0 1rem 1.5rem; }
+dialog { background: var(--paper); }
 h2 { font-size: 1.15rem; }
 
 .masthead { display: flex; flex-wrap: wrap; align-items: center; gap: 0.25rem 2rem; padding: 0.6rem 0; }

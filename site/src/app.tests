@@ -44,7 +44,7 @@ test "a dish says what it needs, from bare straw to ink" {
   wait(3s)
   expect first_condition(tab) == "Dissolving into ink"
   wait(8s)
-  expect first_condition(tab) == "Nothing more will grow"
+  expect first_condition(tab) == "Its ink is in the album"
 }
 
 test "the clock can be paused and hurried" {

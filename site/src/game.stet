@@ -23,6 +23,9 @@ pub var pace = Pace.steady
 // The spore that's in the player's hand.
 pub var picked: Size? = none
 
+// The strains that arrived at dawn. The clock waits until the player has had a look at them.
+pub var newcomers: List<Size> = []
+
 // The garden changes with every tick, but these parts of it seldom do.
 pub live album = @garden.album
 pub live results = @garden.results
@@ -34,6 +37,7 @@ fn save() { @saved.set(@garden) }
 fn follow_other_tab() {
   @garden = @saved.found else return
   if @picked is some(spore) and spore >= @garden.album.spore_count() { @picked = none }
+  @newcomers.retain(strain => strain < @album.strains.size)
 }
 
 fn new_garden() -> Garden {
@@ -53,8 +57,10 @@ fn random_deal() -> Deal {
 
 fn random_split() -> Split { Split.all[Random.below(Split.all.size)] }
 
+live is_running = @pace != :paused and @newcomers.is_empty() and @garden.is_busy()
+
 task keep_time {
-  run while @pace != :paused and @garden.is_busy()
+  run while @is_running
 
   var last_frame = await Window.next_frame(), ticks_due = 0.0
   loop {
@@ -64,7 +70,7 @@ task keep_time {
     seconds = min(now - last_frame, 250.0) / 1000.0
     ticks_due += seconds * @pace.hours_per_second * F64(clock.ticks_per_hour)
     last_frame = now
-    while ticks_due >= 1.0 and @garden.is_busy() {
+    while ticks_due >= 1.0 and @is_running {
       tick()
       ticks_due -= 1.0
     }
@@ -72,8 +78,10 @@ task keep_time {
 }
 
 fn tick() {
-  results_before = @garden.results.size
+  (results_before, strains_before) = (@results.size, @album.strains.size)
   @garden.tick()
+  for strain in strains_before..@album.strains.size { @newcomers.push(strain) }
+
   is_on_the_hour = @garden.time % clock.ticks_per_hour == 0
   if is_on_the_hour or @garden.results.size > results_before or not @garden.is_busy() { save() }
 }
@@ -117,3 +125,10 @@ pub action clear(place: Size) {
   @garden.clear(place)
   save()
 }
+
+pub fn take_spores(strain: Size) {
+  @garden.take_spores(strain, random_deal())
+  save()
+}
+
+pub fn greet_morning() { @newcomers = [] }

@@ -78,6 +78,10 @@ pub fn Album.spore_number(self, spore: Size) -> Int {
   4 * earlier_sets + spore % 4 + 1
 }
 
+pub fn Album.spores_taken_from(self, strain: Size) -> Int {
+  4 * @sets.count(set => set.strain == strain)
+}
+
 pub fn Album.child_of(self, one: Size, other: Size) -> Size? {
   @strains.find_where(
     strain => strain.parents == some((one, other)) or strain.parents == some((other, one))

@@ -143,7 +143,7 @@ pub fn Dish.has_ink_coming(self) -> Bool {
 }
 
 pub fn Dish.has_caps_to_lose(self) -> Bool {
-  @meetings.any(meeting => meeting.cap is some(cap) and cap != :collected)
+  @meetings.any(meeting => meeting.cap is some(cap) and cap is not :collected)
 }
 
 pub fn Dish.tick(edit self, album: Album, time: Size) {

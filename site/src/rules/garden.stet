@@ -61,7 +61,9 @@ pub fn Garden.tick(edit self) {
         })
       }
 
-      if meeting.cap == some(:collected) { @album.enter(meeting.one, meeting.other, day) }
+      // This has to be a pattern. In a browser, Stet 56 finds a growing cap `==` to a collected
+      // one.
+      if meeting.cap is some(:collected) { @album.enter(meeting.one, meeting.other, day) }
     }
   }
 }

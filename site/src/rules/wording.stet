@@ -1,7 +1,8 @@
 // What the page says about dishes and results.
-import ./album { Album }
+import ./album { Album, Strain }
 import ./dish { Dish }
 import ./genes { Reaction }
+import ./inks { Ink, Pattern, Shade }
 import ./notebook { Result, Verdict }
 
 pub table Condition | caption: Str {
@@ -11,6 +12,7 @@ pub table Condition | caption: Str {
   growing           | "Damp and growing"
   ripe              | "Ripe, and waiting for night"
   melting           | "Dissolving into ink"
+  harvested         | "Its ink is in the album"
   spent             | "Nothing more will grow"
 }
 
@@ -22,7 +24,8 @@ pub fn condition(dish: Dish) -> Condition {
   }
 
   if dish.meetings.any(meeting => meeting.cap is some(:melting(_) | :ink)) { return :melting }
-  if dish.has_ink_coming() { :ripe } else { :spent }
+  if dish.has_ink_coming() { return :ripe }
+  if dish.meetings.any(meeting => meeting.cap is not none) { :harvested } else { :spent }
 }
 
 pub table sight(reaction: Reaction) -> Str {
@@ -61,4 +64,15 @@ pub table conclusion(verdict: Verdict) -> Str {
   :same_a    => "have the same A"
   :same_b    => "have the same B"
   :same_both => "have the same A and B"
+}
+
+pub fn recipe(ink: Ink) -> Text { "{shade_recipe(ink.shade)}, {pattern_recipe(ink.pattern)}" }
+
+pub fn shade_recipe(shade: Shade) -> Text { "{shade.first.name} + {shade.second.name}" }
+
+pub fn pattern_recipe(pattern: Pattern) -> Text { "{pattern.first.name} + {pattern.second.name}" }
+
+pub fn origin(strain: Strain, album: Album) -> Text {
+  (one, other) = strain.parents else return "Found growing wild"
+  "{album.spore_name(one)} × {album.spore_name(other)}, day {strain.day}"
 }

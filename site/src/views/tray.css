@@ -10,7 +10,10 @@ ul {
 }
 
 li { padding: 0.45rem 0.5rem; border: 1px solid var(--rule); border-radius: 8px; background: var(--sheet); }
-h3 { margin: 0 0.25rem 0.2rem; font-size: 1rem; }
+header { display: flex; align-items: center; justify-content: space-between; margin: 0 0 0.2rem 0.25rem; }
+.more { flex: none; width: auto; padding: 0 0.45rem; border: 1px solid var(--rule); border-radius: 1rem; font-size: 0.9rem; }
+.more:hover { background: #f3dfa6; }
+h3 { margin: 0; overflow: hidden; font-size: 1rem; white-space: nowrap; text-overflow: ellipsis; }
 h3 small { font-weight: 400; font-style: italic; color: var(--faded); }
 
 .sisters { display: grid; grid-template-columns: repeat(4, 1fr); gap: 2px; }

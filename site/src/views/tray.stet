@@ -13,10 +13,20 @@ pub view Tray() {
 }
 
 view Sisters(set: Size) {
-  strain = game.album.strains[game.album.sets[set].strain]
+  source = game.album.sets[set].strain
+  strain = game.album.strains[source]
 
   <li>
-    <h3>"{strain.name} " <small>{strain.ink().title()}</small></h3>
+    <header>
+      <h3>"{strain.name} " <small>{strain.ink().title()}</small></h3>
+      <button
+        class="plain more"
+        aria-label="Take 4 more from {strain.name}"
+        on.click={game.take_spores(source)}
+      >
+        "+4"
+      </button>
+    </header>
     <div class="sisters">
       for spore in 4 * set..4 * set + 4 { <SporeButton spore={spore}/> }
     </div>

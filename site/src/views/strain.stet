@@ -1,0 +1,46 @@
+import icons { Icon }
+import widgets/dialog
+import ../game
+import ../paint/portrait
+import ../rules/wording
+import ./picture { Picture }
+
+// One strain's portrait, with where it came from and a way to breed from it.
+pub view StrainCard(id: Size) {
+  strain = game.album.strains.get(id) else return
+  ink = strain.ink()
+  spores = game.album.spores_taken_from(id)
+
+  <article class="strain">
+    <Picture
+      width="750"
+      height="750"
+      aria-label="Portrait of {strain.name}"
+      subject={(id, ink)}
+      on.paint={portrait.paint(value, ink, id)}
+    />
+    <h3>{strain.name}</h3>
+    <p class="ink">{ink.title()}</p>
+    <p>{wording.recipe(ink)}</p>
+    <p>{wording.origin(strain, game.album)}</p>
+    <button aria-label="Take four spores from {strain.name}" on.click={game.take_spores(id)}>
+      <Icon name={icons.pipette}/>
+      "Take four spores"
+    </button>
+    <p aria-live="polite">
+      if spores == 0 { "None in the tray yet" } else { "{spores} in the tray" }
+    </p>
+  </article>
+}
+
+pub view Morning() {
+  <dialog.Dialog class="morning" aria-label="New ink" on.close={game.greet_morning()}>
+    <h2>
+      "Good morning. The night left {game.newcomers.size.with_noun("new strain", "new strains")}."
+    </h2>
+    <div class="newcomers">
+      for id in game.newcomers { <StrainCard id={id}/> }
+    </div>
+    <button class="primary" on.click={game.greet_morning()}>"Back to the bench"</button>
+  </dialog.Dialog>
+}

@@ -1,0 +1,43 @@
+import test_tabs { css, role, wait }
+import ../helpers { cross, first_condition, known_garden, open_garden, plant }
+
+with test_tabs
+
+test "a match leaves its ink overnight, and that ink gives the next four spores" {
+  set_time_limit(120s)
+  var garden = known_garden()
+  plant(edit garden, "Barn 4", "Stable 4")
+  tab = open_garden(garden)
+  tab.click("Fast")
+  wait(5s)
+  expect tab.count(css(".strain")) == 0
+  wait(1s)
+  expect tab.is_visible("Good morning. The night left 1 new strain.")
+  expect tab.texts(css(".strain p")) == [
+    "Verdigris Thistledown",
+    "woad + ochre, spatter + feather",
+    "Barn 4 × Stable 4, day 2",
+    "None in the tray yet",
+  ]
+
+  tab.click("Take four spores from Agatha")
+  expect tab.is_visible("4 in the tray")
+  tab.click("Back to the bench")
+  traits = tab.texts(css(".tray li:first-child .spore small"))
+  expect traits.size == 4 and tab.is_visible(role(:button, "Agatha 4"))
+  for word in ["woad", "ochre", "spatter", "feather"] {
+    expect traits.count(it => it.contains(word)) == 2
+  }
+}
+
+test "pairing the same two spores again makes no new strain" {
+  set_time_limit(120s)
+  var garden = known_garden()
+  cross(edit garden, "Barn 4", "Stable 4")
+  plant(edit garden, "Stable 4", "Barn 4")
+  tab = open_garden(garden)
+  tab.click("Fast")
+  wait(7s)
+  expect tab.count(css(".strain")) == 0
+  expect first_condition(tab) == "Its ink is in the album"
+}
