@@ -19,7 +19,9 @@ dialog { background: var(--paper); }
 h2 { font-size: 1.15rem; }
 
 .masthead { display: flex; flex-wrap: wrap; align-items: center; gap: 0.25rem 2rem; padding: 0.6rem 0; }
-.masthead h1 { font-size: 1.7rem; font-style: italic; font-weight: 500; }
+.masthead h1 { margin: 0; font-size: 1.7rem; font-style: italic; font-weight: 500; }
+.masthead [role="tablist"] { border: 0; box-shadow: none; }
+[role="tabpanel"] { margin: 0; padding: 0; }
 
 .desk { display: grid; grid-template-columns: minmax(0, 1fr) 23rem; gap: 1.25rem; margin-top: 0.75rem; align-items: start; }
 

@@ -1,16 +1,37 @@
 import widgets/dialog
+import widgets/tabs
 import widgets/toasts
-import ./game
+import ./game { Screen }
 import ./views/bench { Bench, Timekeeper }
+import ./views/family { FamilyTree }
 import ./views/strain { Morning }
 import ./views/tray { Tray }
 import ./views/verdicts { Verdicts }
 
 view Page() {
   <main class="light">
-    <header class="masthead"><h1>"Ink Cap Matchmaking"</h1><Timekeeper/></header>
-    <Bench/>
-    <div class="desk"><Tray/><Verdicts/></div>
+    <header class="masthead">
+      <h1>"Ink Cap Matchmaking"</h1>
+      <tabs.Tabs
+        id="screens"
+        aria-label="Screens"
+        items={Screen.all}
+        selected={game.screen}
+        on.select={game.turn_to(value)}
+      >
+        view label(screen) { {screen.label} }
+      </tabs.Tabs>
+      <Timekeeper/>
+    </header>
+    <tabs.Panel id="screens">
+      match game.screen {
+        :bench => {
+          <Bench/>
+          <div class="desk"><Tray/><Verdicts/></div>
+        }
+        :album => <div class="desk"><FamilyTree/></div>
+      }
+    </tabs.Panel>
     if not game.newcomers.is_empty() { <Morning/> }
     <dialog.ConfirmDialog/>
     <toasts.ToastList/>

@@ -8,6 +8,11 @@ import ./rules/genes { Deal, Split }
 import ./rules/geometry { Point }
 import ./rules/notebook { Notebook }
 
+pub table Screen | label: Str {
+  bench          | "Bench"
+  album          | "Album"
+}
+
 pub table Pace | label: Str | hours_per_second: F64 {
   paused       | "Pause"    | 0.0
   steady       | "Steady"   | 1.0
@@ -18,6 +23,7 @@ live saved = storage.slot("garden", Garden(), on.outside_change: follow_other_ta
 
 // The garden ticks too often to save every change, so the page works on this copy.
 pub var garden = @saved.found else new_garden()
+pub var screen = Screen.bench
 pub var pace = Pace.steady
 
 // The spore that's in the player's hand.
@@ -57,7 +63,9 @@ fn random_deal() -> Deal {
 
 fn random_split() -> Split { Split.all[Random.below(Split.all.size)] }
 
-live is_running = @pace != :paused and @newcomers.is_empty() and @garden.is_busy()
+// Time passes only while the bench is in view, so that no meeting goes unseen.
+live is_running =
+  @screen == :bench and @pace != :paused and @newcomers.is_empty() and @garden.is_busy()
 
 task keep_time {
   run while @is_running
@@ -85,6 +93,8 @@ fn tick() {
   is_on_the_hour = @garden.time % clock.ticks_per_hour == 0
   if is_on_the_hour or @garden.results.size > results_before or not @garden.is_busy() { save() }
 }
+
+pub fn turn_to(chosen: Screen) { @screen = chosen }
 
 pub fn set_pace(chosen: Pace) { @pace = chosen }
 
@@ -132,3 +142,10 @@ pub fn take_spores(strain: Size) {
 }
 
 pub fn greet_morning() { @newcomers = [] }
+
+// Returns why the name was refused, if it was.
+pub fn rename(strain: Size, name: Str) -> Text? {
+  objection = @garden.rename(strain, name)
+  save()
+  objection
+}

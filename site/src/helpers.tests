@@ -1,5 +1,5 @@
 import json
-import test_tabs { BrowserTab, css, open_blank_tab }
+import test_tabs { BrowserTab, TestColor, css, open_blank_tab }
 import ./rules/garden { Garden }
 import ./rules/genes { Deal }
 import ./rules/geometry { Point }
@@ -54,3 +54,9 @@ pub fn sow(tab: BrowserTab, dish: Int, spores: [Text]) {
 pub fn first_condition(tab: BrowserTab) -> Text { tab.texts(css(".condition"))[0] }
 
 pub fn clock_face(tab: BrowserTab) -> Text { tab.texts(css("time"))[0] }
+
+// Edges are blended and washes overlap, so a pixel is seldom exactly its ink's color.
+pub fn is_near(pixel: TestColor, hex: Int) -> Bool {
+  wanted = [(pixel.r, hex >> 16), (pixel.g, (hex >> 8) & 255), (pixel.b, hex & 255)]
+  wanted.all(((found, expected)) => (Int(found) - expected).abs() <= 16)
+}

@@ -88,6 +88,26 @@ pub fn Album.child_of(self, one: Size, other: Size) -> Size? {
   )
 }
 
+pub fn Album.last_generation(self) -> Int { @strains.map(strain => strain.generation).max() else 0 }
+
+pub fn Album.parent_strains(self, strain: Size) -> List<Size> {
+  (one, other) = @strains[strain].parents else return []
+  [@source_of(one), @source_of(other)]
+}
+
+// A strain and all of its ancestors. Parents come before their children, so one pass finds them.
+pub fn Album.descent_of(self, strain: Size) -> Set<Int> {
+  var line = Set<Int>()
+  line.add(strain)
+  for id in reverse 0..@strains.size {
+    if line.has(id) {
+      for parent in @parent_strains(id) { line.add(parent) }
+    }
+  }
+
+  line
+}
+
 pub fn Album.take_spores(edit self, strain: Size, deal: Deal) {
   @sets.push(SporeSet { strain, sisters: @strains[strain].couple.shed(deal) })
 }

@@ -19,6 +19,7 @@ test "a new strain has its parents' ink, and is a generation on from the younger
   album.enter(3, 11, 2)
   album.take_spores(3, deal)
   album.enter(0, 12, 3)
+  expect album.descent_of(4) == Set.of([0, 2, 3, 4])
   expect album.strains.map(strain => "{strain.name}, {strain.generation}, {strain.ink().title()}")
     == [
       "Barn, 0, Midnight Willow",
@@ -39,7 +40,7 @@ test "the same two spores are entered once" {
 test "a strain can keep its name, but can't take another's or have none" {
   var album = Album()
   expect album.rename(0, " BARN ") is none
-  expect album.rename(0, "hedge") == "There's already a hedge in the album."
+  expect album.rename(0, "hedge") == "There's already a strain called hedge."
   expect album.rename(0, "  ") == "A strain needs a name."
   expect album.strains[0].name == "BARN"
 }

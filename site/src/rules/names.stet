@@ -29,7 +29,7 @@ fn candidate(count: Int) -> Text {
 pub fn objection(name: Str, taken: [Text]) -> Text? {
   if name.is_empty() { return "A strain needs a name." }
   if name.char_count() > longest { return "A name can have up to {longest} letters." }
-  if is_among(name, taken) { return "There's already a {name} in the album." }
+  if is_among(name, taken) { return "There's already a strain called {name}." }
   none
 }
 
@@ -40,6 +40,6 @@ fn is_among(name: Str, taken: [Text]) -> Bool {
 
 expect first_free(["Barn", "AGATHA"]) == "Barnaby"
 expect first_free(given_names) == "Agatha (2)"
-expect objection("Éa", ["éa"]) == "There's already a Éa in the album."
+expect objection("Éa", ["éa"]) == "There's already a strain called Éa."
 expect objection("é".repeat(14), []) is none
 expect objection("é".repeat(15), []) == "A name can have up to 14 letters."

@@ -7,6 +7,8 @@ pub view Picture<T: Equal + Owned + Copy>(subject: T, on.paint: HTMLCanvasElemen
   task repaint {
     restart on @surface is none, subject
 
+    // A new size wipes the canvas, so that has to be drawn first.
+    await next_draw()
     if @surface is some(surface) { on.paint(surface) }
   }
 

@@ -1,0 +1,39 @@
+// Where each strain's card goes on the album's page. Each generation starts a new row.
+import ../rules/album { Album }
+import ../rules/geometry { Point }
+
+pub const page_width = 900.0
+pub const card_width = 150.0
+pub const card_height = 196.0
+
+const cards_per_row = 5
+const column_pitch = 170.0
+const row_pitch = 262.0
+const top_margin = 84.0
+
+// `places` has the middle of the top edge of each strain's card.
+pub data Layout { places: List<Point>, height: F64 }
+
+pub fn arrange(album: Album) -> Layout {
+  var places = List.filled(album.strains.size, Point {}), top = top_margin
+  strains = List.filled_by(album.strains.size, strain => Size(strain))
+  for generation in 0..=album.last_generation() {
+    // Fewer lines cross if children are in the same order as their parents.
+    members = strains
+      .filter(strain => album.strains[strain].generation == generation)
+      .sorted_by(
+        strain => album.parent_strains(strain).sum(parent => places[parent].x.to_int_clamped())
+      )
+    for row in members.chunks(cards_per_row) {
+      left = (page_width - F64(row.size - 1) * column_pitch) / 2.0
+      for column, strain in row {
+        places[strain] = Point(left + F64(column) * column_pitch, top)
+      }
+
+      top += row_pitch
+    }
+  }
+
+  // A page with only the wild strains keeps a row free, to show that more will come.
+  Layout { places, height: max(top, top_margin + 2.0 * row_pitch) - 30.0 }
+}

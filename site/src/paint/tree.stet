@@ -1,0 +1,98 @@
+// The album's page: every strain's portrait, joined to its parents by the pigments that they gave.
+import browser
+import ../rules/album { Album }
+import ../rules/geometry { Point }
+import ./brush { Pen }
+import ./color { Color }
+import ./layout { Layout, card_height, card_width, page_width }
+import ./portrait
+
+// Canvas pixels for each unit. A long album gets fewer, since browsers refuse a very large canvas.
+pub fn sharpness(page: Layout) -> F64 { min(2.0, 8000.0 / page.height) }
+
+// If a strain is `traced`, the lines that aren't part of its descent fade.
+pub fn paint(canvas: HTMLCanvasElement, album: Album, page: Layout, traced: Size?) {
+  pen = brush.start(canvas, page_width) else return
+  pen.fill_style = "#f7efdb"
+  pen.fill_rect(0, 0, page_width, page.height + 1.0)
+  write(pen, "The Family Album", Point(page_width / 2.0, 42.0), "italic 30px", "#221d24")
+  if album.last_generation() == 0 {
+    write(
+      pen,
+      "The strains that you raise will be drawn here, each in its own ink.",
+      Point(page_width / 2.0, 420.0),
+      "italic 20px",
+      "#675a46",
+    )
+  }
+
+  descent = traced.map(strain => album.descent_of(strain))
+  for id, strain in album.strains {
+    (one, other) = strain.parents else continue
+    pen.global_alpha = if descent?.has(id) else true { 0.85 } else { 0.1 }
+    for (spore, side) in [(one, -4.0), (other, 4.0)] {
+      (from, to) = (page.places[album.source_of(spore)], page.places[id])
+      pigment = color.of_pigment(album.genome(spore).pigment)
+      draw_line(pen, Point(from.x + side, from.y + card_height), Point(to.x + side, to.y), pigment)
+    }
+  }
+
+  pen.global_alpha = 1
+  for id, place in page.places { draw_card(pen, album, id, place) }
+}
+
+// The line swells in the middle, as it would from a nib.
+fn draw_line(pen: Pen, from: Point, to: Point, ink: Color) {
+  middle = (from.y + to.y) / 2.0
+  swell = if from.x < to.x { 1.8 } else { -1.8 }
+  pen.fill_style = ink.css()
+  pen.begin_path()
+  pen.move_to(from.x - 0.6, from.y - 2.0)
+  pen.bezier_curve_to(
+    from.x - 1.5,
+    middle + 12.0 + swell,
+    to.x - 1.5,
+    middle - 12.0 + swell,
+    to.x - 0.6,
+    to.y,
+  )
+  pen.line_to(to.x + 0.6, to.y)
+  pen.bezier_curve_to(
+    to.x + 1.5,
+    middle - 12.0 - swell,
+    from.x + 1.5,
+    middle + 12.0 - swell,
+    from.x + 0.6,
+    from.y - 2.0,
+  )
+  pen.fill()
+  brush.oval(pen, Point(to.x, to.y - 3.0), 3.2, 4.2)
+}
+
+fn draw_card(pen: Pen, album: Album, id: Size, place: Point) {
+  ink = album.strains[id].ink()
+  pen.save()
+  pen.translate(place.x, place.y)
+  pen.rotate((F64(id) * 2.4 + 1.0).sin() * 0.018)
+  pen.fill_style = "rgb(59 40 24 / 0.16)"
+  pen.fill_rect(-card_width / 2.0 - 0.7, -0.7, card_width + 2.5, card_height + 3.0)
+  pen.fill_style = portrait.paper.css()
+  pen.fill_rect(-card_width / 2.0, 0, card_width, card_height)
+  portrait.draw(pen, ink, id)
+  write(
+    pen,
+    album.strains[id].name,
+    Point(0.0, 163.0),
+    "italic 20px",
+    color.of_shade(ink.shade).css(),
+    room: card_width - 8.0,
+  )
+  write(pen, ink.title(), Point(0.0, 183.0), "13px", "#675a46", room: card_width - 8.0)
+  pen.restore()
+}
+
+fn write(pen: Pen, text: Str, at: Point, font: Str, style: Str, room: F64 = page_width) {
+  pen.font = "{font} {brush.serif}"
+  pen.fill_style = style
+  pen.fill_text(text, at.x, at.y, room)
+}

@@ -1,0 +1,79 @@
+// The album's screen.
+import browser
+import extra/zoomable { Zoomable }
+import widgets/dialog
+import widgets/toasts
+import ../game
+import ../paint/layout { card_height, card_width, page_width }
+import ../paint/tree
+import ./picture { Picture }
+import ./strain { StrainCard }
+
+pub view FamilyTree() {
+  var traced: Size? = none
+  var opened: Size? = none
+  live page = layout.arrange(game.album)
+
+  <Zoomable class="tree" label="Family album">
+    <div class="page">
+      <Picture
+        id="family"
+        width={(page_width * tree.sharpness(@page)).to_int_clamped()}
+        height={(@page.height * tree.sharpness(@page)).to_int_clamped()}
+        aria-label="A family tree of {game.album.strains.size} strains"
+        subject={(game.album, @traced)}
+        on.paint={tree.paint(value, game.album, @page, @traced)}
+      />
+      // A clear button lies over each card.
+      for id, strain in game.album.strains key id {
+        <button
+          class="plain"
+          aria-label="{strain.name}, {strain.ink().title()}"
+          style.left="{100.0 * (@page.places[id].x - card_width / 2.0) / page_width}%"
+          style.top="{100.0 * @page.places[id].y / @page.height}%"
+          style.width="{100.0 * card_width / page_width}%"
+          style.height="{100.0 * card_height / @page.height}%"
+          on.pointerenter={@traced = id}
+          on.pointerleave={@traced = none}
+          on.focus={@traced = id}
+          on.blur={@traced = none}
+          on.click={@opened = id}
+        ></button>
+      }
+    </div>
+  </Zoomable>
+  if @opened is some(id) and id < game.album.strains.size {
+    <Closeup id={id} on.close={@opened = none}/>
+  }
+}
+
+view Closeup(id: Size, on.close) {
+  var name = game.album.strains[id].name
+  var objection: Text? = none
+
+  <dialog.Dialog class="closeup" aria-label="Strain" on.close={on.close()}>
+    <StrainCard id={id}/>
+    <form on.submit={@objection = game.rename(id, @name)}>
+      <input aria-label="Name" value={edit @name}/>
+      <button>"Rename"</button>
+      <button type="button" class="primary" autofocus on.click={on.close()}>"Close"</button>
+    </form>
+    if @objection is some(objection) { <p role="alert" class="danger">{objection}</p> }
+  </dialog.Dialog>
+}
+
+// This paints a canvas of its own, so that no lines are faded in the file.
+pub action save_picture() {
+  skip if running
+
+  page = layout.arrange(game.album)
+  canvas = document.create_element("canvas")
+  canvas.width = page_width * tree.sharpness(page)
+  canvas.height = page.height * tree.sharpness(page)
+  tree.paint(canvas, game.album, page, none)
+  if await canvas.blob("image/png") is some(picture) {
+    Files.download(File([picture], "ink-cap-album.png"))
+  } else {
+    toasts.show("This browser couldn't make the picture.", kind: :error)
+  }
+}

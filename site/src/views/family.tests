@@ -1,0 +1,58 @@
+import test_tabs { BrowserTab, css, role, wait }
+import ../helpers { clock_face, cross, is_near, known_garden, open_garden, sow }
+
+with test_tabs
+
+fn open_album() -> BrowserTab {
+  var garden = known_garden()
+  cross(edit garden, "Barn 4", "Stable 4")
+  tab = open_garden(garden)
+  tab.click("Album")
+  tab
+}
+
+fn shows(tab: BrowserTab, x: F64, y: F64, hex: Int) -> Bool {
+  scale = tab.bounding_box(css("#family")).width / page_width
+  is_near(tab.color_at(css("#family"), x * scale, y * scale), hex)
+}
+
+test "each strain is drawn in its ink, with a line from each parent in the pigment it gave" {
+  tab = open_album()
+  expect tab.is_visible(role(:button, "Agatha, Verdigris Thistledown"))
+  expect shows(tab, 290.0, 148.0, 0x1b2750) and shows(tab, 460.0, 148.0, 0x561a22)
+  expect shows(tab, 460.0, 410.0, 0x17806a)
+
+  // Woad comes from Barn on the left, ochre from Stable on the right, and nothing from Hedge.
+  expect shows(tab, 361.0, 313.0, 0x3f6dc7)
+  expect shows(tab, 539.0, 313.0, 0xd5a72b)
+  expect shows(tab, 446.0, 300.0, 0xf7efdb) and shows(tab, 454.0, 300.0, 0xf7efdb)
+}
+
+test "a renamed strain's spores take its name, and a bad name changes nothing" {
+  tab = open_album()
+  tab.click("Barn, Midnight Willow")
+  tab.type("Name", "agatha")
+  tab.click("Rename")
+  expect tab.texts(css(".closeup .danger")) == ["There's already a strain called agatha."]
+  expect tab.texts(css(".strain h3")) == ["Barn"]
+  tab.type("Name", " Hayloft ")
+  tab.click("Rename")
+  expect tab.count(css(".closeup .danger")) == 0
+  tab.type("Name", "Half typed")
+  tab.click("Close")
+
+  tab.click("Agatha, Verdigris Thistledown")
+  expect tab.value("Name") == "Agatha" and tab.is_visible("Hayloft 4 × Stable 4, day 2")
+  tab.reload()
+  expect tab.is_visible(role(:button, "Hayloft 1"))
+}
+
+test "nothing happens on the bench while the player is looking elsewhere" {
+  tab = open_garden(known_garden())
+  sow(tab, 1, ["Barn 4", "Hedge 4"])
+  tab.click("Mist dish 1")
+  tab.click("Album")
+  wait(20s)
+  tab.click("Bench")
+  expect clock_face(tab) == "Day 1, 08:00"
+}
