@@ -3,7 +3,8 @@ import widgets/tabs
 import widgets/toasts
 import ./game { Screen }
 import ./views/bench { Bench, Timekeeper }
-import ./views/family { FamilyTree }
+import ./views/family { AlbumScreen }
+import ./views/post { NextLetter }
 import ./views/strain { Morning }
 import ./views/tray { Tray }
 import ./views/verdicts { Verdicts }
@@ -27,9 +28,12 @@ view Page() {
       match game.screen {
         :bench => {
           <Bench/>
-          <div class="desk"><Tray/><Verdicts/></div>
+          <div class="desk">
+            <Tray/>
+            <aside class="stack"><NextLetter/><Verdicts/></aside>
+          </div>
         }
-        :album => <div class="desk"><FamilyTree/></div>
+        :album => <AlbumScreen/>
       }
     </tabs.Panel>
     if not game.newcomers.is_empty() { <Morning/> }

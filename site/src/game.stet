@@ -149,3 +149,15 @@ pub fn rename(strain: Size, name: Str) -> Text? {
   save()
   objection
 }
+
+pub action start_over() {
+  skip if running
+
+  detail = "The album, the notebook and the dishes will all be emptied."
+  if await dialog.confirm("Start over?", detail, accept: "Throw it all out", is_destructive: true) {
+    @garden = new_garden()
+    @picked = none
+    @screen = :bench
+    save()
+  }
+}

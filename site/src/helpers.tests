@@ -1,7 +1,8 @@
 import json
+import random
 import test_tabs { BrowserTab, TestColor, css, open_blank_tab }
 import ./rules/garden { Garden }
-import ./rules/genes { Deal }
+import ./rules/genes { Deal, Drip, Pigment, Split }
 import ./rules/geometry { Point }
 
 // A garden whose spores are known:
@@ -59,4 +60,56 @@ pub fn clock_face(tab: BrowserTab) -> Text { tab.texts(css("time"))[0] }
 pub fn is_near(pixel: TestColor, hex: Int) -> Bool {
   wanted = [(pixel.r, hex >> 16), (pixel.g, (hex >> 8) & 255), (pixel.b, hex & 255)]
   wanted.all(((found, expected)) => (Int(found) - expected).abs() <= 16)
+}
+
+// Plays until every letter is answered. Unlike a player, it looks at the mating genes.
+pub fn finished_garden(seed: Int) -> Garden {
+  var garden = known_garden(), rng = random.new(seed)
+  plan: List<(Looks, Looks)> = [
+    ((:woad, :feather), (:ochre, :spatter)),
+    ((:madder, :beads), (:madder, :beads)),
+    ((:woad, :feather), (:madder, :beads)),
+    ((:soot, :runs), (:soot, :runs)),
+    ((:woad, :spatter), (:woad, :spatter)),
+    ((:ochre, :feather), (:ochre, :feather)),
+    ((:ochre, :feather), (:madder, :runs)),
+  ]
+  for (one, other) in plan { breed(edit garden, one, other, edit rng) }
+  garden
+}
+
+type Looks = (Pigment, Drip)
+
+fn breed(edit garden: Garden, first: Looks, second: Looks, edit rng: random.Rng) {
+  loop {
+    (one, other) =
+      (find_spore(edit garden, first, edit rng), find_spore(edit garden, second, edit rng))
+    will_fruit = genes.can_fruit(garden.album.genome(one), garden.album.genome(other))
+    cross(edit garden, garden.album.spore_name(one), garden.album.spore_name(other))
+    if will_fruit { return }
+  }
+}
+
+// Takes spores from the latest strain that could give these looks, until one has them.
+fn find_spore(edit garden: Garden, looks: Looks, edit rng: random.Rng) -> Size {
+  (pigment, drip) = looks
+  source = garden.album.strains.find_last_where(strain => {
+    parents = [strain.couple.first, strain.couple.second]
+    parents.any(it => it.pigment == pigment) and parents.any(it => it.drip == drip)
+  }) else panic("no strain has those genes")
+
+  loop {
+    splits = List.filled_by(4, _ => Split.all[rng.below(6)])
+    garden.take_spores(source, Deal {
+      mating_a: splits[0],
+      mating_b: splits[1],
+      pigment: splits[2],
+      drip: splits[3],
+    })
+
+    for spore in garden.album.spore_count() - 4..garden.album.spore_count() {
+      genome = garden.album.genome(spore)
+      if (genome.pigment, genome.drip) == looks { return spore }
+    }
+  }
 }

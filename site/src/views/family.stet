@@ -1,5 +1,6 @@
 // The album's screen.
 import browser
+import icons { Icon }
 import extra/zoomable { Zoomable }
 import widgets/dialog
 import widgets/toasts
@@ -7,9 +8,27 @@ import ../game
 import ../paint/layout { card_height, card_width, page_width }
 import ../paint/tree
 import ./picture { Picture }
+import ./post { Letters, Shelf }
 import ./strain { StrainCard }
 
-pub view FamilyTree() {
+pub view AlbumScreen() {
+  <div class="desk">
+    <FamilyTree/>
+    <aside class="stack">
+      <p class="muted">"Choose a portrait to rename its strain, or to take spores from its ink."</p>
+      <Shelf/>
+      <Letters/>
+      <div class="row">
+        <button class="primary" on.click={save_picture()}>
+          <Icon name={icons.download}/>"Save as a picture"
+        </button>
+        <button class="ghost" on.click={game.start_over()}>"Start over"</button>
+      </div>
+    </aside>
+  </div>
+}
+
+view FamilyTree() {
   var traced: Size? = none
   var opened: Size? = none
   live page = layout.arrange(game.album)
@@ -63,7 +82,7 @@ view Closeup(id: Size, on.close) {
 }
 
 // This paints a canvas of its own, so that no lines are faded in the file.
-pub action save_picture() {
+action save_picture() {
   skip if running
 
   page = layout.arrange(game.album)

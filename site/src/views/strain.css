@@ -3,6 +3,7 @@
 .strain h3 { margin: 0.2rem 0 0; font-size: 1.5rem; font-style: italic; font-weight: 500; overflow-wrap: anywhere; }
 .strain p { margin: 0; font-size: 0.85rem; color: var(--faded); }
 .strain .ink { font-size: 1.05rem; color: var(--ink); }
+.strain .thanks { font-weight: 700; color: #26633a; }
 .strain button { margin: 0.5rem 0 0.2rem; }
 
 .morning { width: fit-content; max-width: min(53rem, 100vw - 1.5rem); text-align: center; }

@@ -2,6 +2,7 @@ import icons { Icon }
 import widgets/dialog
 import ../game
 import ../paint/portrait
+import ../rules/letters
 import ../rules/wording
 import ./picture { Picture }
 
@@ -23,6 +24,9 @@ pub view StrainCard(id: Size) {
     <p class="ink">{ink.title()}</p>
     <p>{wording.recipe(ink)}</p>
     <p>{wording.origin(strain, game.album)}</p>
+    for letter in letters.all.filter(letter => letter.answer(game.album) == id) {
+      <p class="thanks"><Icon name={icons.mail_check}/>" {letter.sender} is delighted"</p>
+    }
     <button aria-label="Take four spores from {strain.name}" on.click={game.take_spores(id)}>
       <Icon name={icons.pipette}/>
       "Take four spores"

@@ -17,6 +17,8 @@ test "a match leaves its ink overnight, and that ink gives the next four spores"
     "Verdigris Thistledown",
     "woad + ochre, spatter + feather",
     "Barn 4 × Stable 4, day 2",
+    "Aunt Maud is delighted",
+    "The postmistress is delighted",
     "None in the tray yet",
   ]
 

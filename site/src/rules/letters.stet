@@ -1,0 +1,98 @@
+// Neighbors write to ask for inks. A letter is answered as soon as the album has what it asks for.
+import ./album { Album }
+import ./inks { Ink, Pattern, Shade }
+import ./wording
+
+pub type Wish =
+  | generation(Int)
+  | shade(Shade)
+  | pattern(Pattern)
+  | ink(Shade, Pattern)
+  | every_shade
+
+pub data Letter { key sender: Text, words: Text, wish: Wish }
+
+pub const all: List<Letter> = [
+  Letter {
+    sender: "Aunt Maud",
+    words: "Ink from a mushroom? Raise some yourself and I'll believe it.",
+    wish: :generation(1),
+  },
+  Letter {
+    sender: "The postmistress",
+    words: "All my complaints deserve to be written in green.",
+    wish: :shade(:verdigris),
+  },
+  Letter {
+    sender: "The jeweler",
+    words: "Have you anything that drips like a necklace?",
+    wish: :pattern(:pearls),
+  },
+  Letter {
+    sender: "The schoolmaster",
+    words: "Forty essays to mark, and not a drop of red left.",
+    wish: :shade(:crimson),
+  },
+  Letter {
+    sender: "The herald",
+    words: "I only use ink that knows its great-grandparents.",
+    wish: :generation(3),
+  },
+  Letter {
+    sender: "The jam maker",
+    words: "My labels should look like plums, and like spring.",
+    wish: :ink(:damson, :catkins),
+  },
+  Letter {
+    sender: "The astronomer",
+    words: "For my atlas I need a clear blue, full of stars.",
+    wish: :ink(:cobalt, :starburst),
+  },
+  Letter {
+    sender: "The bride",
+    words: "The invitations must be gold, and as fine as my veil.",
+    wish: :ink(:gold, :lace),
+  },
+  Letter {
+    sender: "The museum",
+    words: "We have cleared a shelf with room for ten bottles.",
+    wish: :every_shade,
+  },
+]
+
+pub fn Wish.describe(self) -> Text {
+  match self {
+    :generation(1) => "Any strain of your own"
+    :generation(count) => "A strain {count} generations from the wild"
+    :shade(shade) => "{shade.title} ({wording.shade_recipe(shade)})"
+    :pattern(pattern) => "{pattern.title} ({wording.pattern_recipe(pattern)})"
+    :ink(shade, pattern) => {
+      ink = Ink { shade, pattern }
+      "{ink.title()} ({wording.recipe(ink)})"
+    }
+    :every_shade => "All ten shades"
+  }
+}
+
+// The strain whose arrival answered the letter.
+pub fn Letter.answer(self, album: Album) -> Size? {
+  match @wish {
+    :generation(count) => album.strains.find_where(strain => strain.generation >= count)
+    :shade(shade) => first_of(shade, album)
+    :pattern(pattern) => album.strains.find_where(strain => strain.ink().pattern == pattern)
+    :ink(shade, pattern) =>
+      album.strains.find_where(strain => strain.ink() == Ink { shade, pattern })
+    :every_shade => {
+      firsts = Shade.all.filter_map(shade => first_of(shade, album))
+      if firsts.size == Shade.all.size { firsts.max() } else { none }
+    }
+  }
+}
+
+pub fn first_of(shade: Shade, album: Album) -> Size? {
+  album.strains.find_where(strain => strain.ink().shade == shade)
+}
+
+pub fn unanswered(album: Album) -> List<Letter> {
+  all.filter(letter => letter.answer(album) is none)
+}

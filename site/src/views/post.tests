@@ -1,0 +1,40 @@
+import test_tabs { css, wait }
+import ../helpers { cross, finished_garden, is_near, known_garden, open_garden }
+
+with test_tabs
+
+test "the letters and the shelf follow the album" {
+  var garden = known_garden()
+  cross(edit garden, "Barn 1", "Barn 4")
+  cross(edit garden, "Barn 4", "Stable 4")
+  tab = open_garden(garden)
+  expect tab.texts(css(".letter b")) == ["Pearls (beads + beads)"]
+  tab.click("Album")
+  expect tab.texts(css("aside h2")) == ["Ink shelf 4 of 10 shades", "Letters 2 of 9 answered"]
+  expect tab.texts(css(".answered small"))
+    == ["Aunt Maud has a bottle of Agatha.", "The postmistress has a bottle of Barnaby."]
+  expect is_near(tab.color_at(css(".shelf li:last-child canvas"), 26.0, 38.0), 0x17806a)
+  expect tab.color_at(css(".shelf li:first-child canvas"), 26.0, 38.0).a == 0
+}
+
+test "a finished album can be saved as a picture, and then started over" {
+  set_time_limit(120s)
+  tab = open_garden(finished_garden(1))
+  expect tab.is_visible("Every letter is answered.")
+  tab.click("Agatha 1")
+  tab.click("Album")
+  tab.click("Save as a picture")
+
+  // Encoding takes real time, however much passes on the page's clock.
+  while tab.downloads().is_empty() { wait(1ms) }
+  expect tab.downloads().map(file => file.name) == ["ink-cap-album.png"]
+
+  tab.click("Start over")
+  tab.click("Cancel")
+  expect tab.is_visible("9 of 9 answered") and tab.is_visible("10 of 10 shades")
+  tab.click("Start over")
+  tab.click("Throw it all out")
+  expect tab.count(css(".spore")) == 12 and tab.count(css(".spore[aria-pressed=true]")) == 0
+  tab.reload()
+  expect tab.texts(css(".letter b")) == ["Any strain of your own"]
+}
