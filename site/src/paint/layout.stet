@@ -37,3 +37,23 @@ pub fn arrange(album: Album) -> Layout {
   // A page with only the wild strains keeps a row free, to show that more will come.
   Layout { places, height: max(top, top_margin + 2.0 * row_pitch) - 30.0 }
 }
+
+// The way from the foot of a parent's card to the head of its child's. In each row between them it
+// goes through a gap, since a line that went behind a card would seem to belong to it.
+pub fn Layout.route(self, parent: Size, child: Size) -> List<Point> {
+  (from, to) = (@places[parent], @places[child])
+  var points: List<Point> = [Point(from.x, from.y + card_height)]
+  var top = from.y + row_pitch
+  while top < to.y {
+    straight = from.x + (to.x - from.x) * (top - from.y) / (to.y - from.y)
+    row = @places.filter(place => place.y == top)
+    gaps = row.map(place => place.x - column_pitch / 2.0)
+      + row.map(place => place.x + column_pitch / 2.0)
+    gap = gaps.min_by(x => (x - straight).abs().to_int_clamped()) else panic("no row is empty")
+    points.extend([Point(gap, top), Point(gap, top + card_height)])
+    top += row_pitch
+  }
+
+  points.push(to)
+  points
+}

@@ -16,4 +16,8 @@ test "a crowded generation wraps, and the next one starts below it" {
   expect places[..3] == ["280 84", "450 84", "620 84"]
   expect places[3..9] == ["790 346", "110 346", "280 346", "450 608", "620 346", "450 346"]
   expect places[9] == "450 870"
+
+  // Barn's line to its youngest child goes between the cards of both rows above that.
+  route = arrange(garden.album).route(0, 9).map(at => "{at.x} {at.y}")
+  expect route == ["280 280", "365 346", "365 542", "365 608", "365 804", "450 870"]
 }

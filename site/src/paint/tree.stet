@@ -31,9 +31,8 @@ pub fn paint(canvas: HTMLCanvasElement, album: Album, page: Layout, traced: Size
     (one, other) = strain.parents else continue
     pen.global_alpha = if descent?.has(id) else true { 0.85 } else { 0.1 }
     for (spore, side) in [(one, -4.0), (other, 4.0)] {
-      (from, to) = (page.places[album.source_of(spore)], page.places[id])
-      pigment = color.of_pigment(album.genome(spore).pigment)
-      draw_line(pen, Point(from.x + side, from.y + card_height), Point(to.x + side, to.y), pigment)
+      route = page.route(album.source_of(spore), id).map(at => Point(at.x + side, at.y))
+      draw_line(pen, route, color.of_pigment(album.genome(spore).pigment))
     }
   }
 
@@ -41,11 +40,17 @@ pub fn paint(canvas: HTMLCanvasElement, album: Album, page: Layout, traced: Size
   for id, place in page.places { draw_card(pen, album, id, place) }
 }
 
-// The line swells in the middle, as it would from a nib.
-fn draw_line(pen: Pen, from: Point, to: Point, ink: Color) {
+fn draw_line(pen: Pen, route: [Point], ink: Color) {
+  pen.fill_style = ink.css()
+  for step in 1..route.size { draw_stroke(pen, route[step - 1], route[step]) }
+  end = route[route.size - 1]
+  brush.oval(pen, Point(end.x, end.y - 3.0), 3.2, 4.2)
+}
+
+// A stroke swells in the middle, as it would from a nib.
+fn draw_stroke(pen: Pen, from: Point, to: Point) {
   middle = (from.y + to.y) / 2.0
   swell = if from.x < to.x { 1.8 } else { -1.8 }
-  pen.fill_style = ink.css()
   pen.begin_path()
   pen.move_to(from.x - 0.6, from.y - 2.0)
   pen.bezier_curve_to(
@@ -66,7 +71,6 @@ fn draw_line(pen: Pen, from: Point, to: Point, ink: Color) {
     from.y - 2.0,
   )
   pen.fill()
-  brush.oval(pen, Point(to.x, to.y - 3.0), 3.2, 4.2)
 }
 
 fn draw_card(pen: Pen, album: Album, id: Size, place: Point) {
