@@ -5,6 +5,7 @@ import ./game { Screen }
 import ./views/bench { Bench, Timekeeper }
 import ./views/family { AlbumScreen }
 import ./views/post { NextLetter }
+import ./views/results { Results }
 import ./views/strain { Morning }
 import ./views/tray { Tray }
 import ./views/verdicts { Verdicts }
@@ -34,6 +35,7 @@ view Page() {
           </div>
         }
         :album => <AlbumScreen/>
+        :results => <Results/>
       }
     </tabs.Panel>
     if not game.newcomers.is_empty() { <Morning/> }

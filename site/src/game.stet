@@ -11,6 +11,7 @@ import ./rules/notebook { Notebook }
 pub table Screen | label: Str {
   bench          | "Bench"
   album          | "Album"
+  results        | "Results"
 }
 
 pub table Pace | label: Str | hours_per_second: F64 {
