@@ -27,5 +27,7 @@ h2 { font-size: 1.15rem; }
 
 @media (max-width: 50rem) {
   main { padding-inline: 0.6rem; }
+  .masthead { justify-content: space-between; column-gap: 0.5rem; }
+  .masthead h1 { font-size: 1.2rem; }
   .desk { grid-template-columns: minmax(0, 1fr); }
 }

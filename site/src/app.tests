@@ -59,3 +59,13 @@ test "the clock can be paused and hurried" {
   wait(1200ms)
   expect clock_face(tab) == "Day 1, 12:00"
 }
+
+test "every screen fits a phone" {
+  set_time_limit(120s)
+  tab = helpers.open_garden(helpers.finished_garden(1))
+  tab.resize(360, 740)
+  for screen in ["Bench", "Album", "Results"] {
+    tab.click(screen)
+    expect not tab.overflows_horizontally(css("html"))
+  }
+}

@@ -99,7 +99,7 @@ fn paint_base(pen: Pen) {
 
 // Dry straw looks dusty, and damp straw has drops on it that shrink as it dries.
 fn paint_damp(pen: Pen, dampness: F64) {
-  pen.fill_style = "rgb(222 196 140 / {0.2 * (1.0 - min(dampness * 4.0, 1.0))})"
+  pen.fill_style = "rgb(222 196 140 / {0.14 * (1.0 - min(dampness * 4.0, 1.0))})"
   brush.oval(pen, center, radius, radius * squash)
   for count in 0..70 {
     at = spread_evenly(count, 70)

@@ -3,6 +3,7 @@ import browser
 import math { pi }
 import ../rules/geometry { Point }
 import ./brush { Pen }
+import ./caps
 import ./color { Color }
 
 const width = 1200.0
@@ -29,8 +30,9 @@ pub fn paint(canvas: HTMLCanvasElement, hour: F64) {
   paint_stars(pen, dark)
   paint_orb(pen, (hour - 4.0) / 17.0, Color(0xfff0b8))
   paint_orb(pen, (hour - 19.5).floor_mod(24.0) / 10.0, Color(0xe6ebf7))
-  paint_hill(pen, 72.0, 0.0, Color(0xa3b793).toward(night, dark * 0.8))
-  paint_hill(pen, 90.0, 2.2, Color(0x6f8c5c).toward(night, dark * 0.86))
+  paint_hill(pen, 83.0, 0.0, Color(0xa3b793).toward(night, dark * 0.8))
+  paint_hill(pen, 95.0, 2.2, Color(0x6f8c5c).toward(night, dark * 0.86))
+  paint_wild_caps(pen)
   paint_frame(pen, Color(0x43301e).toward(night, dark * 0.6))
 }
 
@@ -48,7 +50,7 @@ fn paint_stars(pen: Pen, dark: F64) {
 // The sun or the moon, which crosses the window as `progress` goes from 0 to 1.
 fn paint_orb(pen: Pen, progress: F64, light: Color) {
   if not 0.0 < progress < 1.0 { return }
-  at = Point(width * (0.1 + 0.8 * progress), 100.0 - 76.0 * (progress * pi).sin().sqrt())
+  at = Point(width * (0.1 + 0.8 * progress), 106.0 - 50.0 * (progress * pi).sin().sqrt())
   glow = pen.create_radial_gradient(at.x, at.y, 8, at.x, at.y, 60)
   glow.add_color_stop(0, light.css(0.5))
   glow.add_color_stop(1, light.css(0.0))
@@ -77,6 +79,13 @@ fn paint_hill(pen: Pen, level: F64, shift: F64, grass: Color) {
       brush.dot(pen, point, 5.0 + F64(step * 5 % 7))
     }
   }
+}
+
+// The three wild strains grow just outside.
+fn paint_wild_caps(pen: Pen) {
+  caps.paint(pen, Point(64.0, 112.0), :melting(62), color.of_shade(:midnight))
+  caps.paint(pen, Point(132.0, 126.0), :ripe, color.of_shade(:sepia))
+  caps.paint(pen, Point(1130.0, 114.0), :melting(40), color.of_shade(:oxblood))
 }
 
 fn paint_frame(pen: Pen, wood: Color) {

@@ -72,7 +72,7 @@ fn strew(pen: Pen, edit rng: Rng) {
   brush.dot(pen, Point {}, radius)
   for count in 0..stalks {
     straw = Color(0x33220f)
-      .toward(Color(0xb58d45), F64(count) / F64(stalks) * between(edit rng, 0.3, 1.0))
+      .toward(Color(0xcfa552), F64(count) / F64(stalks) * between(edit rng, 0.3, 1.0))
     from = near(edit rng, Point {}, radius + 10.0)
     to = from.moved(rng.float() * tau, between(edit rng, 10.0, 34.0))
     width = between(edit rng, 1.0, 2.6)

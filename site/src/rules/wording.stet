@@ -13,7 +13,7 @@ pub table Condition | caption: Str {
   ripe              | "Ripe, and waiting for night"
   melting           | "Dissolving into ink"
   harvested         | "Its ink is in the album"
-  spent             | "Nothing more will grow"
+  spent             | "No match in this dish"
 }
 
 pub fn condition(dish: Dish) -> Condition {

@@ -12,14 +12,29 @@
 .nightfall { position: absolute; inset: 0; background: #0d123090; }
 .window { position: absolute; width: 100%; height: 6.75rem; object-fit: cover; object-position: bottom; }
 
+.guide {
+  position: absolute;
+  inset: 0.7rem 0.75rem auto;
+  width: fit-content;
+  margin: 0 auto;
+  padding: 0.35rem 1.1rem;
+  border-radius: 1.2rem;
+  font-size: 1.05rem;
+  line-height: 1.25;
+  text-align: center;
+  color: var(--ink);
+  background: #fbf6e9ee;
+  box-shadow: 0 1px 4px #0004;
+}
+
 .timekeeper { display: flex; align-items: center; gap: 0.75rem; margin-left: auto; font-variant-numeric: tabular-nums; }
 
 .dishes {
   position: relative;
   display: grid;
-  grid-template-columns: repeat(3, minmax(17.5rem, 1fr));
-  gap: 0 1.5rem;
-  padding: 2.75rem 1.5rem 0.75rem;
+  grid-template-columns: repeat(3, minmax(18.5rem, 1fr));
+  gap: 0 1.5vw;
+  padding: 3rem 1.5vw 0.75rem;
   overflow-x: auto;
   scroll-snap-type: x mandatory;
 }

@@ -6,6 +6,7 @@ import ../paint/threads { Mat }
 import ../rules/clock
 import ../rules/dish { damp_ticks }
 import ../rules/garden { dish_count }
+import ../rules/guide
 import ../rules/wording
 import ./picture { Picture }
 
@@ -22,6 +23,13 @@ pub view Bench() {
       subject={@hour}
       on.paint={sky.paint(value, @hour)}
     />
+    <p class="guide" role="status">
+      if game.pace == :paused {
+        "The clock is paused."
+      } else {
+        {guide.advice(game.garden, game.picked)}
+      }
+    </p>
     <div class="dishes">
       for place in 0..dish_count { <Place place={place}/> }
     </div>

@@ -1,8 +1,12 @@
+.search { display: flex; align-items: center; gap: 0.4rem; }
+.search h2 { margin: 0 auto 0 0; }
+.search select { width: auto; min-height: 0; height: 1.9rem; padding-block: 0; font-size: 0.9rem; background-color: var(--sheet); }
+
 ul {
   display: grid;
   grid-template-columns: repeat(auto-fill, minmax(15rem, 1fr));
   gap: 0.6rem;
-  max-height: 19rem;
+  max-height: max(14.5rem, 100dvh - 36rem);
   overflow-y: auto;
   margin: 0.4rem 0 0;
   padding: 0;
@@ -32,4 +36,6 @@ h3 small { font-weight: 400; font-style: italic; color: var(--faded); }
 .spore[aria-pressed="true"] { background: #f3dfa6; box-shadow: inset 0 0 0 2px var(--ink); }
 .spore b { position: absolute; top: 0.1rem; left: 0.3rem; font-size: 0.8rem; }
 .spore small { width: min-content; font-size: 0.8rem; line-height: 1.05; text-align: center; color: var(--faded); }
-.verdict { position: absolute; top: 0.1rem; right: 0.1rem; display: flex; }
+.verdict { position: absolute; top: 1.35rem; left: calc(50% + 0.3rem); display: flex; border-radius: 50%; box-shadow: 0 0 0 2px var(--sheet); }
+.verdict:empty { display: none; }
+.unwanted { opacity: 0.35; }

@@ -1,18 +1,54 @@
 import ../game
+import ../rules/genes { Drip, Genome, Pigment }
 import ./spore { Spore }
 import ./verdicts { VerdictMark }
 
+// The looks that the player is searching for.
+data Wanted { pigment: Pigment? = none, drip: Drip? = none }
+
+fn Wanted.matches(self, genome: Genome) -> Bool {
+  (@pigment is none or @pigment == genome.pigment) and (@drip is none or @drip == genome.drip)
+}
+
 // Every spore, in its set of sisters, with the newest set first.
 pub view Tray() {
-  <section class="tray" aria-label="Spore tray">
-    <h2>"Spore tray"</h2>
-    <ul>
-      for set in reverse 0..game.album.sets.size { <Sisters set={set}/> }
+  var wanted = Wanted {}
+  live shown = List
+    .filled_by(game.album.sets.size, set => Size(set))
+    .filter(set => game.album.sets[set].sisters.any(sister => @wanted.matches(sister)))
+
+  // Neither a search nor the list's scrolling should hide a new set, so both start afresh.
+  task show_new_set {
+    restart on game.album.sets.size
+
+    @wanted = Wanted {}
+  }
+
+  <section class="tray" aria-label="Spore tray" tabindex="-1">
+    <div class="search">
+      <h2>"Spore tray"</h2>
+      <select aria-label="Pigment" value={edit @wanted.pigment}>
+        <option value="">"any pigment"</option>
+        for pigment in Pigment.all { <option value={pigment.name}>{pigment.name}</option> }
+      </select>
+      <select aria-label="Drip" value={edit @wanted.drip}>
+        <option value="">"any drip"</option>
+        for drip in Drip.all { <option value={drip.name}>{drip.name}</option> }
+      </select>
+    </div>
+    <ul key={game.album.sets.size}>
+      for set in @shown.reversed() { <Sisters set={set} wanted={@wanted}/> }
     </ul>
+    if @shown.is_empty() {
+      <p>
+        "No spore has those looks yet. Take some from a strain that has both. "
+        <button class="link" on.click={@wanted = Wanted {}}>"Show them all"</button>
+      </p>
+    }
   </section>
 }
 
-view Sisters(set: Size) {
+view Sisters(set: Size, wanted: Wanted) {
   source = game.album.sets[set].strain
   strain = game.album.strains[source]
 
@@ -28,16 +64,17 @@ view Sisters(set: Size) {
       </button>
     </header>
     <div class="sisters">
-      for spore in 4 * set..4 * set + 4 { <SporeButton spore={spore}/> }
+      for spore in 4 * set..4 * set + 4 { <SporeButton spore={spore} wanted={wanted}/> }
     </div>
   </li>
 }
 
-view SporeButton(spore: Size) {
+view SporeButton(spore: Size, wanted: Wanted) {
   genome = game.album.genome(spore)
 
   <button
     class="plain spore"
+    class.unwanted={not wanted.matches(genome)}
     aria-label={game.album.spore_name(spore)}
     aria-describedby="traits-{spore}"
     aria-pressed={game.picked == spore}

@@ -1,0 +1,46 @@
+// One sentence that says what to do next.
+import ./garden { Garden }
+import ./wording
+
+pub fn advice(garden: Garden, picked: Size?) -> Text {
+  conditions = garden.dishes.map(wording.condition)
+  if conditions.find(:lonely) is some(place) {
+    sown = garden.dishes[place].colonies[0].spore
+    if picked is some(spore) and spore != sown {
+      return "Sow {garden.album.spore_name(spore)} near {garden.album.spore_name(sown)}, in dish {place + 1}."
+    }
+
+    return "Now pick a partner for {garden.album.spore_name(sown)} from the tray."
+  }
+
+  if conditions.find(:thirsty) is some(place) {
+    return "Mist dish {place + 1}. Nothing grows on dry straw."
+  }
+
+  if conditions.has(:growing) {
+    return "Watch where the threads meet. A golden seam is a match."
+  }
+
+  if conditions.has(:melting) {
+    return "The caps are turning to ink. It will be ready at dawn."
+  }
+
+  if conditions.has(:ripe) { return "A match! The caps will dissolve after dark." }
+  if not garden.dishes.any(dish => dish.has_room()) {
+    return "Clear a dish to make room for another pair."
+  }
+
+  if picked is some(spore) and not is_on_the_bench(garden, spore) {
+    return "Choose a place on the straw for {garden.album.spore_name(spore)}."
+  }
+
+  if conditions.has(:spent) and not conditions.has(:harvested) {
+    return "They only touched, and the notebook knows why. Try another pair."
+  }
+
+  "Pick a spore from the tray below, and find it a partner."
+}
+
+fn is_on_the_bench(garden: Garden, spore: Size) -> Bool {
+  garden.dishes.any(dish => dish.colonies.any(colony => colony.spore == spore))
+}

@@ -1,0 +1,33 @@
+import ../helpers { known_garden, plant }
+import ./geometry { Point }
+
+test "the guide leads from the first spore to the first ink" {
+  var garden = known_garden()
+  expect advice(garden, none) == "Pick a spore from the tray below, and find it a partner."
+  expect advice(garden, 0) == "Choose a place on the straw for Barn 1."
+  garden.sow(1, 0, Point(-20.0, 0.0))
+  expect advice(garden, 0) == "Now pick a partner for Barn 1 from the tray."
+  expect advice(garden, 7) == "Sow Hedge 4 near Barn 1, in dish 2."
+  garden.sow(1, 7, Point(20.0, 0.0))
+  expect advice(garden, 7) == "Mist dish 2. Nothing grows on dry straw."
+
+  garden.mist(1)
+  var said = List<Text>()
+  while garden.is_busy() {
+    if not said.has(advice(garden, 7)) { said.push(advice(garden, 7)) }
+    garden.tick()
+  }
+
+  expect said == [
+    "Watch where the threads meet. A golden seam is a match.",
+    "A match! The caps will dissolve after dark.",
+    "The caps are turning to ink. It will be ready at dawn.",
+  ]
+}
+
+test "after a failed pairing, the guide suggests another" {
+  var garden = known_garden()
+  plant(edit garden, "Barn 1", "Barn 2")
+  while garden.is_busy() { garden.tick() }
+  expect advice(garden, 1) == "They only touched, and the notebook knows why. Try another pair."
+}
