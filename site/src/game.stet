@@ -65,8 +65,11 @@ fn random_deal() -> Deal {
 fn random_split() -> Split { Split.all[Random.below(Split.all.size)] }
 
 // Time passes only while the bench is in view, so that no meeting goes unseen.
-live is_running =
-  @screen == :bench and @pace != :paused and @newcomers.is_empty() and @garden.is_busy()
+live is_running = @screen == :bench
+  and not clear.running
+  and @pace != :paused
+  and @newcomers.is_empty()
+  and @garden.is_busy()
 
 task keep_time {
   run while @is_running

@@ -1,0 +1,84 @@
+import test_tabs { BrowserTab, TestColor, css, wait }
+import ../helpers { clock_face, first_condition, is_near, known_garden, open_garden, plant }
+
+with test_tabs
+
+// The middle of the straw is at 112, 118 in a picture that's 224 wide.
+fn scale(tab: BrowserTab) -> F64 { tab.bounding_box(css("#dish-1")).width / 224.0 }
+
+fn pixel(tab: BrowserTab, x: F64, y: F64) -> TestColor {
+  tab.color_at(css("#dish-1"), x * scale(tab), y * scale(tab))
+}
+
+fn click_at(tab: BrowserTab, x: F64, y: F64) {
+  tab.point_at(css("#dish-1"), x * scale(tab), y * scale(tab))
+  tab.pointer_down()
+  tab.pointer_up()
+}
+
+test "a spore appears under the pointer in its pigment, and not outside the glass" {
+  tab = open_garden(known_garden())
+  tab.click("Hedge 4")
+  click_at(tab, 112.0, 40.0)
+  expect tab.is_visible("Sow the spore on the straw.") and first_condition(tab) == "Bare straw"
+  click_at(tab, 60.0, 150.0)
+  expect is_near(pixel(tab, 60.0, 150.0), 0xc21d3a)
+}
+
+test "a match raises a cap, which leaves a puddle of its ink" {
+  set_time_limit(120s)
+  var planted = known_garden()
+  plant(edit planted, "Barn 4", "Stable 4")
+  tab = open_garden(planted)
+  tab.click("Fast")
+
+  // The tawny crown of the tallest cap will be here.
+  expect not is_near(pixel(tab, 112.0, 52.0), 0xc1945a)
+  wait(2500ms)
+  expect is_near(pixel(tab, 112.0, 52.0), 0xc1945a)
+  expect not is_near(pixel(tab, 130.0, 123.0), 0x17806a)
+  wait(2500ms)
+  expect is_near(pixel(tab, 130.0, 123.0), 0x17806a)
+}
+
+test "colonies that share gene B are drawn with a wall, until the dish is cleared" {
+  set_time_limit(120s)
+  var planted = known_garden()
+  plant(edit planted, "Hedge 4", "Stable 4")
+  tab = open_garden(planted)
+  dusty_wall = 0x36271a
+  seam = [92.0, 96.0, 100.0, 104.0, 134.0, 138.0, 142.0]
+  straw = seam.map(y => pixel(tab, 112.0, y))
+  tab.click("Fast")
+  wait(3s)
+  expect first_condition(tab) == "No match in this dish"
+  expect seam.count(y => is_near(pixel(tab, 112.0, y), dusty_wall)) >= 4
+  expect straw.count(it => is_near(it, dusty_wall)) < 4
+
+  tab.click("Clear dish 1")
+  tab.click("Pause")
+  helpers.sow(tab, 1, ["Barn 1"])
+  tab.click("Mist dish 1")
+  expect seam[..4].map(y => pixel(tab, 112.0, y)) == straw[..4]
+}
+
+test "the clock waits while the player decides whether to clear a dish" {
+  set_time_limit(120s)
+  var planted = known_garden()
+  plant(edit planted, "Barn 4", "Stable 4")
+  tab = open_garden(planted)
+  wait(4500ms)
+  tab.click("Clear dish 1")
+  wait(5s)
+  tab.click("Cancel")
+  expect clock_face(tab) == "Day 1, 12:00"
+  wait(1s)
+  expect clock_face(tab) == "Day 1, 13:00"
+}
+
+test "random clicks break nothing" {
+  set_time_limit(120s)
+  var planted = known_garden()
+  plant(edit planted, "Barn 4", "Stable 4")
+  open_garden(planted).run_random_steps(60)
+}
