@@ -10,34 +10,49 @@ import ./portrait
 // Canvas pixels for each unit. A long album gets fewer, since browsers refuse a very large canvas.
 pub fn sharpness(page: Layout) -> F64 { min(2.0, 8000.0 / page.height) }
 
-// If a strain is `traced`, the lines that aren't part of its descent fade.
-pub fn paint(canvas: HTMLCanvasElement, album: Album, page: Layout, traced: Size?) {
+const page_color = Color(0xf7efdb)
+
+pub fn paint_whole(canvas: HTMLCanvasElement, album: Album, page: Layout) {
   pen = brush.start(canvas, page_width) else return
-  pen.fill_style = "#f7efdb"
+  draw_page(pen, album, page, none)
+  for id, place in page.places { draw_card(pen, album, id, place) }
+}
+
+// On the screen, the cards have a canvas of their own, so that tracing a strain's descent doesn't
+// paint every portrait again.
+pub fn paint_cards(canvas: HTMLCanvasElement, album: Album, page: Layout) {
+  pen = brush.start(canvas, page_width) else return
+  for id, place in page.places { draw_card(pen, album, id, place) }
+}
+
+pub fn paint_lines(canvas: HTMLCanvasElement, album: Album, page: Layout, traced: Size?) {
+  pen = brush.start(canvas, page_width) else return
+  draw_page(pen, album, page, traced)
+}
+
+// If a strain is `traced`, the lines that aren't part of its descent fade.
+fn draw_page(pen: Pen, album: Album, page: Layout, traced: Size?) {
+  pen.fill_style = page_color.css()
   pen.fill_rect(0, 0, page_width, page.height + 1.0)
   write(pen, "The Family Album", Point(page_width / 2.0, 42.0), "italic 30px", "#221d24")
   if album.last_generation() == 0 {
-    write(
-      pen,
-      "The strains that you raise will be drawn here, each in its own ink.",
-      Point(page_width / 2.0, 420.0),
-      "italic 20px",
-      "#675a46",
-    )
+    promise = "The strains that you raise will be drawn here, each in its own ink."
+    write(pen, promise, Point(page_width / 2.0, 420.0), "italic 20px", "#675a46")
   }
 
-  descent = traced.map(strain => album.descent_of(strain))
-  for id, strain in album.strains {
-    (one, other) = strain.parents else continue
-    pen.global_alpha = if descent?.has(id) else true { 0.85 } else { 0.1 }
-    for (spore, side) in [(one, -4.0), (other, 4.0)] {
-      route = page.route(album.source_of(spore), id).map(at => Point(at.x + side, at.y))
-      draw_line(pen, route, color.of_pigment(album.genome(spore).pigment))
-    }
+  fade = if traced is none { 0.15 } else { 0.88 }
+  for id in 0..album.strains.size { draw_parentage(pen, album, page, id, fade) }
+  if traced is some(strain) {
+    for id in album.descent_of(strain) { draw_parentage(pen, album, page, id, 0.0) }
   }
+}
 
-  pen.global_alpha = 1
-  for id, place in page.places { draw_card(pen, album, id, place) }
+fn draw_parentage(pen: Pen, album: Album, page: Layout, id: Size, fade: F64) {
+  (one, other) = album.strains[id].parents else return
+  for (spore, side) in [(one, -4.0), (other, 4.0)] {
+    route = page.route(album.source_of(spore), id).map(at => Point(at.x + side, at.y))
+    draw_line(pen, route, color.of_pigment(album.genome(spore).pigment).toward(page_color, fade))
+  }
 }
 
 fn draw_line(pen: Pen, route: [Point], ink: Color) {

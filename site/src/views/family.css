@@ -1,6 +1,7 @@
 .tree { border: 1px solid var(--rule); border-radius: 4px 12px 12px 4px; box-shadow: 3px 3px 0 var(--rule); }
 .page { position: relative; width: 100%; }
 .page :global(canvas) { display: block; width: 100%; height: auto; }
+.cards { position: absolute; inset: 0; }
 .page button { position: absolute; min-height: 0; border-radius: 2px; }
 
 .closeup { width: 25rem; }

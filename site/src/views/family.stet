@@ -32,16 +32,27 @@ view FamilyTree() {
   var traced: Size? = none
   var opened: Size? = none
   live page = layout.arrange(game.album)
+  live width = (page_width * tree.sharpness(@page)).to_int_clamped()
+  live height = (@page.height * tree.sharpness(@page)).to_int_clamped()
 
   <Zoomable class="tree" label="Family album">
     <div class="page">
       <Picture
-        id="family"
-        width={(page_width * tree.sharpness(@page)).to_int_clamped()}
-        height={(@page.height * tree.sharpness(@page)).to_int_clamped()}
-        aria-label="A family tree of {game.album.strains.size} strains"
+        id="lines"
+        width={@width}
+        height={@height}
+        aria-label="Lines of descent"
         subject={(game.album, @traced)}
-        on.paint={tree.paint(value, game.album, @page, @traced)}
+        on.paint={tree.paint_lines(value, game.album, @page, @traced)}
+      />
+      <Picture
+        id="cards"
+        class="cards"
+        width={@width}
+        height={@height}
+        aria-label="Portraits of {game.album.strains.size} strains"
+        subject={game.album.strains}
+        on.paint={tree.paint_cards(value, game.album, @page)}
       />
       // A clear button lies over each card.
       for id, strain in game.album.strains key id {
@@ -81,7 +92,6 @@ view Closeup(id: Size, on.close) {
   </dialog.Dialog>
 }
 
-// This paints a canvas of its own, so that no lines are faded in the file.
 action save_picture() {
   skip if running
 
@@ -89,7 +99,7 @@ action save_picture() {
   canvas = document.create_element("canvas")
   canvas.width = page_width * tree.sharpness(page)
   canvas.height = page.height * tree.sharpness(page)
-  tree.paint(canvas, game.album, page, none)
+  tree.paint_whole(canvas, game.album, page)
   if await canvas.blob("image/png") is some(picture) {
     Files.download(File([picture], "ink-cap-album.png"))
   } else {

@@ -12,8 +12,9 @@ fn open_album() -> BrowserTab {
 }
 
 fn shows(tab: BrowserTab, x: F64, y: F64, hex: Int) -> Bool {
-  scale = tab.bounding_box(css("#family")).width / page_width
-  is_near(tab.color_at(css("#family"), x * scale, y * scale), hex)
+  scale = tab.bounding_box(css("#cards")).width / page_width
+  card = tab.color_at(css("#cards"), x * scale, y * scale)
+  is_near(if card.a > 0 { card } else { tab.color_at(css("#lines"), x * scale, y * scale) }, hex)
 }
 
 test "each strain is drawn in its ink, with a line from each parent in the pigment it gave" {
@@ -26,6 +27,11 @@ test "each strain is drawn in its ink, with a line from each parent in the pigme
   expect shows(tab, 361.0, 313.0, 0x3f6dc7)
   expect shows(tab, 539.0, 313.0, 0xd5a72b)
   expect shows(tab, 446.0, 300.0, 0xf7efdb) and shows(tab, 454.0, 300.0, 0xf7efdb)
+
+  tab.hover("Hedge, Oxblood Drizzle")
+  expect shows(tab, 361.0, 313.0, 0xddddd8)
+  tab.hover("Agatha, Verdigris Thistledown")
+  expect shows(tab, 361.0, 313.0, 0x1f56c4)
 }
 
 test "a renamed strain's spores take its name, and a bad name changes nothing" {

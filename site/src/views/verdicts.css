@@ -20,5 +20,6 @@ p { margin: 0.3rem 0 0; color: var(--faded); }
 .ruled-out { background: #8a3020; }
 .sure { background: #2f7440; }
 
-.reason { margin: 0.3rem 0; padding: 0.4rem 0.6rem; list-style: none; border-radius: 6px; background: #f3dfa680; }
+.reason li + li { margin-top: 0.25rem; }
+.reason { max-height: 14rem; overflow-y: auto; line-height: 1.25; margin: 0.3rem 0; padding: 0.4rem 0.6rem; list-style: none; border-radius: 6px; background: #f3dfa680; }
 .reason small { display: block; font-style: italic; color: var(--faded); }
