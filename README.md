@@ -36,7 +36,7 @@ and where colonies meet, and how a cap ripens and reaches the album, are only te
 **Each set of four sister spores carries exactly two copies of each parent's version of every gene.**
 Proved for every set in the album, and for all four genes. If both parents have the same version,
 all four sisters have it. It's also proved that every spore can fruit with one of its sisters. That
-the deals are random is neither proved nor tested.
+the genes get mixed is only tested.
 
 **The notebook rules out a pairing only from results the player has seen.** Its reasoning is given
 the results and the number of sets, and never a genome. Proved:
@@ -53,7 +53,7 @@ scrolled out of view.
 
 The proofs say nothing of calls that panic. Everything else is only tested: inks, names, letters,
 saving, the controls, and what's written and drawn, for which the tests read back text and sample
-pixels. The sky, the drip patterns and most of the threads were checked only by eye.
+pixels. The sky, the shapes of the drips and most of the threads were checked only by eye.
 
 ## Stet's parts
 

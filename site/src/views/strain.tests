@@ -43,3 +43,26 @@ test "pairing the same two spores again makes no new strain" {
   expect tab.count(css(".strain")) == 0
   expect first_condition(tab) == "Its ink is in the album"
 }
+
+// Where there's ink along a line below the rim, in the portrait of these two spores' first child.
+fn drips_of(one: Str, other: Str, ink: Str) -> List<Bool> {
+  var garden = known_garden()
+  cross(edit garden, one, other)
+  tab = open_garden(garden)
+  tab.click("Album")
+  tab.click("Agatha, {ink}")
+  inked = List.filled_by(
+    50,
+    step => tab.color_at(css(".strain canvas"), 40.0 + 5.0 * F64(step), 200.0).a > 0,
+  )
+  tab.close()
+  inked
+}
+
+test "a portrait shows both parents' drips" {
+  set_time_limit(120s)
+  willow = drips_of("Barn 1", "Barn 4", "Midnight Willow")
+  expect drips_of("Hedge 1", "Barn 4", "Midnight Willow") == willow
+  expect drips_of("Barn 1", "Hedge 4", "Oxblood Drizzle") != willow
+  expect drips_of("Stable 4", "Barn 4", "Verdigris Thistledown") != willow
+}

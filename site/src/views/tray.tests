@@ -23,3 +23,15 @@ test "new spores show first in the tray, even if it was narrowed" {
   expect tab.texts(css(".tray li:first-child b")) == ["5", "6", "7", "8"]
   expect tab.count(css(".spore")) == 16
 }
+
+test "more spores from one strain mix its genes in every way, and are kept after a reload" {
+  tab = open_garden(known_garden())
+  tab.click("Album")
+  tab.click("Barn, Midnight Willow")
+  for _ in 0..6 { tab.click("Take four spores from Barn") }
+  tab.reload()
+  looks = tab.texts(css(".spore small"))
+  expect looks.size == 36
+  expect Set.of(looks[..24])
+    == Set<Text>.of(["soot runs", "soot feather", "woad runs", "woad feather"])
+}

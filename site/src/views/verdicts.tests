@@ -41,3 +41,22 @@ test "the notebook reasons from results, and cites just those that it needs" {
   expect listed(tab, "Sure to fruit") == ["Stable 3"] and tab.count(css(".reason")) == 0
   expect tab.count(css("[aria-label='Stable 3'] .sure")) == 1
 }
+
+test "a conclusion names the right genes" {
+  set_time_limit(120s)
+  var garden = known_garden()
+  cross(edit garden, "Barn 1", "Hedge 1")
+  cross(edit garden, "Hedge 1", "Stable 1")
+  cross(edit garden, "Hedge 1", "Stable 3")
+  cross(edit garden, "Hedge 1", "Stable 4")
+  tab = open_garden(garden)
+  tab.click("Barn 1")
+  for (other, conclusion) in [
+    ("Stable 1", "have the same A and B"),
+    ("Stable 3", "have the same B"),
+    ("Stable 4", "differ at both A and B"),
+  ] {
+    tab.click("Why {other}?")
+    expect tab.has_text(css(".reason"), "So Barn 1 and {other} {conclusion}.")
+  }
+}
