@@ -2,6 +2,7 @@ import widgets/dialog
 import widgets/tabs
 import widgets/toasts
 import ./game { Screen }
+import ./rules/garden
 import ./views/bench { Bench, Timekeeper }
 import ./views/family { AlbumScreen }
 import ./views/post { NextLetter }
@@ -9,6 +10,9 @@ import ./views/results { Results }
 import ./views/strain { Morning }
 import ./views/tray { Tray }
 import ./views/verdicts { Verdicts }
+
+// Only the clock moves the garden on, so nothing gets round its rule that the bench is in view.
+claim never uses garden.Garden.tick except [game.tick]
 
 view Page() {
   <main class="light">

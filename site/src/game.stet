@@ -90,6 +90,9 @@ task keep_time {
 }
 
 fn tick() {
+  // The bench is the open screen, and no dialog covers it.
+  proved require @screen == :bench and @newcomers.is_empty() and not clear.running
+
   (results_before, strains_before) = (@results.size, @album.strains.size)
   @garden.tick()
   for strain in strains_before..@album.strains.size { @newcomers.push(strain) }

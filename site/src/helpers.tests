@@ -19,15 +19,16 @@ pub fn known_garden() -> Garden {
 
 pub const known_deal = Deal { mating_a: :front, mating_b: :even, pigment: :front, drip: :front }
 
-// Sows two spores in the first dish, so close that one misting would raise their cap in its middle.
-pub fn plant(edit garden: Garden, one: Str, other: Str) {
+// Sows two spores in a dish, so close that one misting would raise their cap in its middle. They
+// meet after three hours and twenty minutes.
+pub fn plant(edit garden: Garden, one: Str, other: Str, place: Size = 0) {
   spores = List.filled_by(garden.album.spore_count(), spore => garden.album.spore_name(spore))
   for (name, x) in [(one, -20.0), (other, 20.0)] {
     spore = spores.find_where(it => it == name) else panic("there's no such spore")
-    garden.sow(0, spore, Point(x, 0.0))
+    garden.sow(place, spore, Point(x, 0.0))
   }
 
-  garden.mist(0)
+  garden.mist(place)
 }
 
 // Sees a pairing through to its end, and clears the dish.
