@@ -14,6 +14,9 @@ import ./views/verdicts { Verdicts }
 // Only the clock moves the garden on, so nothing gets round its rule that the bench is in view.
 claim never uses garden.Garden.tick except [game.tick]
 
+// Every set of spores is dealt at random.
+claim never uses garden.Garden.take_spores except [game.deal_spores]
+
 view Page() {
   <main class="light">
     <header class="masthead">

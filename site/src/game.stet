@@ -49,11 +49,22 @@ fn follow_other_tab() {
 
 fn new_garden() -> Garden {
   var fresh = Garden()
-  for strain in 0..fresh.album.strains.size { fresh.take_spores(strain, random_deal()) }
+  for strain in 0..fresh.album.strains.size { deal_spores(edit fresh, strain) }
   fresh
 }
 
+fn deal_spores(edit tended: Garden, strain: Size) {
+  claim before Garden.take_spores(_, _, deal) { last random_deal returned deal }
+
+  tended.take_spores(strain, random_deal())
+}
+
 fn random_deal() -> Deal {
+  // Each gene's split is a draw of its own, from all six.
+  claim random_split.calls.size == 4
+  claim random_split.calls.map(call => call.result)
+    == [some(result.mating_a), some(result.mating_b), some(result.pigment), some(result.drip)]
+
   Deal {
     mating_a: random_split(),
     mating_b: random_split(),
@@ -62,7 +73,11 @@ fn random_deal() -> Deal {
   }
 }
 
-fn random_split() -> Split { Split.all[Random.below(Split.all.size)] }
+fn random_split() -> Split {
+  claim Random.below.calls.size == 1 and Random.below(6) returned Int(result)
+
+  Split.all[Random.below(Split.all.size)]
+}
 
 // Time passes only while the bench is in view, so that no meeting goes unseen.
 live is_running = @screen == :bench
@@ -144,7 +159,7 @@ pub action clear(place: Size) {
 }
 
 pub fn take_spores(strain: Size) {
-  @garden.take_spores(strain, random_deal())
+  deal_spores(edit @garden, strain)
   save()
 }
 

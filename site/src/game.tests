@@ -1,6 +1,7 @@
 import json
 import test_tabs { BrowserTab, css, open_tab, wait }
 import ./helpers { clock_face, first_condition, known_garden, open_garden, plant }
+import ./rules/genes { Gene }
 
 with test_tabs
 
@@ -117,4 +118,37 @@ test "the bench doesn't catch up on the time that its tab was hidden" {
   expect not is_pair_ruled_out(tab)
   wait(1500ms)
   expect is_pair_ruled_out(tab)
+}
+
+// The two sisters that have the first parent's version of a gene, in each of the garden's sets.
+fn splits_of(planted: Garden, gene: Gene) -> List<List<Int>> {
+  planted.album.sets.map(set => {
+    first = planted.album.strains[set.strain].couple.first
+    [0, 1, 2, 3].filter(place => set.sisters[place].version(gene) == first.version(gene))
+  })
+}
+
+test "no gene's split says anything about another's" {
+  var planted = Garden()
+  for _ in 0..3600 { deal_spores(edit planted, 0) }
+  for index, gene in Gene.all {
+    for earlier in Gene.all[..index] {
+      (ours, theirs) = (splits_of(planted, gene), splits_of(planted, earlier))
+      var tally = Map<(List<Int>, List<Int>), Int>()
+      for set, split in ours { tally.get_or_insert((split, theirs[set]), 0) += 1 }
+
+      // Each of the 36 ways should come up about 100 times, give or take 10.
+      expect tally.size == 36 and tally.all((_, times) => 50 <= times <= 150)
+    }
+  }
+}
+
+test "a new garden's three sets are dealt separately" {
+  gardens = List.filled_by(600, _ => new_garden())
+  for gene in Gene.all {
+    splits = gardens.map(fresh => splits_of(fresh, gene))
+    for (one, other) in [(0, 1), (0, 2), (1, 2)] {
+      expect Set.of(splits.map(sets => (sets[one], sets[other]))).size == 36
+    }
+  }
 }

@@ -97,12 +97,32 @@ pub table Split | one: Int | other: Int {
   back          | 2        | 3
 }
 
+spec fn Split.pick<T: Copy>(self, place: Int, first: T, second: T) -> T {
+  if place == @one or place == @other { first } else { second }
+}
+
+// No split is listed twice, so a fair draw favors no pair of sisters.
+claim every split: Split {
+  0 <= split.one < split.other < 4
+    and Split.all.count(it => it.one == split.one and it.other == split.other) == 1
+}
+
 // The luck of one set of sisters. Each gene is split by itself, so a spore's looks say nothing
 // about its mating genes.
 pub data Deal { mating_a: Split, mating_b: Split, pigment: Split, drip: Split }
 
 pub fn Couple.shed(self, deal: Deal) -> Sisters {
   claim @is_shared_by(result)
+
+  // Each gene goes by its own split, and by nothing else.
+  claim every place in 0..4 {
+    result[place] == Genome {
+      mating_a: deal.mating_a.pick(place, @first.mating_a, @second.mating_a),
+      mating_b: deal.mating_b.pick(place, @first.mating_b, @second.mating_b),
+      pigment: deal.pigment.pick(place, @first.pigment, @second.pigment),
+      drip: deal.drip.pick(place, @first.drip, @second.drip),
+    }
+  }
 
   [@spore(deal, 0), @spore(deal, 1), @spore(deal, 2), @spore(deal, 3)]
 }
