@@ -32,6 +32,8 @@ pub type Album { pub readonly strains: List<Strain>, pub readonly sets: List<Spo
         and strain.couple.second == @sets[other / 4].sisters[other % 4]
     }
   }
+  // A spore never changes, so a result stays true of it.
+  claim every method except [take_spores] { @sets == old @sets }
 
 pub Strain is Json
 pub SporeSet is Json
@@ -109,6 +111,8 @@ pub fn Album.descent_of(self, strain: Size) -> Set<Int> {
 }
 
 pub fn Album.take_spores(edit self, strain: Size, deal: Deal) {
+  claim @sets == old @sets + [SporeSet { strain, sisters: @strains[strain].couple.shed(deal) }]
+
   @sets.push(SporeSet { strain, sisters: @strains[strain].couple.shed(deal) })
 }
 
@@ -117,7 +121,6 @@ pub fn Album.take_spores(edit self, strain: Size, deal: Deal) {
 pub fn Album.enter(edit self, one: Size, other: Size, day: Int) {
   require one < @spore_count() and other < @spore_count()
   proved require genes.can_fruit(@genome(one), @genome(other))
-  claim @sets == old @sets
 
   if @child_of(one, other) is not none { return }
   latest = max(@strains[@source_of(one)].generation, @strains[@source_of(other)].generation)
@@ -132,8 +135,6 @@ pub fn Album.enter(edit self, one: Size, other: Size, day: Int) {
 
 // Returns why the name was refused, if it was.
 pub fn Album.rename(edit self, strain: Size, typed: Str) -> Text? {
-  claim @sets == old @sets
-
   name = unicode.trim(typed)
   var others = @strains.map(other => other.name)
   _ = others.remove(strain)

@@ -19,10 +19,14 @@ pub type Garden {
   // What each dish shows is what its spores' genes call for, and so is each result in the notebook.
   claim every dish in @dishes { dish.is_true_to(@album) }
   claim every seen in @results { @album.would_react(seen.one, seen.other, seen.reaction) }
+  // Nothing that the player does writes, changes or removes a result. Only time does that.
+  claim every method except [tick] { @results == old @results }
 
 pub Garden is Json
 
 pub fn Garden.new() -> Garden {
+  claim result.results.is_empty() and every dish in result.dishes { dish.meetings.is_empty() }
+
   Garden { album: Album(), dishes: List.filled(dish_count, Dish()) }
 }
 
@@ -46,6 +50,12 @@ pub fn Garden.is_busy(self) -> Bool { @dishes.any(it => it.moisture > 0 or it.ha
 pub fn Garden.tick(edit self) {
   // A result is written down only when its meeting is there to be seen in a dish.
   claim every seen in @results { (old @results).has(seen) or is_on_show(seen, @dishes) }
+
+  // The old results stay as they were, and no meeting is left out.
+  claim @results.size >= old @results.size and @results[..old @results.size] == old @results
+  claim every dish in @dishes {
+    every meeting in dish.meetings { is_noted(meeting, @results) }
+  }
 
   @time += 1
   for edit dish in @dishes { dish.tick(@album, @time) }
@@ -73,6 +83,13 @@ spec fn is_on_show(seen: Result, dishes: [Dish]) -> Bool {
     any meeting in dish.meetings {
       meeting.one == seen.one and meeting.other == seen.other and meeting.reaction == seen.reaction
     }
+  }
+}
+
+spec fn is_noted(meeting: Meeting, results: [Result]) -> Bool {
+  any seen in results {
+    (seen.one == meeting.one and seen.other == meeting.other)
+      or (seen.one == meeting.other and seen.other == meeting.one)
   }
 }
 

@@ -38,6 +38,21 @@ test "a dish that's cleared before its colonies meet leaves nothing in the noteb
   expect garden.results.is_empty()
 }
 
+test "a result outlasts its dish, and nothing that the player does adds another" {
+  var garden = with_pair(3, 7)
+  settle(edit garden)
+  first = Result { one: 3, other: 7, reaction: :thinned, day: 1 }
+  garden.clear(0)
+  garden.sow(0, 0, Point(-20.0, 0.0))
+  garden.sow(0, 2, Point(20.0, 0.0))
+  garden.mist(0)
+  garden.take_spores(0, deal)
+  expect garden.rename(0, "Hayloft") is none
+  expect garden.results == [first]
+  settle(edit garden)
+  expect garden.results == [first, Result { one: 0, other: 2, reaction: :walled, day: 1 }]
+}
+
 type Step = sow(u8, u8) | mist(u8) | clear(u8) | dip(u8, Deal) | rest
 
 test "in any game, each pair has one result at most, and each strain comes from a join" (
