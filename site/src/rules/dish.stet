@@ -39,6 +39,7 @@ pub type Dish {
 }
   // A cap stands wherever two colonies have joined, and nowhere else.
   claim every meeting in @meetings { (meeting.cap is not none) == (meeting.reaction == :joined) }
+  claim every pub method except [tick] { identical(@meetings, old @meetings) }
 
 pub Colony is Json
 pub Cap is Json
@@ -70,8 +71,6 @@ fn Dish.is_bare_around(self, at: Point) -> Bool {
 }
 
 pub fn Dish.sow(edit self, spore: Size, at: Point) {
-  claim identical(@meetings, old @meetings)
-
   if @refusal(spore, at) is some(refusal) { fail refusal }
   @colonies.push(Colony { spore, at, sown_at: @age })
 }
@@ -97,6 +96,8 @@ pub fn Dish.mist(edit self) {
 // The points where two colonies' fronts are touching when the dish has this age. There are none if
 // the glass or a third colony is in the way.
 pub fn Dish.contacts(self, one: Colony, other: Colony, age: Int) -> List<Point> {
+  claim if not result.is_empty() { reach_each_other(one, other, age) }
+
   one.front(age).crossings(other.front(age)).filter(point => {
     point.length() < radius and @colonies.all(third => {
       third.spore == one.spore
@@ -112,7 +113,13 @@ pub fn Dish.meeting_of(self, one: Size, other: Size) -> Meeting? {
   )
 }
 
+spec fn Dish.holds(self, colony: Colony) -> Bool {
+  any it in @colonies { identical(it, colony) }
+}
+
 fn Dish.strangers(self) -> List<(Colony, Colony)> {
+  claim every pair in result { @holds(pair.0) and @holds(pair.1) }
+
   var pairs = List<(Colony, Colony)>()
   for index, later in @colonies {
     for earlier in @colonies[..index] {
@@ -146,8 +153,34 @@ pub fn Dish.has_caps_to_lose(self) -> Bool {
   @meetings.any(meeting => meeting.cap is some(cap) and cap is not :collected)
 }
 
+// Whether the dish has kept its colonies and meetings, and any new meeting is of two that touch.
+pub spec fn Dish.follows(self, before: Dish) -> Bool {
+  identical(@colonies, before.colonies)
+    and @meetings.size >= before.meetings.size
+    and every index, meeting in @meetings {
+      if before.meetings.get(index) is some(was) {
+        (meeting.one, meeting.other, meeting.reaction) == (was.one, was.other, was.reaction)
+      } else {
+        @are_touching(meeting.one, meeting.other)
+      }
+    }
+}
+
+spec fn Dish.are_touching(self, one: Size, other: Size) -> Bool {
+  any first in @colonies {
+    any second in @colonies {
+      first.spore == one and second.spore == other and reach_each_other(first, second, @age)
+    }
+  }
+}
+
+fn reach_each_other(one: Colony, other: Colony, age: Int) -> Bool {
+  not (one.at.distance_to(other.at) > one.front(age).radius + other.front(age).radius)
+}
+
 pub fn Dish.tick(edit self, album: Album, time: Size) {
   claim if (old self).is_true_to(album) { @is_true_to(album) }
+  claim @follows(old self)
 
   is_damp = @moisture > 0
   @meetings = @meetings.map(meeting => Meeting {
@@ -164,6 +197,7 @@ pub fn Dish.tick(edit self, album: Album, time: Size) {
 
 fn Dish.note_meetings(edit self, album: Album) {
   claim if (old self).is_true_to(album) { @is_true_to(album) }
+  claim @follows(old self)
 
   for (one, other) in @strangers() {
     at = @contacts(one, other, @age).first() else continue

@@ -21,6 +21,12 @@ pub type Garden {
   claim every seen in @results { @album.would_react(seen.one, seen.other, seen.reaction) }
   // Nothing that the player does writes, changes or removes a result. Only time does that.
   claim every method except [tick] { @results == old @results }
+  // Nor does it make a meeting, though clearing a dish takes its meetings away.
+  claim every method except [tick] {
+    every place, dish in @dishes {
+      dish.meetings.is_empty() or identical(dish.meetings, (old @dishes)[place].meetings)
+    }
+  }
 
 pub Garden is Json
 
@@ -50,6 +56,8 @@ pub fn Garden.is_busy(self) -> Bool { @dishes.any(it => it.moisture > 0 or it.ha
 pub fn Garden.tick(edit self) {
   // A result is written down only when its meeting is there to be seen in a dish.
   claim every seen in @results { (old @results).has(seen) or is_on_show(seen, @dishes) }
+
+  claim every place, dish in @dishes { dish.follows((old @dishes)[place]) }
 
   // The old results stay as they were, and no meeting is left out.
   claim @results.size >= old @results.size and @results[..old @results.size] == old @results
