@@ -2,6 +2,8 @@ import widgets/dialog
 import widgets/tabs
 import widgets/toasts
 import ./game { Screen }
+import ./paint/specimen
+import ./rules/album
 import ./rules/garden
 import ./views/bench { Bench, Timekeeper }
 import ./views/family { AlbumScreen }
@@ -13,6 +15,10 @@ import ./views/verdicts { Verdicts }
 
 // Only the clock moves the garden on, so nothing gets round its rule that the bench is in view.
 claim never uses garden.Garden.tick except [game.tick]
+
+// Only the clock's tick can get at a mating gene, so no view can read one or grow a dish ahead of
+// time. The specimens on the Results screen have spores of their own.
+claim never uses album.Album.genome except [album.Album.looks_of, game.tick, specimen.paint]
 
 // Every set of spores is dealt at random.
 claim never uses garden.Garden.take_spores except [game.deal_spores]

@@ -1,7 +1,7 @@
 import json
 import test_tabs { BrowserTab, css, open_tab, wait }
 import ./helpers { clock_face, first_condition, known_garden, open_garden, plant }
-import ./rules/genes { Gene }
+import ./rules/genes { Gene, Genome }
 
 with test_tabs
 
@@ -120,11 +120,15 @@ test "the bench doesn't catch up on the time that its tab was hidden" {
   expect is_pair_ruled_out(tab)
 }
 
-// The two sisters that have the first parent's version of a gene, in each of the garden's sets.
+// The first parent of every wild strain.
+const plain = Genome { mating_a: 1, mating_b: 1, pigment: :soot, drip: :runs }
+
+// The two sisters that have the plain version of a gene, in each of the garden's sets.
 fn splits_of(planted: Garden, gene: Gene) -> List<List<Int>> {
-  planted.album.sets.map(set => {
-    first = planted.album.strains[set.strain].couple.first
-    [0, 1, 2, 3].filter(place => set.sisters[place].version(gene) == first.version(gene))
+  List.filled_by(planted.album.sets.size, set => {
+    [0, 1, 2, 3].filter(
+      place => planted.album.genome(4 * set + place).version(gene) == plain.version(gene)
+    )
   })
 }
 

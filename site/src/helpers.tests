@@ -4,6 +4,7 @@ import test_tabs { BrowserTab, TestColor, css, open_blank_tab }
 import ./rules/garden { Garden }
 import ./rules/genes { Deal, Drip, Pigment, Split }
 import ./rules/geometry { Point }
+import ./rules/inks { Ink }
 
 // A garden whose spores are known:
 //
@@ -95,8 +96,8 @@ fn breed(edit garden: Garden, first: Looks, second: Looks, edit rng: random.Rng)
 fn find_spore(edit garden: Garden, looks: Looks, edit rng: random.Rng) -> Size {
   (pigment, drip) = looks
   source = garden.album.strains.find_last_where(strain => {
-    parents = [strain.couple.first, strain.couple.second]
-    parents.any(it => it.pigment == pigment) and parents.any(it => it.drip == drip)
+    Ink { shade, pattern } = strain.ink()
+    [shade.first, shade.second].has(pigment) and [pattern.first, pattern.second].has(drip)
   }) else panic("no strain has those genes")
 
   loop {

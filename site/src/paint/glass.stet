@@ -29,7 +29,7 @@ pub fn to_dish(across: F64, down: F64) -> Point {
 
 pub fn paint(canvas: HTMLCanvasElement, edit mat: Mat, dish: Dish, album: Album, darkness: F64) {
   pen = brush.start(canvas, width) else return
-  pigments = dish.colonies.map(colony => color.of_pigment(album.genome(colony.spore).pigment))
+  pigments = dish.colonies.map(colony => color.of_pigment(album.looks_of(colony.spore).pigment))
   mat.catch_up(dish, pigments.map(pigment => pigment.toward(color.white, 0.8)))
 
   paint_base(pen)
@@ -52,7 +52,7 @@ pub fn paint(canvas: HTMLCanvasElement, edit mat: Mat, dish: Dish, album: Album,
 fn paint_caps(pen: Pen, dish: Dish, album: Album) {
   for meeting in dish.meetings.sorted_by(meeting => meeting.at.y.to_int_clamped()) {
     cap = meeting.cap else continue
-    ink = inks.ink_of(album.genome(meeting.one), album.genome(meeting.other))
+    ink = inks.ink_of(album.looks_of(meeting.one), album.looks_of(meeting.other))
     caps.paint(pen, to_picture(meeting.at), cap, color.of_shade(ink.shade))
   }
 }

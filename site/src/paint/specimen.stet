@@ -22,8 +22,9 @@ fn grow(reaction: Reaction) -> Dish {
     album.take_spores(0, Deal { mating_a: :front, mating_b: :even, pigment: :front, drip: :front })
   }
 
-  partner = [4, 5, 6, 7].first_where(spore => album.would_react(0, spore, reaction))
-    else panic("one of them has to react that way")
+  partner = [4, 5, 6, 7].first_where(
+    spore => genes.reaction_between(album.genome(0), album.genome(spore)) == reaction
+  ) else panic("one of them has to react that way")
 
   var dish = Dish()
   for (spore, x) in [(0, -26.0), (partner, 26.0)] {

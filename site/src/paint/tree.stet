@@ -51,7 +51,7 @@ fn draw_parentage(pen: Pen, album: Album, page: Layout, id: Size, fade: F64) {
   (one, other) = album.strains[id].parents else return
   for (spore, side) in [(one, -4.0), (other, 4.0)] {
     route = page.route(album.source_of(spore), id).map(at => Point(at.x + side, at.y))
-    draw_line(pen, route, color.of_pigment(album.genome(spore).pigment).toward(page_color, fade))
+    draw_line(pen, route, color.of_pigment(album.looks_of(spore).pigment).toward(page_color, fade))
   }
 }
 

@@ -1,22 +1,25 @@
 // The family: every strain, and every spore that has been taken from one. Strains and spores are
 // known by their positions, and are never removed.
+//
+// The fields that hold mating genes are private, so other files get them only from `Album.genome`,
+// and app.stet says who may call that.
 import json { Json }
 import unicode
-import ./genes { Couple, Deal, Genome, Sisters }
+import ./genes { Couple, Deal, Genome, Looks, Sisters }
 import ./inks { Ink }
 import ./names
 
-pub data Strain {
-  name: Text,
+pub type Strain {
+  pub readonly name: Text,
   couple: Couple,
   // The two spores that it grew from. A wild strain has none.
-  parents: (Size, Size)? = none,
-  generation: Size = 0,
-  day: Int = 1,
+  pub readonly parents: (Size, Size)? = none,
+  pub readonly generation: Size = 0,
+  pub readonly day: Int = 1,
 }
 
 // Four sister spores, and the strain whose ink they came from.
-pub data SporeSet { strain: Size, sisters: Sisters }
+pub type SporeSet { pub readonly strain: Size, sisters: Sisters }
 
 pub type Album { pub readonly strains: List<Strain>, pub readonly sets: List<SporeSet> }
   // Each set carries exactly two copies of each parent's version of every gene.
@@ -55,17 +58,23 @@ pub fn Album.new() -> Album {
   }
 }
 
-pub fn Strain.ink(self) -> Ink { inks.ink_of(@couple.first, @couple.second) }
+pub fn Strain.ink(self) -> Ink { inks.ink_of(@couple.first.looks(), @couple.second.looks()) }
 
 pub fn Album.spore_count(self) -> Int { 4 * @sets.size }
 
 pub fn Album.genome(self, spore: Size) -> Genome { @sets[spore / 4].sisters[spore % 4] }
 
-// Whether these are two of the album's spores, and this is what they do when they meet.
-pub fn Album.would_react(self, one: Size, other: Size, reaction: genes.Reaction) -> Bool {
+pub fn Album.looks_of(self, spore: Size) -> Looks { @genome(spore).looks() }
+
+// Whether these are two of the album's spores, and this is what they do when they meet. Only
+// claims can ask, and a saved garden is checked against those as it's read.
+pub spec fn Album.would_react(self, one: Size, other: Size, reaction: genes.Reaction) -> Bool {
   one < @spore_count()
     and other < @spore_count()
-    and reaction == genes.reaction_between(@genome(one), @genome(other))
+    and reaction == genes.reaction_between(
+      @sets[one / 4].sisters[one % 4],
+      @sets[other / 4].sisters[other % 4],
+    )
 }
 
 pub fn Album.source_of(self, spore: Size) -> Size { @sets[spore / 4].strain }

@@ -50,7 +50,7 @@ pub fn Dish.new() -> Dish { Dish {} }
 
 // Whether every colony is of one of the album's spores, and every meeting shows what their genes
 // call for.
-pub fn Dish.is_true_to(self, album: Album) -> Bool {
+pub spec fn Dish.is_true_to(self, album: Album) -> Bool {
   @colonies.all(colony => colony.spore < album.spore_count())
     and @meetings.all(meeting => album.would_react(meeting.one, meeting.other, meeting.reaction))
 }

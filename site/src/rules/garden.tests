@@ -53,6 +53,20 @@ test "a result outlasts its dish, and nothing that the player does adds another"
   expect garden.results == [first, Result { one: 0, other: 2, reaction: :walled, day: 1 }]
 }
 
+test "a saved garden isn't read if a result or a dish goes against the genes" {
+  var garden = with_pair(3, 7)
+  settle(edit garden)
+  text = json.encode(garden)
+  expect json.try_decode<Garden>(text) == garden
+  (honest, forged) = each(
+    (`"thinned","day"`, `"walled","day"`),
+    (`"thinned"}`, `"walled"}`),
+    (`"thinned"}`, `"thinned","cap":"ripe"}`),
+    (`"thinned"}`, `"joined","cap":"ripe"}`),
+  )
+  expect text.contains(honest) and json.try_decode<Garden>(text.replace(honest, forged)) is none
+}
+
 type Step = sow(u8, u8) | mist(u8) | clear(u8) | dip(u8, Deal) | rest
 
 test "in any game, each pair has one result at most, and each strain comes from a join" (

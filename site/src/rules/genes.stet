@@ -8,6 +8,11 @@ pub type Drip = runs | beads | spatter | feather
 // is never shown its two mating genes, whose versions are just numbers.
 pub data Genome { mating_a: Int, mating_b: Int, pigment: Pigment, drip: Drip }
 
+// The part of a genome that the page may show.
+pub data Looks { pigment: Pigment, drip: Drip }
+
+pub fn Genome.looks(self) -> Looks { Looks { pigment: @pigment, drip: @drip } }
+
 pub fn can_fruit(one: Genome, other: Genome) -> Bool {
   one.mating_a != other.mating_a and one.mating_b != other.mating_b
 }

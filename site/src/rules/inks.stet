@@ -1,6 +1,6 @@
 // A strain's ink. Its shade is a blend of its parents' two pigments, and its pattern shows both of
 // their drips.
-import ./genes { Couple, Drip, Pigment }
+import ./genes { Drip, Looks, Pigment }
 
 pub table Shade | title: Str  | first: Pigment | second: Pigment {
   lampblack     | "Lampblack" | :soot          | :soot
@@ -30,7 +30,7 @@ pub table Pattern | title: Str    | first: Drip | second: Drip {
 
 pub data Ink { shade: Shade, pattern: Pattern }
 
-pub fn ink_of(one: genes.Genome, other: genes.Genome) -> Ink {
+pub fn ink_of(one: Looks, other: Looks) -> Ink {
   Ink { shade: blend(one.pigment, other.pigment), pattern: combine(one.drip, other.drip) }
 }
 

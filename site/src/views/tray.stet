@@ -1,13 +1,13 @@
 import ../game
-import ../rules/genes { Drip, Genome, Pigment }
+import ../rules/genes { Drip, Looks, Pigment }
 import ./spore { Spore }
 import ./verdicts { VerdictMark }
 
 // The looks that the player is searching for.
 data Wanted { pigment: Pigment? = none, drip: Drip? = none }
 
-fn Wanted.matches(self, genome: Genome) -> Bool {
-  (@pigment is none or @pigment == genome.pigment) and (@drip is none or @drip == genome.drip)
+fn Wanted.matches(self, looks: Looks) -> Bool {
+  (@pigment is none or @pigment == looks.pigment) and (@drip is none or @drip == looks.drip)
 }
 
 // Every spore, in its set of sisters, with the newest set first.
@@ -15,7 +15,7 @@ pub view Tray() {
   var wanted = Wanted {}
   live shown = List
     .filled_by(game.album.sets.size, set => Size(set))
-    .filter(set => game.album.sets[set].sisters.any(sister => @wanted.matches(sister)))
+    .filter(set => [0, 1, 2, 3].any(place => @wanted.matches(game.album.looks_of(4 * set + place))))
 
   // Neither a search nor the list's scrolling should hide a new set, so both start afresh.
   task show_new_set {
@@ -70,19 +70,19 @@ view Sisters(set: Size, wanted: Wanted) {
 }
 
 view SporeButton(spore: Size, wanted: Wanted) {
-  genome = game.album.genome(spore)
+  looks = game.album.looks_of(spore)
 
   <button
     class="plain spore"
-    class.unwanted={not wanted.matches(genome)}
+    class.unwanted={not wanted.matches(looks)}
     aria-label={game.album.spore_name(spore)}
     aria-describedby="traits-{spore}"
     aria-pressed={game.picked == spore}
     on.click={game.pick(spore)}
   >
-    <Spore pigment={genome.pigment} drip={genome.drip}/>
+    <Spore pigment={looks.pigment} drip={looks.drip}/>
     <b>"{game.album.spore_number(spore)}"</b>
-    <small id="traits-{spore}">"{genome.pigment.name} {genome.drip.name}"</small>
+    <small id="traits-{spore}">"{looks.pigment.name} {looks.drip.name}"</small>
     if game.picked is some(picked) and picked != spore {
       <span class="verdict"><VerdictMark verdict={game.notebook.verdict(picked, spore)}/></span>
     }
