@@ -4,6 +4,7 @@ import widgets/toasts
 import ./game { Screen }
 import ./paint/specimen
 import ./rules/album
+import ./rules/dish
 import ./rules/garden
 import ./views/bench { Bench, Timekeeper }
 import ./views/family { AlbumScreen }
@@ -19,6 +20,14 @@ claim never uses garden.Garden.tick except [game.tick]
 // Only the clock's tick can get at a mating gene, so no view can read one or grow a dish ahead of
 // time. The specimens on the Results screen have spores of their own.
 claim never uses album.Album.genome except [album.Album.looks_of, game.tick, specimen.paint]
+
+// Even a tick reads them only when two colonies meet, or when their ink goes into the album.
+claim never uses album.Album.genome except [
+  album.Album.looks_of,
+  dish.Dish.note_meetings,
+  album.Album.enter,
+  specimen.paint,
+]
 
 // Every set of spores is dealt at random.
 claim never uses garden.Garden.take_spores except [game.deal_spores]

@@ -85,6 +85,9 @@ pub fn Album.spore_name(self, spore: Size) -> Text {
 }
 
 pub fn Album.spore_number(self, spore: Size) -> Int {
+  require spore < @spore_count()
+  claim never panics
+
   earlier_sets = @sets[..spore / 4].count(set => set.strain == @source_of(spore))
   4 * earlier_sets + spore % 4 + 1
 }
@@ -150,4 +153,55 @@ pub fn Album.rename(edit self, strain: Size, typed: Str) -> Text? {
   objection = names.objection(name, others)
   if objection is none { @strains[strain].name = name }
   objection
+}
+
+// Whether two albums are the same in everything but their mating genes.
+pub spec fn Album.looks_like(self, twin: Album) -> Bool {
+  @strains.size == twin.strains.size
+    and @sets.size == twin.sets.size
+    and (every id, strain in @strains { strain.looks_like(twin.strains[id]) })
+    and (every index, set in @sets { set.looks_like(twin.sets[index]) })
+}
+
+pub spec fn Strain.looks_like(self, twin: Strain) -> Bool {
+  (@name, @parents, @generation, @day) == (twin.name, twin.parents, twin.generation, twin.day)
+    and look_alike(@couple.first, twin.couple.first)
+    and look_alike(@couple.second, twin.couple.second)
+}
+
+spec fn SporeSet.looks_like(self, twin: SporeSet) -> Bool {
+  @strain == twin.strain
+    and every place in 0..4 { look_alike(@sisters[place], twin.sisters[place]) }
+}
+
+spec fn look_alike(one: Genome, other: Genome) -> Bool {
+  one.pigment == other.pigment and one.drip == other.drip
+}
+
+// What the page is told of a spore doesn't depend on anyone's mating genes.
+pub proof fn spore_keeps_secret(album: Album, twin: Album, spore: Size) {
+  require album.looks_like(twin) and spore < album.spore_count()
+  claim album.looks_of(spore) == twin.looks_of(spore)
+  claim album.source_of(spore) == twin.source_of(spore)
+  claim album.spore_number(spore) == twin.spore_number(spore)
+  claim album.spore_name(spore) == twin.spore_name(spore)
+
+  same_count(album.sets[..spore / 4], twin.sets[..spore / 4], album.source_of(spore))
+}
+
+// Nor does what it's told of a strain.
+pub proof fn strain_keeps_secret(album: Album, twin: Album, strain: Size) {
+  require album.looks_like(twin) and strain < album.strains.size
+  claim album.strains[strain].ink() == twin.strains[strain].ink()
+  claim album.spores_taken_from(strain) == twin.spores_taken_from(strain)
+  claim album.parent_strains(strain) == twin.parent_strains(strain)
+  claim album.last_generation() == twin.last_generation()
+  claim every one: Size {
+    every other: Size { album.child_of(one, other) == twin.child_of(one, other) }
+  }
+}
+
+proof fn same_count(sets: [SporeSet], twins: [SporeSet], strain: Size) {
+  require sets.size == twins.size and every index, set in sets { set.strain == twins[index].strain }
+  claim sets.count(set => set.strain == strain) == twins.count(set => set.strain == strain)
 }

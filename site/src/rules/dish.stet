@@ -199,12 +199,28 @@ fn Dish.note_meetings(edit self, album: Album) {
   claim if (old self).is_true_to(album) { @is_true_to(album) }
   claim @follows(old self)
 
+  // The album has no say in who meets, or in anything else but what comes of it.
+  claim @meetings.size == old @meetings.size + (old self).first_touches().size
+  claim if (old self).first_touches().is_empty() { identical(self, old self) }
+
+  for (one, other, at) in @first_touches() {
+    reaction = genes.reaction_between(album.genome(one), album.genome(other))
+    cap: Cap? = if reaction == :joined { :growing(0) } else { none }
+    @meetings.push(Meeting { one, other, at, reaction, cap })
+  }
+}
+
+// The pairs of spores whose colonies touch now and haven't met before, and where they touch.
+fn Dish.first_touches(self) -> List<(Size, Size, Point)> {
+  claim every touch in result { @are_touching(touch.0, touch.1) }
+
+  var touches = List<(Size, Size, Point)>()
   for (one, other) in @strangers() {
     at = @contacts(one, other, @age).first() else continue
-    reaction = genes.reaction_between(album.genome(one.spore), album.genome(other.spore))
-    cap: Cap? = if reaction == :joined { :growing(0) } else { none }
-    @meetings.push(Meeting { one: one.spore, other: other.spore, at, reaction, cap })
+    touches.push((one.spore, other.spore, at))
   }
+
+  touches
 }
 
 // A cap needs damp straw to grow, but once it's ripe it dissolves by itself.
@@ -217,4 +233,18 @@ fn Cap.next(self, is_damp: Bool, time: Size) -> Cap {
     :ink => if clock.is_dawn(time) { :collected } else { :ink }
     :collected => :collected
   }
+}
+
+// Genes decide only what colonies do once they meet. Until then, a dish grows just as it would with
+// any other album.
+pub proof fn growth_keeps_secret(dish: Dish, album: Album, twin: Album, time: Size) {
+  claim if ticked(dish, album, time) returns ours and ticked(dish, twin, time) returns theirs {
+    ours.meetings.size == theirs.meetings.size
+      and if ours.meetings.size == dish.meetings.size { identical(ours, theirs) }
+  }
+}
+
+fn ticked(take dish: Dish, album: Album, time: Size) -> Dish {
+  dish.tick(album, time)
+  dish
 }

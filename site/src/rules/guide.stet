@@ -1,4 +1,5 @@
 // One sentence that says what to do next.
+import ./album
 import ./garden { Garden }
 import ./wording
 
@@ -43,4 +44,17 @@ pub fn advice(garden: Garden, picked: Size?) -> Text {
 
 fn is_on_the_bench(garden: Garden, spore: Size) -> Bool {
   garden.dishes.any(dish => dish.colonies.any(colony => colony.spore == spore))
+}
+
+// The advice would be the same if every spore had other mating genes.
+pub proof fn advice_keeps_secret(garden: Garden, twin: Garden, picked: Size?) {
+  require garden.album.looks_like(twin.album) and identical(garden.dishes, twin.dishes)
+  require if picked is some(spore) { spore < garden.album.spore_count() }
+  claim advice(garden, picked) == advice(twin, picked)
+
+  prove every spore in 0..garden.album.spore_count() {
+    garden.album.spore_name(spore) == twin.album.spore_name(spore)
+  } by {
+    album.spore_keeps_secret(garden.album, twin.album, spore)
+  }
 }

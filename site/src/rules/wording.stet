@@ -1,5 +1,5 @@
 // What the page says about dishes and results.
-import ./album { Album, Strain }
+import ./album { Album, Strain, spore_keeps_secret }
 import ./dish { Dish }
 import ./genes { Reaction }
 import ./inks { Ink, Pattern, Shade }
@@ -45,17 +45,17 @@ pub table meaning(reaction: Reaction) -> Str {
 // Everything in a dish's picture, for someone who can't see it.
 pub fn describe(dish: Dish, album: Album) -> Text {
   if dish.colonies.is_empty() { return "Bare straw" }
-  var text = "Straw sown with " + dish.colonies.map(it => album.spore_name(it.spore)).join(", ")
-  for met in dish.meetings {
-    text += ". {album.spore_name(met.one)} and {album.spore_name(met.other)} {sight(met.reaction)}"
-  }
+  names = dish.colonies.map(it => album.spore_name(it.spore))
+  sights = dish.meetings.map(met => sighting(met.one, met.other, met.reaction, album))
+  (["Straw sown with " + names.join(", ")] + sights).join(". ")
+}
 
-  text
+fn sighting(one: Size, other: Size, reaction: Reaction, album: Album) -> Text {
+  "{album.spore_name(one)} and {album.spore_name(other)} {sight(reaction)}"
 }
 
 pub fn recount(seen: Result, album: Album) -> Text {
-  pair = "{album.spore_name(seen.one)} and {album.spore_name(seen.other)}"
-  "Day {seen.day}: {pair} {sight(seen.reaction)} ({meaning(seen.reaction)})."
+  "Day {seen.day}: {sighting(seen.one, seen.other, seen.reaction, album)} ({meaning(seen.reaction)})."
 }
 
 pub table conclusion(verdict: Verdict) -> Str {
@@ -75,4 +75,38 @@ pub fn pattern_recipe(pattern: Pattern) -> Text { "{pattern.first.name} + {patte
 pub fn origin(strain: Strain, album: Album) -> Text {
   (one, other) = strain.parents else return "Found growing wild"
   "{album.spore_name(one)} × {album.spore_name(other)}, day {strain.day}"
+}
+
+// A dish's description would be the same if its spores had other mating genes.
+pub proof fn description_keeps_secret(dish: Dish, album: Album, twin: Album) {
+  require album.looks_like(twin) and dish.is_true_to(album)
+  claim if describe(dish, album) returns ours and describe(dish, twin) returns theirs {
+    ours == theirs
+  }
+
+  prove every spore in 0..album.spore_count() {
+    album.spore_name(spore) == twin.spore_name(spore)
+  } by {
+    spore_keeps_secret(album, twin, spore)
+  }
+
+  prove dish.colonies.map(it => album.spore_name(it.spore))
+    == dish.colonies.map(it => twin.spore_name(it.spore))
+  prove every met in dish.meetings {
+    sighting(met.one, met.other, met.reaction, album)
+      == sighting(met.one, met.other, met.reaction, twin)
+  }
+
+  prove dish.meetings.map(met => sighting(met.one, met.other, met.reaction, album))
+    == dish.meetings.map(met => sighting(met.one, met.other, met.reaction, twin))
+}
+
+pub proof fn recount_keeps_secret(seen: Result, album: Album, twin: Album) {
+  require album.looks_like(twin)
+    and seen.one < album.spore_count()
+    and seen.other < album.spore_count()
+  claim recount(seen, album) == recount(seen, twin)
+
+  spore_keeps_secret(album, twin, seen.one)
+  spore_keeps_secret(album, twin, seen.other)
 }
