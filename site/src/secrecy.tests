@@ -1,0 +1,97 @@
+// No claim can say what a view draws, so this plays two gardens that differ only in their mating
+// genes, and compares what the page shows of them.
+import test_tabs { BrowserTab, css, wait }
+import ./helpers { cross, known_deal, open_garden, plant }
+import ./rules/garden { Garden }
+import ./rules/genes { Deal }
+
+with test_tabs
+
+// With these deals for Barn, Hedge, Stable and Agatha, the spores look as they do with the known
+// one, but most have other mating genes.
+const other_deals = [
+  Deal { ..known_deal, mating_a: :back, mating_b: :inner },
+  Deal { ..known_deal, mating_a: :back, mating_b: :odd },
+  Deal { ..known_deal, mating_a: :even, mating_b: :front },
+  Deal { ..known_deal, mating_a: :outer, mating_b: :back },
+]
+
+// Two pairings have been tried, which come out the same in both gardens. Three that don't are a
+// tick from meeting.
+fn about_to_meet(deals: [Deal]) -> Garden {
+  var planted = Garden()
+  for strain in 0..3 { planted.take_spores(strain, deals[strain]) }
+  cross(edit planted, "Barn 4", "Stable 4")
+  cross(edit planted, "Barn 1", "Barn 2")
+  planted.take_spores(3, deals[3])
+
+  // In the known garden, this set is `==` to Barn's first.
+  planted.take_spores(0, deals[3])
+  plant(edit planted, "Hedge 1", "Stable 1", place: 0)
+  plant(edit planted, "Barn 2", "Hedge 2", place: 1)
+  plant(edit planted, "Hedge 4", "Stable 4", place: 2)
+  for _ in 0..99 { planted.tick() }
+  planted
+}
+
+// A canvas's colors along five lines across it.
+fn pixels(tab: BrowserTab, canvas: Str) -> Text {
+  box = tab.bounding_box(css(canvas))
+  colors = List.filled_by(45, index => {
+    (across, down) = (F64(index % 9 + 1) / 10.0, F64(index / 9 + 3) / 8.5)
+    tab.color_at(css(canvas), across * box.width, down * box.height)
+  })
+
+  "{canvas}: {colors}"
+}
+
+fn dish_pictures(tab: BrowserTab) -> List<Text> {
+  [1, 2, 3].map(dish => pixels(tab, "#dish-{dish}"))
+}
+
+// Everything that can be looked at without letting time pass.
+fn look_around(tab: BrowserTab) -> List<Text> {
+  var sights = [tab.screen()] + dish_pictures(tab)
+  for strain in ["Barn", "Hedge", "Stable", "Agatha"] {
+    for number in 1..=4 {
+      spore = "{strain} {number}"
+      tab.click(spore)
+      sights.push(tab.screen())
+      sights.push("{spore}: {tab.attribute(spore, "class") else ""}")
+      sights.push("marks at {tab.count(css(".sure"))} and {tab.count(css(".ruled-out"))}")
+    }
+  }
+
+  tab.click("Barn 3")
+  tab.click("Why Barn 4?")
+  sights.push(tab.screen())
+  tab.click("Results")
+  sights.push(tab.screen())
+  tab.click("Album")
+  sights.extend([tab.screen(), pixels(tab, "#cards"), pixels(tab, "#lines")])
+  tab.click("Agatha, Verdigris Thistledown")
+  sights.extend([tab.screen(), pixels(tab, ".strain canvas")])
+  tab.click("Close")
+  tab.click("Bench")
+  sights
+}
+
+data Visit { before: List<Text>, after: List<Text> }
+
+fn visit(deals: [Deal]) -> Visit {
+  tab = open_garden(about_to_meet(deals))
+  before = look_around(tab)
+  wait(1s)
+  after = [tab.screen()] + dish_pictures(tab)
+  tab.close()
+  Visit { before, after }
+}
+
+test "the page shows nothing of the mating genes until colonies meet" {
+  set_time_limit(120s)
+  (ours, theirs) = (visit([known_deal; 4]), visit(other_deals))
+  for index, sight in ours.before { expect sight == theirs.before[index] }
+
+  // Once they've met, the same ways of looking do tell the gardens apart.
+  for index, sight in ours.after { expect sight != theirs.after[index] }
+}
