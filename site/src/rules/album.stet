@@ -205,3 +205,19 @@ proof fn same_count(sets: [SporeSet], twins: [SporeSet], strain: Size) {
   require sets.size == twins.size and every index, set in sets { set.strain == twins[index].strain }
   claim sets.count(set => set.strain == strain) == twins.count(set => set.strain == strain)
 }
+
+// The rule about sisters once more, in words that share no helper with `is_shared_by`.
+pub proof fn sisters_have_two_of_each(album: Album, index: Size) {
+  require index < album.sets.size
+
+  spec sisters = album.sets[index].sisters
+  spec couple = album.strains[album.sets[index].strain].couple
+  claim every parent in [couple.first, couple.second] {
+    sisters.count(it => it.mating_a == parent.mating_a) == 2
+      and sisters.count(it => it.mating_b == parent.mating_b) == 2
+      and sisters.count(it => it.pigment == parent.pigment)
+        == (if couple.first.pigment == couple.second.pigment { 4 } else { 2 })
+      and sisters.count(it => it.drip == parent.drip)
+        == (if couple.first.drip == couple.second.drip { 4 } else { 2 })
+  }
+}

@@ -5,7 +5,7 @@ import ./clock
 import ./dish { Dish, Meeting }
 import ./genes { Deal }
 import ./geometry { Point }
-import ./notebook { Guess, Result }
+import ./notebook { Guess, Notebook, Result }
 
 pub const dish_count = 3
 
@@ -110,4 +110,23 @@ pub proof fn truth_fits(garden: Garden, truth: Guess) {
   }
 
   claim truth.fits(garden.album.sets.size, garden.results)
+}
+
+// So a player who trusts the notebook never passes over a match, or waits on a hopeless pair.
+pub proof fn notebook_is_right(garden: Garden, one: Size, other: Size) {
+  require one < garden.album.spore_count() and other < garden.album.spore_count()
+
+  require garden.album.spore_count() <= Size.max_items()  // No list can hold more.
+
+  spec would_fruit = genes.can_fruit(garden.album.genome(one), garden.album.genome(other))
+  claim if Notebook(garden.album.sets.size, garden.results) returns book
+      and book.verdict(one, other) returns verdict {
+    (if verdict.is_ruled_out { not would_fruit }) and (if verdict == :sure { would_fruit })
+  }
+
+  spores = range_list(0, garden.album.spore_count())
+  truth_fits(garden, Guess {
+    mating_a: spores.map(spore => garden.album.genome(spore).mating_a),
+    mating_b: spores.map(spore => garden.album.genome(spore).mating_b),
+  })
 }

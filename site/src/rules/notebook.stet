@@ -61,6 +61,16 @@ pub fn Notebook.verdict(self, one: Size, other: Size) -> Verdict {
     if @is_true_of(guess) and result != :open { guess.fruits(one, other) == (result == :sure) }
   }
 
+  // The gene that it blames is the one that they share.
+  claim every guess: Guess {
+    if @is_true_of(guess) {
+      (if result is :same_a | :same_both { guess.mating_a.get(one) == guess.mating_a.get(other) })
+        and (if result is :same_b | :same_both {
+          guess.mating_b.get(one) == guess.mating_b.get(other)
+        })
+    }
+  }
+
   match (@mating_a.is_same(one, other), @mating_b.is_same(one, other)) {
     (some(true), some(true)) => :same_both
     (some(true), _) => :same_a
@@ -76,7 +86,8 @@ pub data Partners { sure: List<Size>, ruled_out: List<Size>, open: List<Size> }
 pub fn Notebook.partners(self, spore: Size, spore_count: Size) -> Partners {
   claim every guess: Guess {
     if @is_true_of(guess) {
-      every other in result.ruled_out { not guess.fruits(spore, other) }
+      (every other in result.ruled_out { not guess.fruits(spore, other) })
+        and (every other in result.sure { guess.fruits(spore, other) })
     }
   }
 
@@ -90,6 +101,11 @@ pub fn Notebook.partners(self, spore: Size, spore_count: Size) -> Partners {
 
 // A few of the results that are enough by themselves for the verdict on a pairing.
 pub fn evidence(set_count: Size, results: [Result], one: Size, other: Size) -> List<Result> {
+  claim every cited in result { results.has(cited) }
+  claim result.any(cited => cited.is_between(one, other))
+    or Notebook(set_count, result).verdict(one, other)
+      == Notebook(set_count, results).verdict(one, other)
+
   if results.first_where(seen => seen.is_between(one, other)) is some(direct) { return [direct] }
 
   // Try leaving out long runs of results first, since most of a full notebook is beside the point.
