@@ -185,8 +185,6 @@ pub proof fn spore_keeps_secret(album: Album, twin: Album, spore: Size) {
   claim album.source_of(spore) == twin.source_of(spore)
   claim album.spore_number(spore) == twin.spore_number(spore)
   claim album.spore_name(spore) == twin.spore_name(spore)
-
-  same_count(album.sets[..spore / 4], twin.sets[..spore / 4], album.source_of(spore))
 }
 
 // Nor does what it's told of a strain.
@@ -199,11 +197,6 @@ pub proof fn strain_keeps_secret(album: Album, twin: Album, strain: Size) {
   claim every one: Size {
     every other: Size { album.child_of(one, other) == twin.child_of(one, other) }
   }
-}
-
-proof fn same_count(sets: [SporeSet], twins: [SporeSet], strain: Size) {
-  require sets.size == twins.size and every index, set in sets { set.strain == twins[index].strain }
-  claim sets.count(set => set.strain == strain) == twins.count(set => set.strain == strain)
 }
 
 // The rule about sisters once more, in words that share no helper with `is_shared_by`.

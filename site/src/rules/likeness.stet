@@ -47,27 +47,18 @@ pub fn deduce(set_count: Size, clues: [Clue]) -> Likeness {
   }
 
   var known = Likeness { leaders: List.filled_by(4 * set_count, spore => spore) }
-  for clue in clues {
-    invariant every versions: List<Int> {
-      if is_possible(versions, set_count, clues) { known.is_true_of(versions) }
-    }
-
-    known.learn(clue)
-  }
+  for clue in clues { known.learn(clue) }
 
   // What's learned about one set of sisters can settle another, so go round until nothing is new.
   var has_learned = true
   while has_learned {
+    // Each round adds only what's true of every list of versions that the clues allow.
     invariant every versions: List<Int> {
       if is_possible(versions, set_count, clues) { known.is_true_of(versions) }
     }
 
     has_learned = false
     for set in 0..set_count {
-      invariant every versions: List<Int> {
-        if is_possible(versions, set_count, clues) { known.is_true_of(versions) }
-      }
-
       if known.news_of_set(set) is some(clue) {
         known.learn(clue)
         has_learned = true

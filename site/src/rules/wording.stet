@@ -89,16 +89,6 @@ pub proof fn description_keeps_secret(dish: Dish, album: Album, twin: Album) {
   } by {
     spore_keeps_secret(album, twin, spore)
   }
-
-  prove dish.colonies.map(it => album.spore_name(it.spore))
-    == dish.colonies.map(it => twin.spore_name(it.spore))
-  prove every met in dish.meetings {
-    sighting(met.one, met.other, met.reaction, album)
-      == sighting(met.one, met.other, met.reaction, twin)
-  }
-
-  prove dish.meetings.map(met => sighting(met.one, met.other, met.reaction, album))
-    == dish.meetings.map(met => sighting(met.one, met.other, met.reaction, twin))
 }
 
 pub proof fn recount_keeps_secret(seen: Result, album: Album, twin: Album) {
