@@ -30,13 +30,16 @@ The rules are in site/src/rules, which has no vars or views. The canvas code is 
 markup in views/, and the state in game.stet.
 
 **Two colonies fruit together only when both mating genes differ.** Proved: colonies that have met
-have a cap exactly when both genes differ, and the two parents of every strain differ at both. When
-and where colonies meet, and how a cap ripens and reaches the album, are only tested.
+have a cap exactly when both genes differ, and the two parents of every strain differ at both. A new
+meeting is of two colonies in the same dish whose circles reach each other, and it stays until the
+dish is cleared. Only tested: the circles' arithmetic, that colonies which touch do meet, that the
+glass or a third colony can keep them apart, and how a cap ripens and reaches the album.
 
 **Each set of four sister spores carries exactly two copies of each parent's version of every gene.**
 Proved for every set in the album, and for all four genes. If both parents have the same version,
-all four sisters have it. It's also proved that every spore can fruit with one of its sisters. That
-the genes get mixed is only tested.
+all four sisters have it. It's also proved that a spore never changes, that every spore can fruit
+with one of its sisters, and that in each new set every gene is split by a random draw of its own,
+from all six ways. That the draws come out even and unrelated is only tested.
 
 **The notebook rules out a pairing only from results the player has seen.** Its reasoning is given
 the results and the number of sets, and never a genome. Proved:
@@ -44,16 +47,43 @@ the results and the number of sets, and never a genome. Proved:
 - A pairing that it rules out fails under every assignment of genes that fits those results and the
   rule about sisters. One that it calls sure fruits under every such assignment.
 - The spores' real genes are such an assignment, so it never rules out a pair that would fruit.
-- As time passes, a result is written down only if its meeting is in one of the dishes.
+- The evidence for a verdict is taken from the results. It has that pair's own meeting, or else it
+  leads to the same verdict by itself.
+- A new garden has no results. A tick of the clock keeps the old ones, adds one only if its meeting
+  is in a dish, and leaves no meeting without one.
+- Sowing, misting, clearing, taking spores and renaming leave the results as they were, and make no
+  meeting.
+- The clock ticks only while the bench is the open screen, and neither the morning's dialog nor the
+  question about clearing a dish is up.
 
-A notebook that concluded nothing would meet those claims. That it does draw conclusions, and cites
-enough results for each, is only tested, and it may miss some that a patient player could find.
-"Seen" means that the meeting happened while the bench was the open screen, even if its dish was
-scrolled out of view.
+That's what "seen" means, even if the dish was scrolled out of view. Only tested: that a hidden tab's
+clock stops and doesn't catch up, that a meeting is drawn, and that the page shows the notebook's
+verdicts on the right spores. A notebook that concluded nothing would meet the claims. That it does
+draw conclusions is only tested, and it may miss some that a patient player could find.
 
-The proofs say nothing of calls that panic. Everything else is only tested: inks, names, letters,
-saving, the controls, and what's written and drawn, for which the tests read back text and sample
-pixels. The sky, the shapes of the drips and most of the threads were checked only by eye.
+**The page shows nothing of the mating genes, except by what colonies do when they meet.** The tray
+and the pictures are given a spore's looks, and not its genome.
+
+- The compiler checks that only the album can read the fields that hold the genes. It hands a genome
+  to nothing on the page but a dish in which two colonies meet, during a tick.
+- Proved: with other mating genes, a dish would grow in just the same way until its next meeting,
+  and that would come at the same tick. Given the same dishes and results, these would be the same
+  too: each spore's looks and name, each strain's ink, the guide's advice, the dishes' descriptions
+  and the notebook's account of each result. A dish's caption is worked out from the dish alone.
+- No claim can say what a view draws, and one could still compare two sets with `==` or encode them.
+  So a test opens two gardens that differ only in their mating genes, and compares each screen's
+  text and a sample of the pixels.
+
+The genes are in the browser's storage, for anyone who goes looking.
+
+**Where the proofs stop.** A saved garden, or another tab's, is checked as it's read. It's refused if
+it breaks one of the first two rules, or has a result that goes against the genes, but its results
+are taken to have been seen. The proofs say nothing of calls that panic, or of the JavaScript that
+Stet generates, and those in game.stet rest on Stet's experimental model of a page.
+
+Everything else is only tested: inks, names, letters, saving, the controls, and what's written and
+drawn, for which the tests read back text and sample pixels. The sky, the shapes of the drips and
+most of the threads were checked only by eye.
 
 ## Stet's parts
 
