@@ -64,8 +64,9 @@ draw conclusions is only tested, and it may miss some that a patient player coul
 **The page shows nothing of the mating genes, except by what colonies do when they meet.** The tray
 and the pictures are given a spore's looks, and not its genome.
 
-- The compiler checks that only the album can read the fields that hold the genes. It hands a genome
-  to nothing on the page but a dish in which two colonies meet, during a tick.
+- The compiler checks that only the album can read the fields that hold the genes. It also checks
+  that the one call which hands out a genome is used only for a spore's looks, for the key's
+  specimens, and during a tick, when two colonies meet or their ink goes into the album.
 - Proved: with other mating genes, a dish would grow in just the same way until its next meeting,
   and that would come at the same tick. Given the same dishes and results, these would be the same
   too: each spore's looks and name, each strain's ink, the guide's advice, the dishes' descriptions

@@ -122,8 +122,14 @@ pub fn Album.descent_of(self, strain: Size) -> Set<Int> {
   line
 }
 
+pub spec fn Album.set_dealt(self, strain: Size, deal: Deal) -> SporeSet {
+  require strain < @strains.size
+
+  SporeSet { strain, sisters: @strains[strain].couple.shed(deal) }
+}
+
 pub fn Album.take_spores(edit self, strain: Size, deal: Deal) {
-  claim @sets == old @sets + [SporeSet { strain, sisters: @strains[strain].couple.shed(deal) }]
+  claim @sets == old @sets + [(old self).set_dealt(strain, deal)]
 
   @sets.push(SporeSet { strain, sisters: @strains[strain].couple.shed(deal) })
 }

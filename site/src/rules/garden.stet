@@ -21,12 +21,11 @@ pub type Garden {
   claim every seen in @results { @album.would_react(seen.one, seen.other, seen.reaction) }
   // Nothing that the player does writes, changes or removes a result. Only time does that.
   claim every method except [tick] { @results == old @results }
-  // Nor does it make a meeting, though clearing a dish takes its meetings away.
-  claim every method except [tick] {
-    every place, dish in @dishes {
-      dish.meetings.is_empty() or identical(dish.meetings, (old @dishes)[place].meetings)
-    }
+  // Nor does it make a meeting, or take one away unless it clears that dish.
+  claim every method except [tick, clear] {
+    every place, dish in @dishes { identical(dish.meetings, (old @dishes)[place].meetings) }
   }
+  claim every method except [take_spores] { @album.sets == old @album.sets }
 
 pub Garden is Json
 
@@ -36,7 +35,11 @@ pub fn Garden.new() -> Garden {
   Garden { album: Album(), dishes: List.filled(dish_count, Dish()) }
 }
 
-pub fn Garden.take_spores(edit self, strain: Size, deal: Deal) { @album.take_spores(strain, deal) }
+pub fn Garden.take_spores(edit self, strain: Size, deal: Deal) {
+  claim @album.sets == old @album.sets + [(old @album).set_dealt(strain, deal)]
+
+  @album.take_spores(strain, deal)
+}
 
 pub fn Garden.rename(edit self, strain: Size, name: Str) -> Text? { @album.rename(strain, name) }
 
@@ -48,7 +51,13 @@ pub fn Garden.sow(edit self, place: Size, spore: Size, at: Point) {
 
 pub fn Garden.mist(edit self, place: Size) { @dishes[place].mist() }
 
-pub fn Garden.clear(edit self, place: Size) { @dishes[place] = Dish() }
+pub fn Garden.clear(edit self, place: Size) {
+  claim every index, dish in @dishes {
+    if index == place { dish.meetings.is_empty() } else { identical(dish, (old @dishes)[index]) }
+  }
+
+  @dishes[place] = Dish()
+}
 
 // The clock waits whenever nothing would come of its running.
 pub fn Garden.is_busy(self) -> Bool { @dishes.any(it => it.moisture > 0 or it.has_ink_coming()) }
