@@ -1,6 +1,6 @@
 import json
 import test_tabs { BrowserTab, css, open_tab, wait }
-import ./helpers { clock_face, first_condition, known_garden, open_garden, plant }
+import ./helpers { clock_face, cross, first_condition, known_garden, open_garden, plant }
 import ./rules/genes { Gene, Genome }
 
 with test_tabs
@@ -31,6 +31,17 @@ test "two tabs tend the same bench while its clock runs" {
     expect window.attribute(css("#dish-2"), "aria-label") == "Straw sown with Hedge 2, Stable 3"
     expect clock_face(window) == "Day 1, 17:00"
   }
+}
+
+test "a tab that slept through another's play doesn't save over it" {
+  var played = known_garden()
+  tab = open_garden(played)
+  cross(edit played, "Barn 4", "Stable 4")
+  tab.store(:local, "garden", json.encode(played), is_heard: false)
+  helpers.sow(tab, 1, ["Barn 1"])
+  tab.reload()
+  tab.click("Album")
+  expect tab.is_visible("Agatha, Verdigris Thistledown")
 }
 
 test "a saved garden with a spore from nowhere gives way to a new one" {
