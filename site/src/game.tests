@@ -44,6 +44,62 @@ test "a tab that slept through another's play doesn't save over it" {
   expect tab.is_visible("Agatha, Verdigris Thistledown")
 }
 
+type Deed = sow | mist | clear | take_spores | rename | start_over | let_time_pass
+
+fn carry_out(deed: Deed, tab: BrowserTab) {
+  match deed {
+    :sow => helpers.sow(tab, 2, ["Barn 1"])
+    :mist => tab.click("Mist dish 1")
+    :clear => tab.click("Clear dish 1")
+    :take_spores => tab.click("Take 4 more from Barn")
+    :rename => {
+      tab.click("Album")
+      tab.click("Barn, Midnight Willow")
+      tab.type("Name", "Hayloft")
+      tab.click("Rename")
+    }
+    :start_over => {
+      tab.click("Album")
+      tab.click("Start over")
+      tab.click("Throw it all out")
+    }
+    :let_time_pass => wait(2s)
+  }
+}
+
+test "a tab saves only over the garden that it knows, and otherwise takes up the newer one" {
+  set_time_limit(120s)
+  (deed, is_behind) = (Deed.all[each(0..Deed.all.size)], each(false, true))
+  var played = known_garden()
+  plant(edit played, "Barn 4", "Stable 4")
+  played.tick()
+  tab = open_garden(played)
+  if is_behind {
+    while played.is_busy() { played.tick() }
+    tab.store(:local, "garden", json.encode(played), is_heard: false)
+  }
+
+  carry_out(deed, tab)
+  expect (tab.stored(:local, "garden") == json.encode(played)) == is_behind
+  expect (clock_face(tab) == "Day 2, 06:00") == is_behind
+  expect tab.is_visible("Another tab has played on, so that wasn't done. Here is its garden.")
+    == (is_behind and deed != :let_time_pass)
+}
+
+test "a game that can't be saved plays on, and is saved once there's room" {
+  set_time_limit(120s)
+  tab = open_garden(known_garden())
+  tab.set_storage_full(true)
+  helpers.sow(tab, 1, ["Barn 4", "Hedge 4"])
+  tab.click("Mist dish 1")
+  wait(10s)
+  expect tab.is_visible("Your changes couldn't be saved on this device.")
+  tab.set_storage_full(false)
+  tab.click("Take 4 more from Barn")
+  tab.reload()
+  expect first_condition(tab) == "No match in this dish" and tab.is_visible("Barn 8")
+}
+
 test "a saved garden with a spore from nowhere gives way to a new one" {
   var planted = known_garden()
   plant(edit planted, "Barn 4", "Stable 4")
