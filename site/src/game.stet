@@ -20,7 +20,10 @@ pub table Pace | label: Str | hours_per_second: F64 {
   fast         | "Fast"     | 4.0
 }
 
-live saved = storage.slot("garden", Garden(), on.outside_change: follow_other_tab())
+// This has no spores, so it's never a garden that was played.
+const nothing_saved = Garden()
+
+live saved = storage.slot("garden", nothing_saved, on.outside_change: follow_other_tab())
 
 // The garden ticks too often to save every change, so the page works on this copy.
 pub var garden = @saved.found else new_garden()
@@ -39,7 +42,30 @@ pub live results = @garden.results
 
 pub live notebook = Notebook(@album.sets.size, @results)
 
-fn save() { @saved.set(@garden) }
+type Behind {}
+
+// A tab that was frozen may have missed another's saves, and mustn't write over them. It takes up
+// the newer garden instead, and this returns false.
+fn try_to_save() -> Bool {
+  (known, ours) = (copy @saved.value, copy @garden)
+  @saved.change(newest => {
+    if newest != known and newest != nothing_saved { fail Behind {} }
+    newest = ours
+  }) catch Behind(_) {
+    @saved.read_again()
+    follow_other_tab()
+    return false
+  }
+
+  true
+}
+
+// Saves what the player has just done.
+fn save() {
+  if not try_to_save() {
+    toasts.show("Another tab has played on, so that wasn't done. Here is its garden.")
+  }
+}
 
 fn follow_other_tab() {
   @garden = @saved.found else return
@@ -113,7 +139,9 @@ fn tick() {
   for strain in strains_before..@album.strains.size { @newcomers.push(strain) }
 
   is_on_the_hour = @garden.time % clock.ticks_per_hour == 0
-  if is_on_the_hour or @garden.results.size > results_before or not @garden.is_busy() { save() }
+  if is_on_the_hour or @garden.results.size > results_before or not @garden.is_busy() {
+    _ = try_to_save()
+  }
 }
 
 pub fn turn_to(chosen: Screen) { @screen = chosen }

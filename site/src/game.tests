@@ -100,6 +100,16 @@ test "a game that can't be saved plays on, and is saved once there's room" {
   expect first_condition(tab) == "No match in this dish" and tab.is_visible("Barn 8")
 }
 
+test "a tab keeps its garden if the saved one is erased or spoiled behind its back" {
+  set_time_limit(120s)
+  (text, is_heard) = (each(none, some("spoiled")), each(false, true))
+  tab = open_garden(known_garden())
+  tab.store(:local, "garden", text, is_heard: is_heard)
+  tab.click("Take 4 more from Barn")
+  tab.reload()
+  expect tab.is_visible("Barn 8") and tab.stored(:local, "garden.unread") == text
+}
+
 test "a saved garden with a spore from nowhere gives way to a new one" {
   var planted = known_garden()
   plant(edit planted, "Barn 4", "Stable 4")
