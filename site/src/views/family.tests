@@ -1,3 +1,4 @@
+import json
 import test_tabs { BrowserTab, css, role, wait }
 import ../helpers { clock_face, cross, is_near, known_garden, open_garden, sow }
 
@@ -61,4 +62,12 @@ test "nothing happens on the bench while the player is looking elsewhere" {
   wait(20s)
   tab.click("Bench")
   expect clock_face(tab) == "Day 1, 08:00"
+}
+
+test "the album survives another tab's starting over while a strain is traced" {
+  tab = open_album()
+  tab.hover("Agatha, Verdigris Thistledown")
+  tab.store(:local, "garden", json.encode(known_garden()))
+  wait(1s)
+  expect tab.is_visible(role(:img, "Portraits of 3 strains"))
 }
