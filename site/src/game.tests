@@ -1,7 +1,7 @@
 import json
 import test_tabs { BrowserTab, css, open_tab, wait }
 import ./helpers { clock_face, cross, first_condition, known_garden, open_garden, plant }
-import ./rules/genes { Gene, Genome }
+import ./rules/genes { Deal, Gene, Genome }
 
 with test_tabs
 
@@ -108,6 +108,39 @@ test "a tab keeps its garden if the saved one is erased or spoiled behind its ba
   tab.click("Take 4 more from Barn")
   tab.reload()
   expect tab.is_visible("Barn 8") and tab.stored(:local, "garden.unread") == text
+}
+
+// It has one strain of its own, and two colonies that have met in the first dish.
+fn garden_dealt(deal: Deal, parents: (Text, Text)) -> Garden {
+  var planted = Garden()
+  for strain in 0..3 { planted.take_spores(strain, deal) }
+  cross(edit planted, parents.0, parents.1)
+  plant(edit planted, "Barn 4", "Hedge 4")
+  while planted.dishes[0].moisture > 0 { planted.tick() }
+  planted
+}
+
+fn sights(tab: BrowserTab, shown: Screen) -> List<Text> {
+  [tab.screen(), helpers.pixels(tab, if shown == :bench { "#dish-1" } else { "#lines" })]
+}
+
+// The new garden's spores and strains have the old one's numbers, and even its places in the dish.
+test "after another tab starts over, a tab shows just what a reload would" {
+  set_time_limit(120s)
+  (shown, control) = each((Screen.bench, "Barn 4"), (Screen.album, "Agatha, Verdigris Thistledown"))
+  tab = open_garden(garden_dealt(helpers.known_deal, ("Barn 4", "Stable 4")))
+  tab.click("Pause")
+  tab.click(shown.label)
+  tab.click(control)
+  deal = Deal { mating_a: :front, mating_b: :odd, pigment: :back, drip: :even }
+  tab.store(:local, "garden", json.encode(garden_dealt(deal, ("Barn 2", "Hedge 3"))))
+  wait(1s)
+  followed = sights(tab, shown)
+
+  tab.reload()
+  tab.click("Pause")
+  tab.click(shown.label)
+  expect followed == sights(tab, shown)
 }
 
 test "a saved garden with a spore from nowhere gives way to a new one" {

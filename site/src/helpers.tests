@@ -64,6 +64,17 @@ pub fn is_near(pixel: TestColor, hex: Int) -> Bool {
   wanted.all(((found, expected)) => (Int(found) - expected).abs() <= 16)
 }
 
+// A canvas's colors along five lines across it.
+pub fn pixels(tab: BrowserTab, canvas: Str) -> Text {
+  box = tab.bounding_box(css(canvas))
+  colors = List.filled_by(45, index => {
+    (across, down) = (F64(index % 9 + 1) / 10.0, F64(index / 9 + 3) / 8.5)
+    tab.color_at(css(canvas), across * box.width, down * box.height)
+  })
+
+  "{canvas}: {colors}"
+}
+
 // Plays until every letter is answered. Unlike a player, it looks at the mating genes.
 pub fn finished_garden(seed: Int) -> Garden {
   var garden = known_garden(), rng = random.new(seed)

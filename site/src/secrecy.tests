@@ -1,7 +1,7 @@
 // No claim can say what a view draws, so this plays two gardens that differ only in their mating
 // genes, and compares what the page shows of them.
 import test_tabs { BrowserTab, css, wait }
-import ./helpers { cross, known_deal, open_garden, plant }
+import ./helpers { cross, known_deal, open_garden, pixels, plant }
 import ./rules/garden { Garden }
 import ./rules/genes { Deal }
 
@@ -32,17 +32,6 @@ fn about_to_meet(deals: [Deal]) -> Garden {
   plant(edit planted, "Hedge 4", "Stable 4", place: 2)
   for _ in 0..99 { planted.tick() }
   planted
-}
-
-// A canvas's colors along five lines across it.
-fn pixels(tab: BrowserTab, canvas: Str) -> Text {
-  box = tab.bounding_box(css(canvas))
-  colors = List.filled_by(45, index => {
-    (across, down) = (F64(index % 9 + 1) / 10.0, F64(index / 9 + 3) / 8.5)
-    tab.color_at(css(canvas), across * box.width, down * box.height)
-  })
-
-  "{canvas}: {colors}"
 }
 
 fn dish_pictures(tab: BrowserTab) -> List<Text> {

@@ -1,5 +1,7 @@
+import json
 import test_tabs { BrowserTab, TestColor, css, wait }
 import ../helpers { clock_face, first_condition, is_near, known_garden, open_garden, plant }
+import ../rules/geometry { Point }
 
 with test_tabs
 
@@ -60,6 +62,19 @@ test "colonies that share gene B are drawn with a wall, until the dish is cleare
   helpers.sow(tab, 1, ["Barn 1"])
   tab.click("Mist dish 1")
   expect seam[..4].map(y => pixel(tab, 112.0, y)) == straw[..4]
+}
+
+test "a colony's tag follows a name that's changed in another tab" {
+  var planted = known_garden()
+  planted.sow(0, 0, Point(0.0, 0.0))
+  tab = open_garden(planted)
+  straw = pixel(tab, 88.0, 127.0)
+  expect planted.rename(0, "Hayloft Window") is none
+  tab.store(:local, "garden", json.encode(planted))
+  wait(1s)
+  followed = pixel(tab, 88.0, 127.0)
+  tab.reload()
+  expect followed == pixel(tab, 88.0, 127.0) and followed != straw
 }
 
 test "the clock waits while the player decides whether to clear a dish" {
