@@ -47,7 +47,7 @@ view Page() {
       </tabs.Tabs>
       <Timekeeper/>
     </header>
-    <tabs.Panel id="screens">
+    <tabs.Panel id="screens" key={game.replacements}>
       match game.screen {
         :bench => {
           <Bench/>

@@ -36,6 +36,10 @@ pub var picked: Size? = none
 // The strains that arrived at dawn. The clock waits until the player has had a look at them.
 pub var newcomers: List<Size> = []
 
+// Spores and strains are known by numbers that mean nothing in another garden, so the screens start
+// afresh each time that this goes up.
+pub var replacements = 0
+
 // The garden changes with every tick, but these parts of it seldom do.
 pub live album = @garden.album
 pub live results = @garden.results
@@ -68,9 +72,15 @@ fn save() {
 }
 
 fn follow_other_tab() {
-  @garden = @saved.found else return
-  if @picked is some(spore) and spore >= @garden.album.spore_count() { @picked = none }
-  @newcomers.retain(strain => strain < @album.strains.size)
+  theirs = @saved.found else return
+  if theirs.album.grew_from(@album) { @garden = theirs } else { replace_garden(theirs) }
+}
+
+fn replace_garden(take other: Garden) {
+  @garden = other
+  @replacements += 1
+  @picked = none
+  @newcomers = []
 }
 
 fn new_garden() -> Garden {
@@ -205,8 +215,7 @@ pub action start_over() {
 
   detail = "The album, the notebook and the dishes will all be emptied."
   if await dialog.confirm("Start over?", detail, accept: "Throw it all out", is_destructive: true) {
-    @garden = new_garden()
-    @picked = none
+    replace_garden(new_garden())
     @screen = :bench
     save()
   }

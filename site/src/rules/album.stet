@@ -102,6 +102,12 @@ pub fn Album.child_of(self, one: Size, other: Size) -> Size? {
   )
 }
 
+// Whether each of the earlier album's spores and strains is here too, under the same number.
+pub fn Album.grew_from(self, earlier: Album) -> Bool {
+  @sets.starts_with(earlier.sets)
+    and @strains.map(it => it.parents).starts_with(earlier.strains.map(it => it.parents))
+}
+
 pub fn Album.last_generation(self) -> Int { @strains.map(strain => strain.generation).max() else 0 }
 
 pub fn Album.parent_strains(self, strain: Size) -> List<Size> {

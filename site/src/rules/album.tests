@@ -37,6 +37,20 @@ test "the same two spores are entered once" {
   expect album.strains.size == 4
 }
 
+test "an album grows from its own past, and from no other" {
+  var album = album_with_wild_spores(), rival = album_with_wild_spores()
+  album.enter(3, 11, 2)
+  album.take_spores(3, deal)
+  expect album.rename(0, "Hayloft") is none
+  expect album.grew_from(rival) and not rival.grew_from(album)
+  rival.enter(0, 3, 2)
+  expect not album.grew_from(rival)
+
+  var redealt = Album()
+  redealt.take_spores(0, Deal { ..deal, drip: :back })
+  expect not album.grew_from(redealt)
+}
+
 test "a strain can keep its name, but can't take another's or have none" {
   var album = Album()
   expect album.rename(0, " BARN ") is none

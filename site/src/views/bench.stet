@@ -98,7 +98,7 @@ view DishPicture(place: Size) {
     width="784"
     height="700"
     aria-label={wording.describe(@dish, game.album)}
-    subject={(@dish, @darkness)}
+    subject={(@dish, game.album, @darkness)}
     on.paint={
       if not (@mat?.can_grow_into(@dish) else false) { @mat = threads.bare_straw(place) }
       if edit @mat is some(mat) { glass.paint(value, edit mat, @dish, game.album, @darkness) }
