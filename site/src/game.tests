@@ -170,6 +170,21 @@ test "clearing a dish asks first if it has caps" {
   expect first_condition(tab) == "Bare straw"
 }
 
+test "a yes to clearing a dish doesn't throw out what another tab has sown there since" {
+  set_time_limit(120s)
+  var planted = known_garden()
+  plant(edit planted, "Barn 4", "Stable 4")
+  for _ in 0..120 { planted.tick() }
+  tab = open_garden(planted)
+  tab.click("Clear dish 1")
+  planted.clear(0)
+  plant(edit planted, "Barn 1", "Hedge 4")
+  for _ in 0..270 { planted.tick() }
+  tab.store(:local, "garden", json.encode(planted))
+  tab.click("Throw them out")
+  expect first_condition(tab) != "Bare straw"
+}
+
 // Barn 4 is in hand, and in the second dish it's about to meet Hedge 4, which has the same gene A.
 fn open_doomed_pair(take planted: Garden) -> BrowserTab {
   plant(edit planted, "Barn 4", "Hedge 4", place: 1)
