@@ -185,6 +185,37 @@ test "a yes to clearing a dish doesn't throw out what another tab has sown there
   expect first_condition(tab) != "Bare straw"
 }
 
+type Meanwhile = grown | other_dish_sown | added_to | started_over
+
+test "a yes clears a dish exactly if it still has the colonies that were asked about" {
+  set_time_limit(120s)
+  meanwhile = Meanwhile.all[each(0..Meanwhile.all.size)]
+  var planted = known_garden()
+  plant(edit planted, "Barn 4", "Stable 4")
+  for _ in 0..120 { planted.tick() }
+  tab = open_garden(planted)
+  tab.click("Clear dish 1")
+  match meanwhile {
+    :grown => for _ in 0..60 { planted.tick() }
+    :other_dish_sown => plant(edit planted, "Barn 1", "Barn 2", place: 1)
+    :added_to => planted.sow(0, 0, planted.dishes[0].good_spot())
+    :started_over => {
+      planted = Garden()
+      for strain in 0..3 {
+        planted.take_spores(strain, Deal { ..helpers.known_deal, drip: :back })
+      }
+
+      plant(edit planted, "Barn 4", "Stable 4")
+    }
+  }
+
+  tab.store(:local, "garden", json.encode(planted))
+  tab.click("Throw them out")
+  is_same_dish = meanwhile is :grown | :other_dish_sown
+  expect (first_condition(tab) == "Bare straw") == is_same_dish
+  expect tab.is_visible("Another tab has changed dish 1, so it wasn't cleared.") != is_same_dish
+}
+
 // Barn 4 is in hand, and in the second dish it's about to meet Hedge 4, which has the same gene A.
 fn open_doomed_pair(take planted: Garden) -> BrowserTab {
   plant(edit planted, "Barn 4", "Hedge 4", place: 1)
