@@ -181,6 +181,7 @@ pub action clear(place: Size) {
   skip if running
 
   if @garden.dishes[place].has_caps_to_lose() {
+    asked_about = (@replacements, copy @garden.dishes[place].colonies)
     detail = "Its caps haven't reached the album yet. Their ink is collected at dawn."
     if not await dialog.confirm(
       "Clear dish {place + 1}?",
@@ -188,6 +189,11 @@ pub action clear(place: Size) {
       accept: "Throw them out",
       is_destructive: true,
     ) {
+      return
+    }
+
+    if (@replacements, @garden.dishes[place].colonies) != asked_about {
+      toasts.show("Another tab has changed dish {place + 1}, so it wasn't cleared.")
       return
     }
   }
