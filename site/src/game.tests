@@ -5,6 +5,14 @@ import ./rules/genes { Deal, Gene, Genome }
 
 with test_tabs
 
+test "a new garden's spores are the same after a reload, and in a second tab" {
+  tab = open_tab("/")
+  dealt = tab.texts(css(".spore small"))
+  expect dealt.size == 12 and open_tab("/").texts(css(".spore small")) == dealt
+  tab.reload()
+  expect tab.texts(css(".spore small")) == dealt
+}
+
 test "a reload carries on from the same hour" {
   tab = open_garden(known_garden())
   helpers.sow(tab, 1, ["Barn 4", "Hedge 4"])
