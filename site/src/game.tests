@@ -94,6 +94,19 @@ test "a tab saves only over the garden that it knows, and otherwise takes up the
     == (is_behind and deed != :let_time_pass)
 }
 
+test "whatever is done on a first visit, a reload shows the same bench" {
+  set_time_limit(120s)
+  deed = Deed.all[each(0..Deed.all.size)]
+  tab = open_tab("/")
+  if deed is :mist | :clear { helpers.sow(tab, 1, ["Barn 2", "Barn 3"]) }
+  carry_out(deed, tab)
+  if deed == :rename { tab.click("Close") }
+  tab.click("Bench")
+  bench = tab.texts(css(".place, .tray"))
+  tab.reload()
+  expect tab.texts(css(".place, .tray")) == bench
+}
+
 test "a game that can't be saved plays on, and is saved once there's room" {
   set_time_limit(120s)
   tab = open_garden(known_garden())
