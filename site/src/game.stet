@@ -71,6 +71,11 @@ fn save() {
   }
 }
 
+// A first garden is saved at once, or a reload would deal its spores again.
+task greet_visitor {
+  if @saved.found is none and not @saved.is_unreadable { _ = try_to_save() }
+}
+
 fn follow_other_tab() {
   theirs = @saved.found else return
   if theirs.album.grew_from(@album) { @garden = theirs } else { replace_garden(theirs) }
