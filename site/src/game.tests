@@ -164,6 +164,8 @@ test "after another tab starts over, a tab shows just what a reload would" {
   expect followed == sights(tab, shown)
 }
 
+const unread_warning = "Your saved garden couldn't be read, so this is a new one."
+
 test "a saved garden with a spore from nowhere gives way to a new one" {
   var planted = known_garden()
   plant(edit planted, "Barn 4", "Stable 4")
@@ -171,6 +173,7 @@ test "a saved garden with a spore from nowhere gives way to a new one" {
   tab.store(:local, "garden", json.encode(planted).replace(`"spore":11`, `"spore":12`))
   tab.reload()
   expect first_condition(tab) == "Bare straw" and tab.is_visible("Stable 4")
+  expect tab.is_visible(unread_warning)
 }
 
 test "clearing a dish asks first if it has caps" {
