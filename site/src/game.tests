@@ -176,6 +176,25 @@ test "a saved garden with a spore from nowhere gives way to a new one" {
   expect tab.is_visible(unread_warning)
 }
 
+test "a saved garden is opened, or else left alone with a warning, and then set aside" {
+  set_time_limit(120s)
+  whole = json.encode(known_garden())
+  text = each(
+    whole,
+    whole.first_bytes(whole.size / 2),
+    whole.replace("woad", "indigo"),
+    whole.replace(`"mating_a":3`, `"mating_a":1`),
+  )
+  tab = test_tabs.open_blank_tab()
+  tab.store(:local, "garden", text)
+  tab.visit("/")
+  wait(1m)
+  expect tab.is_visible(unread_warning) == (text != whole)
+  expect tab.stored(:local, "garden") == text
+  tab.click("Take 4 more from Barn")
+  expect (tab.stored(:local, "garden.unread") == text) == (text != whole)
+}
+
 test "clearing a dish asks first if it has caps" {
   var planted = known_garden()
   plant(edit planted, "Barn 4", "Stable 4")
