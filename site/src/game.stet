@@ -71,9 +71,14 @@ fn save() {
   }
 }
 
-// A first garden is saved at once, or a reload would deal its spores again.
 task greet_visitor {
-  if @saved.found is none and not @saved.is_unreadable { _ = try_to_save() }
+  if @saved.is_unreadable {
+    warning = "Your saved garden couldn't be read, so this is a new one."
+    toasts.show(warning, kind: :warning, duration: 0s)
+  } else if @saved.found is none {
+    // Otherwise a reload would deal the spores again.
+    _ = try_to_save()
+  }
 }
 
 fn follow_other_tab() {
