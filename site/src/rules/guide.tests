@@ -31,3 +31,25 @@ test "after a failed pairing, the guide suggests another" {
   while garden.is_busy() { garden.tick() }
   expect advice(garden, 1) == "They only touched, and the notebook knows why. Try another pair."
 }
+
+test "a colony that fills its dish alone isn't said to have touched another" {
+  var garden = known_garden()
+  garden.sow(0, 0, garden.dishes[0].good_spot())
+  for _ in 0..3 {
+    garden.mist(0)
+    while garden.is_busy() { garden.tick() }
+  }
+
+  expect advice(garden, 0) == "Barn 1 has left no room for a partner. Clear dish 1."
+  expect wording.condition(garden.dishes[0]).caption == "No room for a partner"
+}
+
+test "a dish's caption doesn't rule out a pair that never met" {
+  // Only the last two would fruit, and the Sow button puts those out of each other's reach.
+  var garden = known_garden()
+  for spore in [5, 9, 0, 7] { garden.sow(0, spore, garden.dishes[0].good_spot()) }
+  garden.mist(0)
+  while garden.is_busy() { garden.tick() }
+  expect garden.results.size == 5
+  expect wording.condition(garden.dishes[0]).caption == "Those that met only touched"
+}
