@@ -17,6 +17,23 @@ pub table Condition | caption: Str {
 }
 
 pub fn condition(dish: Dish) -> Condition {
+  // A caption tells only of meetings and caps that are there in the dish.
+  claim if result == :spent {
+    not dish.meetings.is_empty() and every met in dish.meetings { met.reaction != :joined }
+  }
+
+  claim if result == :ripe {
+    any met in dish.meetings { met.cap is some(:ripe) }
+  }
+
+  claim if result == :melting {
+    any met in dish.meetings { met.cap is some(:melting(_) | :ink) }
+  }
+
+  claim if result == :harvested {
+    not dish.has_caps_to_lose() and any met in dish.meetings { met.cap is some(:collected) }
+  }
+
   if dish.colonies.is_empty() { return :bare }
   if dish.colonies.size == 1 and dish.has_room() { return :lonely }
   if dish.has_growing_to_do() {
