@@ -118,7 +118,7 @@ test "a game that can't be saved plays on, and is saved once there's room" {
   tab.set_storage_full(false)
   tab.click("Take 4 more from Barn")
   tab.reload()
-  expect first_condition(tab) == "No match in this dish" and tab.is_visible("Barn 8")
+  expect first_condition(tab) == "Those that met only touched" and tab.is_visible("Barn 8")
 }
 
 test "a tab keeps its garden if the saved one is erased or spoiled behind its back" {

@@ -35,6 +35,11 @@ pub fn advice(garden: Garden, picked: Size?) -> Text {
     return "Choose a place on the straw for {garden.album.spore_name(spore)}."
   }
 
+  if conditions.find(:overgrown) is some(place) {
+    sown = garden.dishes[place].colonies[0].spore
+    return "{garden.album.spore_name(sown)} has left no room for a partner. Clear dish {place + 1}."
+  }
+
   if conditions.has(:spent) and not conditions.has(:harvested) {
     return "They only touched, and the notebook knows why. Try another pair."
   }

@@ -13,7 +13,8 @@ pub table Condition | caption: Str {
   ripe              | "Ripe, and waiting for night"
   melting           | "Dissolving into ink"
   harvested         | "Its ink is in the album"
-  spent             | "No match in this dish"
+  spent             | "Those that met only touched"
+  overgrown         | "No room for a partner"
 }
 
 pub fn condition(dish: Dish) -> Condition {
@@ -40,6 +41,7 @@ pub fn condition(dish: Dish) -> Condition {
     return if dish.moisture > 0 { :growing } else { :thirsty }
   }
 
+  if dish.meetings.is_empty() { return :overgrown }
   if dish.meetings.any(meeting => meeting.cap is some(:melting(_) | :ink)) { return :melting }
   if dish.has_ink_coming() { return :ripe }
   if dish.meetings.any(meeting => meeting.cap is not none) { :harvested } else { :spent }

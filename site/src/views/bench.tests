@@ -53,7 +53,7 @@ test "colonies that share gene B are drawn with a wall, until the dish is cleare
   straw = seam.map(y => pixel(tab, 112.0, y))
   tab.click("Fast")
   wait(3s)
-  expect first_condition(tab) == "No match in this dish"
+  expect first_condition(tab) == "Those that met only touched"
   expect seam.count(y => is_near(pixel(tab, 112.0, y), dusty_wall)) >= 4
   expect straw.count(it => is_near(it, dusty_wall)) < 4
 
