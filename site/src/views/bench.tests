@@ -1,6 +1,8 @@
 import json
 import test_tabs { BrowserTab, TestColor, css, wait }
 import ../helpers { clock_face, first_condition, is_near, known_garden, open_garden, plant }
+import ../rules/clock
+import ../rules/garden { Garden }
 import ../rules/geometry { Point }
 
 with test_tabs
@@ -62,6 +64,33 @@ test "colonies that share gene B are drawn with a wall, until the dish is cleare
   helpers.sow(tab, 1, ["Barn 1"])
   tab.click("Mist dish 1")
   expect seam[..4].map(y => pixel(tab, 112.0, y)) == straw[..4]
+}
+
+// Sows these spores where the Sow button would, and keeps them damp until the hour.
+fn four_grown(spores: [Size], hour: Str) -> Garden {
+  var planted = known_garden()
+  for spore in spores { planted.sow(0, spore, planted.dishes[0].good_spot()) }
+  while clock.describe(planted.time) != hour {
+    planted.mist(0)
+    planted.tick()
+  }
+
+  planted
+}
+
+// Whether a meeting's label shows its own paper all along the foot of its words.
+fn is_label_clear(tab: BrowserTab, at: Point) -> Bool {
+  [-11.0, -5.5, 0.0, 5.5, 11.0].all(across => {
+    found = pixel(tab, 112.0 + at.x + across, 118.0 + 0.66 * at.y + 3.9)
+    (found.r, found.g, found.b) == (0xf6, 0xec, 0xd6)
+  })
+}
+
+test "a cap doesn't hide what the colonies behind it did" {
+  set_time_limit(120s)
+  planted = four_grown([0, 1, 2, 3], "Day 1, 20:00")
+  behind = planted.dishes[0].meeting_of(1, 3) else panic("they're side by side")
+  expect is_label_clear(open_garden(planted), behind.at)
 }
 
 test "a colony's tag follows a name that's changed in another tab" {
