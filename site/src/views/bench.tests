@@ -93,6 +93,16 @@ test "a cap doesn't hide what the colonies behind it did" {
   expect is_label_clear(open_garden(planted), behind.at)
 }
 
+// Between them, these orders raise a cap at each of the five places where colonies meet.
+test "every label can be read, wherever the caps stand and whether they're ripe or ink" {
+  set_time_limit(120s)
+  planted =
+    four_grown(each([0, 3, 1, 2], [0, 1, 3, 2], [0, 1, 2, 3]), each("Day 1, 20:00", "Day 2, 03:00"))
+  tab = open_garden(planted)
+  touches = planted.dishes[0].meetings.filter(meeting => meeting.cap is none)
+  expect touches.size >= 3 and touches.all(meeting => is_label_clear(tab, meeting.at))
+}
+
 test "a colony's tag follows a name that's changed in another tab" {
   var planted = known_garden()
   planted.sow(0, 0, Point(0.0, 0.0))
