@@ -44,8 +44,9 @@ pub fn paint(canvas: HTMLCanvasElement, edit mat: Mat, dish: Dish, album: Album,
   paint_rim(pen)
   paint_night(pen, darkness)
   for index, colony in dish.colonies { paint_spore(pen, to_picture(colony.at), pigments[index]) }
-  paint_tags(pen, dish, album)
+  paint_names(pen, dish, album)
   paint_caps(pen, dish, album)
+  paint_labels(pen, dish)
   paint_mist(pen, dish.moisture)
 }
 
@@ -135,12 +136,15 @@ fn paint_spore(pen: Pen, at: Point, pigment: color.Color) {
   brush.oval(pen, at, 3.4, 2.5)
 }
 
-fn paint_tags(pen: Pen, dish: Dish, album: Album) {
+// The notebook goes by what these say, so they go in front of the caps.
+fn paint_labels(pen: Pen, dish: Dish) {
   pen.font = "italic 7.5px {brush.serif}"
   for meeting in dish.meetings.filter(meeting => meeting.cap is none) {
     paint_tag(pen, to_picture(meeting.at), wording.meaning(meeting.reaction), "#f6ecd6", "#7a2a1c")
   }
+}
 
+fn paint_names(pen: Pen, dish: Dish, album: Album) {
   pen.font = "7.5px {brush.serif}"
   for colony in dish.colonies {
     below = to_picture(Point(colony.at.x, colony.at.y + 14.0))
