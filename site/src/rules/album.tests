@@ -59,6 +59,12 @@ test "a strain can keep its name, but can't take another's or have none" {
   expect album.strains[0].name == "BARN"
 }
 
+test "a name is refused if it would look blank, or just like another strain's" {
+  var album = Album()
+  expect album.rename(0, "Old Ren\u{e9}") is none
+  expect album.rename(1, each("Old  Ren\u{e9}", "Old Rene\u{301}", "\u{200b}")) is not none
+}
+
 test "a saved album that breaks a rule isn't read" {
   text = json.encode(album_with_wild_spores())
   expect json.try_decode<Album>(text) == album_with_wild_spores()
