@@ -11,10 +11,11 @@ const given_names: List<Text> = [
 pub const longest = 14
 
 pub fn first_free(taken: [Text]) -> Text {
+  readings = Set.of(taken.map(name => reading(name)))
   var count = 0
   loop {
     name = candidate(count)
-    if not is_among(name, taken) { return name }
+    if not readings.has(reading(name)) { return name }
     count += 1
   }
 }
@@ -27,15 +28,23 @@ fn candidate(count: Int) -> Text {
 
 // Why a strain can't have this name, or none if it can.
 pub fn objection(name: Str, taken: [Text]) -> Text? {
-  if name.is_empty() { return "A strain needs a name." }
+  if reading(name).is_empty() { return "A strain needs a name." }
   if name.char_count() > longest { return "A name can have up to {longest} letters." }
-  if is_among(name, taken) { return "There's already a strain called {name}." }
+  if taken.any(other => reading(other) == reading(name)) {
+    return "There's already a strain called {name}."
+  }
+
   none
 }
 
-fn is_among(name: Str, taken: [Text]) -> Bool {
-  lower = unicode.lower(name)
-  taken.any(other => unicode.lower(other) == lower)
+// What's left of a name without its case, its spacing and any characters that don't show.
+fn reading(name: Str) -> Text {
+  var visible = ""
+  for letter in name.chars {
+    if not unicode.is_default_ignorable(letter) { visible.push_char(letter) }
+  }
+
+  unicode.name_key(unicode.words(visible).join(" "))
 }
 
 expect first_free(["Barn", "AGATHA"]) == "Barnaby"
