@@ -37,6 +37,8 @@ pub type Album { pub readonly strains: List<Strain>, pub readonly sets: List<Spo
   }
   // A spore never changes, so a result stays true of it.
   claim every method except [take_spores] { @sets == old @sets }
+  // No strain is ever lost, or changes in anything but its name.
+  claim every method { @keeps_strains_of(old self) }
 
 pub Strain is Json
 pub SporeSet is Json
@@ -56,6 +58,11 @@ pub fn Album.new() -> Album {
     ],
     sets: [],
   }
+}
+
+pub spec fn Album.keeps_strains_of(self, before: Album) -> Bool {
+  @strains.size >= before.strains.size
+    and every id, was in before.strains { Strain { ..@strains[id], name: was.name } == was }
 }
 
 pub fn Strain.ink(self) -> Ink { inks.ink_of(@couple.first.looks(), @couple.second.looks()) }

@@ -1,6 +1,6 @@
 // The whole game as one value: the dishes on the bench, the album and the results seen so far.
 import json { Json }
-import ./album { Album }
+import ./album { Album, Strain }
 import ./clock
 import ./dish { Dish, Meeting }
 import ./genes { Deal }
@@ -26,6 +26,8 @@ pub type Garden {
     every place, dish in @dishes { identical(dish.meetings, (old @dishes)[place].meetings) }
   }
   claim every method except [take_spores] { @album.sets == old @album.sets }
+  claim every method { @album.keeps_strains_of(old @album) }
+  claim every method except [tick] { @album.strains.size == old @album.strains.size }
 
 pub Garden is Json
 
@@ -74,6 +76,23 @@ pub fn Garden.tick(edit self) {
     every meeting in dish.meetings { is_noted(meeting, @results) }
   }
 
+  // A strain is entered only when its parents' ink has been collected, and no such ink is left out.
+  claim every id in old @album.strains.size..@album.strains.size {
+    any dish in @dishes {
+      any meeting in dish.meetings {
+        meeting.cap is some(:collected) and is_child(@album.strains[id], meeting)
+      }
+    }
+  }
+
+  claim every dish in @dishes {
+    every meeting in dish.meetings {
+      if meeting.cap is some(:collected) {
+        any strain in @album.strains { is_child(strain, meeting) }
+      }
+    }
+  }
+
   @time += 1
   for edit dish in @dishes { dish.tick(@album, @time) }
   day = clock.day(@time)
@@ -101,6 +120,11 @@ spec fn is_on_show(seen: Result, dishes: [Dish]) -> Bool {
       meeting.one == seen.one and meeting.other == seen.other and meeting.reaction == seen.reaction
     }
   }
+}
+
+spec fn is_child(strain: Strain, meeting: Meeting) -> Bool {
+  strain.parents is some(pair)
+    and (pair == (meeting.one, meeting.other) or pair == (meeting.other, meeting.one))
 }
 
 spec fn is_noted(meeting: Meeting, results: [Result]) -> Bool {
