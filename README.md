@@ -9,6 +9,15 @@ It's written in Stet, whose pages are experimental. It has been tried only in Ch
     stet test           # the page tests need Chromium
     stet prove
 
+## Open questions
+
+- **Has a result been seen if its dish was scrolled out of view?** For now it has. A phone shows one
+  dish at a time, so the notebook can rule out a pair that met in another. The meeting stays in its
+  dish, and the notebook cites it. It could instead hold a result back until its dish has been on
+  the screen, or announce it.
+- **Should the notebook know that two sets from one strain have the same parents?** For now it
+  doesn't, so it leaves open some pairings that a patient player could settle.
+
 ## How to play
 
 1. Pick a spore from the tray, and click the straw or press **Sow**. A dish holds four, and a spore
@@ -24,6 +33,11 @@ It's written in Stet, whose pages are experimental. It has been tried only in Ch
 Nine letters ask for particular inks. You can rename strains, and save the album as a picture. Time
 passes only while the bench is open and something is happening, and the game is kept in the browser.
 
+Two strains can't have names that differ only in case, spacing or characters that don't show. Tabs
+share one garden: a tab that has fallen behind takes up the newer one, and says that the click which
+found that out wasn't carried out. If a saved garden can't be read, the page says so and starts a
+new one, and the first change moves the old text to the storage key `garden.unread`.
+
 ## The rules, and what's proved
 
 The rules are in site/src/rules, which has no vars or views. The canvas code is in paint/, the
@@ -32,8 +46,10 @@ markup in views/, and the state in game.stet.
 **Two colonies fruit together only when both mating genes differ.** Proved: colonies that have met
 have a cap exactly when both genes differ, and the two parents of every strain differ at both. A new
 meeting is of two colonies in the same dish whose circles reach each other, and it stays until the
-dish is cleared. Only tested: the circles' arithmetic, that colonies which touch do meet, that the
-glass or a third colony can keep them apart, and how a cap ripens and reaches the album.
+dish is cleared. A strain enters the album only when its parents' ink has been collected, no such
+ink is left out, and after that only the strain's name can change. A caption speaks of touching,
+caps or ink only if the dish has them. Only tested: the circles' arithmetic, that colonies which
+touch do meet, that the glass or a third colony can keep them apart, and how a cap ripens into ink.
 
 **Each set of four sister spores carries exactly two copies of each parent's version of every gene.**
 Proved for every set in the album, and for all four genes. If both parents have the same version,
@@ -56,35 +72,37 @@ the results and the number of sets, and never a genome. Proved:
 - The clock ticks only while the bench is the open screen, and neither the morning's dialog nor the
   question about clearing a dish is up.
 
-That's what "seen" means, even if the dish was scrolled out of view. Only tested: that a hidden tab's
-clock stops and doesn't catch up, that a meeting is drawn, and that the page shows the notebook's
-verdicts on the right spores. A notebook that concluded nothing would meet the claims. That it does
-draw conclusions is only tested, and it may miss some that a patient player could find.
+That's all that "seen" means, as the first open question says. Only tested: that a hidden tab's clock
+stops and doesn't catch up, that a meeting is drawn with its label in front of any cap, and that the
+page shows the notebook's verdicts on the right spores. A notebook that concluded nothing would meet
+the claims. That it does draw conclusions is only tested.
 
 **The page shows nothing of the mating genes, except by what colonies do when they meet.** The tray
 and the pictures are given a spore's looks, and not its genome.
 
 - The compiler checks that only the album can read the fields that hold the genes. It also checks
   that the one call which hands out a genome is used only for a spore's looks, for the key's
-  specimens, and during a tick, when two colonies meet or their ink goes into the album.
+  specimens, and during a tick, when two colonies meet or their ink goes into the album. Saving
+  also encodes the genes, and compares them to tell one garden from another.
 - Proved: with other mating genes, a dish would grow in just the same way until its next meeting,
   and that would come at the same tick. Given the same dishes and results, these would be the same
   too: each spore's looks and name, each strain's ink, the guide's advice, the dishes' descriptions
   and the notebook's account of each result. A dish's caption is worked out from the dish alone.
 - No claim can say what a view draws, and one could still compare two sets with `==` or encode them.
   So a test opens two gardens that differ only in their mating genes, and compares each screen's
-  text and a sample of the pixels.
+  text and a sample of the canvases' pixels. It would miss a leak through most elements' styles.
 
 The genes are in the browser's storage, for anyone who goes looking.
 
 **Where the proofs stop.** A saved garden, or another tab's, is checked as it's read. It's refused if
 it breaks one of the first two rules, or has a result that goes against the genes, but its results
 are taken to have been seen. The proofs say nothing of calls that panic, or of the JavaScript that
-Stet generates, and those in game.stet rest on Stet's experimental model of a page.
+Stet generates, and those in game.stet rest on Stet's experimental model of a page. The rules'
+tests also run as JavaScript, under `stet test --scripts`.
 
-Everything else is only tested: inks, names, letters, saving, the controls, and what's written and
-drawn, for which the tests read back text and sample pixels. The sky, the shapes of the drips and
-most of the threads were checked only by eye.
+Everything else is only tested: inks, names, letters, saving, following another tab, the controls,
+and what's written and drawn, for which the tests read back text and sample pixels. The sky, the
+shapes of the drips and most of the threads were checked only by eye.
 
 ## Stet's parts
 
