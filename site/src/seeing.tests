@@ -1,6 +1,11 @@
 // Which meetings count as seen, in windows that don't show the whole bench.
+import json
+import math { tau }
+import random
 import test_tabs { BrowserTab, css, wait }
 import ./helpers { known_garden, open_garden, sow }
+import ./rules/garden { Garden }
+import ./rules/geometry { Point }
 
 with test_tabs
 
@@ -32,4 +37,52 @@ test "the notebook and the guide know nothing of a meeting that was off the scre
   expect tab.bounding_box(css("#dish-3")).x > 390.0
   expect tab.count(css(".mark")) == 0
   expect not guide(tab).contains("touched")
+}
+
+// Each dish has a pair of its own, somewhere on the straw, and they're all about to meet.
+fn scattered_pairs(edit rng: random.Rng) -> Garden {
+  var planted = known_garden()
+  for place in 0..3 {
+    middle = Point {}.moved(rng.float() * tau, rng.float() * 75.0)
+    angle = rng.float() * tau
+    planted.sow(place, 4 * place, middle.moved(angle, 20.0))
+    planted.sow(place, 4 * place + 1 + rng.below(3), middle.moved(angle, -20.0))
+    planted.mist(place)
+  }
+
+  for _ in 0..98 { planted.tick() }
+  planted
+}
+
+fn saved_garden(tab: BrowserTab) -> Garden {
+  json.decode<Garden>(tab.stored(:local, "garden") else panic("it was stored before the visit"))
+}
+
+// The middle of the straw is at 112, 118 in a picture that's 224 wide.
+fn is_in_view(tab: BrowserTab, window_height: Int, place: Size, at: Point) -> Bool {
+  (picture, row) = (tab.bounding_box(css("#dish-{place + 1}")), tab.bounding_box(css(".dishes")))
+  x = picture.x + (112.0 + at.x) * picture.width / 224.0
+  y = picture.y + (118.0 + 0.66 * at.y) * picture.width / 224.0
+  row.x <= x < row.x + row.width and 0.0 <= y < F64(window_height)
+}
+
+test "however the page is sized and scrolled, the results are of just the spots that have shown" {
+  set_time_limit(120s)
+  var rng = random.new(each(0..6))
+  tab = open_garden(scattered_pairs(edit rng))
+  var shown = Set<Size>()
+  for _ in 0..4 {
+    (width, height) = (320 + rng.below(500), 220 + rng.below(200))
+    tab.resize(width, height)
+    tab.scroll_by(css(".dishes"), rng.float() * 1000.0 - 500.0, 0.0)
+    tab.scroll_by(css("html"), 0.0, rng.float() * 600.0 - 300.0)
+    wait(600ms)
+    played = saved_garden(tab)
+    for place, dish in played.dishes {
+      [meeting] = dish.meetings else panic("each pair should have met")
+      if is_in_view(tab, height, place, meeting.at) { shown.add(meeting.one) }
+    }
+
+    expect played.results.map(seen => seen.one).sorted() == shown.keys().sorted()
+  }
 }

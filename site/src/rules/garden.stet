@@ -65,6 +65,9 @@ pub fn Garden.clear(edit self, place: Size) {
 pub fn Garden.is_busy(self) -> Bool { @dishes.any(it => it.moisture > 0 or it.has_ink_coming()) }
 
 pub fn Garden.tick(edit self) {
+  // The garden can't tell what's on the screen, so time alone writes no result.
+  claim @results == old @results
+
   // A result is written down only when its meeting is there to be seen in a dish.
   claim every seen in @results { (old @results).has(seen) or is_on_show(seen, @dishes) }
 
