@@ -2,11 +2,13 @@
 import storage
 import widgets/dialog
 import widgets/toasts
+import ./paint/glass
 import ./rules/clock
 import ./rules/garden { Garden }
 import ./rules/genes { Deal, Split }
 import ./rules/geometry { Point }
 import ./rules/notebook { Notebook }
+import ./viewport
 
 pub table Screen | label: Str {
   bench          | "Bench"
@@ -125,12 +127,8 @@ fn random_split() -> Split {
   Split.all[Random.below(Split.all.size)]
 }
 
-// Time passes only while the bench is in view, so that no meeting goes unseen.
-live is_running = @screen == :bench
-  and not clear.running
-  and @pace != :paused
-  and @newcomers.is_empty()
-  and @garden.is_busy()
+live is_at_bench = @screen == :bench and not clear.running and @newcomers.is_empty()
+live is_running = @is_at_bench and @pace != :paused and @garden.is_busy()
 
 task keep_time {
   run while @is_running
@@ -154,15 +152,61 @@ fn tick() {
   // The bench is the open screen, and no dialog covers it.
   proved require @screen == :bench and @newcomers.is_empty() and not clear.running
 
-  (results_before, strains_before) = (@results.size, @album.strains.size)
+  (unseen_before, strains_before) = (@garden.unseen_count(), @album.strains.size)
   @garden.tick()
-  for strain in strains_before..@album.strains.size { @newcomers.push(strain) }
+  have_met = @garden.unseen_count() > unseen_before
+  for strain in strains_before..@album.strains.size { present(strain) }
+
+  // A meeting that happens in view is never drawn as unseen, even for a frame.
+  if have_met and @is_at_bench { _ = look() }
 
   is_on_the_hour = @garden.time % clock.ticks_per_hour == 0
-  if is_on_the_hour or @garden.results.size > results_before or not @garden.is_busy() {
-    _ = try_to_save()
+  if is_on_the_hour or have_met or not @garden.is_busy() { _ = try_to_save() }
+}
+
+// Puts a strain in the morning's dialog.
+fn present(strain: Size) {
+  @newcomers.push(strain)
+  @garden.present(strain)
+}
+
+// A spot can come into view by a scroll, a pinch, a resize or a change in the layout, and checking
+// each frame catches them all.
+task keep_watch {
+  run while @is_at_bench and @garden.unseen_count() > 0
+
+  loop {
+    _ = await Window.next_frame()
+    if @is_at_bench and look() { _ = try_to_save() }
   }
 }
+
+// Sees each unseen meeting whose spot is on the screen, and returns whether there was one.
+fn look() -> Bool {
+  // The bench is the open screen, and no dialog covers it.
+  proved require @screen == :bench and @newcomers.is_empty() and not clear.running
+  claim before Garden.see(_, place, index) { last is_on_screen(place, index) returned true }
+
+  var has_seen = false
+  for place, dish in copy @garden.dishes {
+    for index, meeting in dish.meetings {
+      if not meeting.is_seen and is_on_screen(place, index) {
+        @garden.see(place, index)
+        has_seen = true
+      }
+    }
+  }
+
+  has_seen
+}
+
+fn is_on_screen(place: Size, index: Size) -> Bool {
+  (across, down) = glass.to_shares(@garden.dishes[place].meetings[index].at)
+  viewport.shows(picture_id(place), across, down)
+}
+
+// The id of the canvas that a dish is drawn on.
+pub fn picture_id(place: Size) -> HtmlName { "dish-{place + 1}" }
 
 pub fn turn_to(chosen: Screen) { @screen = chosen }
 

@@ -83,7 +83,7 @@ test "a tab saves only over the garden that it knows, and otherwise takes up the
   played.tick()
   tab = open_garden(played)
   if is_behind {
-    while played.is_busy() { played.tick() }
+    while played.is_busy() { helpers.watch(edit played) }
     tab.store(:local, "garden", json.encode(played), is_heard: false)
   }
 

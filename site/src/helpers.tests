@@ -32,10 +32,18 @@ pub fn plant(edit garden: Garden, one: Str, other: Str, place: Size = 0) {
   garden.mist(place)
 }
 
+// Lets a tick pass in front of a player who sees every meeting.
+pub fn watch(edit garden: Garden) {
+  garden.tick()
+  for place in 0..garden.dishes.size {
+    for index in 0..garden.dishes[place].meetings.size { garden.see(place, index) }
+  }
+}
+
 // Sees a pairing through to its end, and clears the dish.
 pub fn cross(edit garden: Garden, one: Str, other: Str) {
   plant(edit garden, one, other)
-  while garden.is_busy() { garden.tick() }
+  while garden.is_busy() { watch(edit garden) }
   garden.clear(0)
 }
 

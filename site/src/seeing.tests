@@ -71,12 +71,18 @@ test "however the page is sized and scrolled, the results are of just the spots 
   var rng = random.new(each(0..6))
   tab = open_garden(scattered_pairs(edit rng))
   var shown = Set<Size>()
-  for _ in 0..4 {
-    (width, height) = (320 + rng.below(500), 220 + rng.below(200))
-    tab.resize(width, height)
-    tab.scroll_by(css(".dishes"), rng.float() * 1000.0 - 500.0, 0.0)
-    tab.scroll_by(css("html"), 0.0, rng.float() * 600.0 - 300.0)
-    wait(600ms)
+  var height = 0
+  for move in 0..12 {
+    match move % 3 {
+      0 => {
+        height = 220 + rng.below(200)
+        tab.resize(320 + rng.below(500), height)
+      }
+      1 => tab.scroll_by(css(".dishes"), rng.float() * 1000.0 - 500.0, 0.0)
+      else => tab.scroll_by(css("html"), 0.0, rng.float() * 600.0 - 300.0)
+    }
+
+    wait(400ms)
     played = saved_garden(tab)
     for place, dish in played.dishes {
       [meeting] = dish.meetings else panic("each pair should have met")

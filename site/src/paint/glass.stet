@@ -27,6 +27,12 @@ pub fn to_dish(across: F64, down: F64) -> Point {
   Point(across * width - center.x, (down * height - center.y) / squash)
 }
 
+// The shares of the picture's width and height at which a place in the dish is drawn.
+pub fn to_shares(point: Point) -> (F64, F64) {
+  drawn = to_picture(point)
+  (drawn.x / width, drawn.y / height)
+}
+
 pub fn paint(canvas: HTMLCanvasElement, edit mat: Mat, dish: Dish, album: Album, darkness: F64) {
   pen = brush.start(canvas, width) else return
   pigments = dish.colonies.map(colony => color.of_pigment(album.looks_of(colony.spore).pigment))

@@ -21,7 +21,15 @@ pub data Colony { spore: Size, at: Point, sown_at: Size }
 pub type Cap = growing(Size) | ripe | melting(Size) | ink | collected
 
 // Where the colonies of two spores first touched, and what came of it.
-pub data Meeting { one: Size, other: Size, at: Point, reaction: Reaction, cap: Cap? }
+pub data Meeting {
+  one: Size,
+  other: Size,
+  at: Point,
+  reaction: Reaction,
+  cap: Cap?,
+  // A garden that was saved without this has a result for each of its meetings.
+  is_seen: Bool = true,
+}
 
 pub table Refusal | message: Str {
   full            | "A dish has room for four colonies."
@@ -39,7 +47,7 @@ pub type Dish {
 }
   // A cap stands wherever two colonies have joined, and nowhere else.
   claim every meeting in @meetings { (meeting.cap is not none) == (meeting.reaction == :joined) }
-  claim every pub method except [tick] { identical(@meetings, old @meetings) }
+  claim every pub method except [tick, see] { identical(@meetings, old @meetings) }
 
 pub Colony is Json
 pub Cap is Json
@@ -108,10 +116,16 @@ pub fn Dish.contacts(self, one: Colony, other: Colony, age: Int) -> List<Point> 
 }
 
 pub fn Dish.meeting_of(self, one: Size, other: Size) -> Meeting? {
-  @meetings.first_where(
-    met => (met.one == one and met.other == other) or (met.one == other and met.other == one)
-  )
+  @meetings.first_where(meeting => meeting.is_between(one, other))
 }
+
+pub fn Meeting.is_between(self, one: Size, other: Size) -> Bool {
+  (@one == one and @other == other) or (@one == other and @other == one)
+}
+
+pub fn Dish.unseen_count(self) -> Int { @meetings.count(meeting => not meeting.is_seen) }
+
+pub fn Dish.see(edit self, index: Size) { @meetings[index].is_seen = true }
 
 spec fn Dish.holds(self, colony: Colony) -> Bool {
   any it in @colonies { identical(it, colony) }
@@ -153,15 +167,17 @@ pub fn Dish.has_caps_to_lose(self) -> Bool {
   @meetings.any(meeting => meeting.cap is some(cap) and cap is not :collected)
 }
 
-// Whether the dish has kept its colonies and meetings, and any new meeting is of two that touch.
+// Whether the dish has kept its colonies and meetings, and any new meeting is of two that touch,
+// and has yet to be seen.
 pub spec fn Dish.follows(self, before: Dish) -> Bool {
   identical(@colonies, before.colonies)
     and @meetings.size >= before.meetings.size
     and every index, meeting in @meetings {
       if before.meetings.get(index) is some(was) {
         (meeting.one, meeting.other, meeting.reaction) == (was.one, was.other, was.reaction)
+          and meeting.is_seen == was.is_seen
       } else {
-        @are_touching(meeting.one, meeting.other)
+        @are_touching(meeting.one, meeting.other) and not meeting.is_seen
       }
     }
 }
@@ -206,7 +222,7 @@ fn Dish.note_meetings(edit self, album: Album) {
   for (one, other, at) in @first_touches() {
     reaction = genes.reaction_between(album.genome(one), album.genome(other))
     cap: Cap? = if reaction == :joined { :growing(0) } else { none }
-    @meetings.push(Meeting { one, other, at, reaction, cap })
+    @meetings.push(Meeting { one, other, at, reaction, cap, is_seen: false })
   }
 }
 

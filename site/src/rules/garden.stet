@@ -19,10 +19,20 @@ pub type Garden {
   // What each dish shows is what its spores' genes call for, and so is each result in the notebook.
   claim every dish in @dishes { dish.is_true_to(@album) }
   claim every seen in @results { @album.would_react(seen.one, seen.other, seen.reaction) }
-  // Nothing that the player does writes, changes or removes a result. Only time does that.
-  claim every method except [tick] { @results == old @results }
-  // Nor does it make a meeting, or take one away unless it clears that dish.
-  claim every method except [tick, clear] {
+  // Every meeting that has been seen has its result, and a result stays as it was written.
+  // allow(slow-guard): three dishes have at most 18 meetings.
+  claim every dish in @dishes {
+    every meeting in dish.meetings {
+      if meeting.is_seen { is_noted(meeting, @results) }
+    }
+  }
+  claim every method {
+    @results.size >= old @results.size and @results[..old @results.size] == old @results
+  }
+  // Only seeing a meeting writes a result. Time doesn't, and nor does anything else.
+  claim every method except [see, present] { @results == old @results }
+  // Only time makes a meeting, and only clearing its dish takes one away.
+  claim every method except [tick, clear, see, present] {
     every place, dish in @dishes { identical(dish.meetings, (old @dishes)[place].meetings) }
   }
   claim every method except [take_spores] { @album.sets == old @album.sets }
@@ -65,19 +75,7 @@ pub fn Garden.clear(edit self, place: Size) {
 pub fn Garden.is_busy(self) -> Bool { @dishes.any(it => it.moisture > 0 or it.has_ink_coming()) }
 
 pub fn Garden.tick(edit self) {
-  // The garden can't tell what's on the screen, so time alone writes no result.
-  claim @results == old @results
-
-  // A result is written down only when its meeting is there to be seen in a dish.
-  claim every seen in @results { (old @results).has(seen) or is_on_show(seen, @dishes) }
-
   claim every place, dish in @dishes { dish.follows((old @dishes)[place]) }
-
-  // The old results stay as they were, and no meeting is left out.
-  claim @results.size >= old @results.size and @results[..old @results.size] == old @results
-  claim every dish in @dishes {
-    every meeting in dish.meetings { is_noted(meeting, @results) }
-  }
 
   // A strain is entered only when its parents' ink has been collected, and no such ink is left out.
   claim every id in old @album.strains.size..@album.strains.size {
@@ -101,15 +99,6 @@ pub fn Garden.tick(edit self) {
   day = clock.day(@time)
   for dish in @dishes {
     for meeting in dish.meetings {
-      if not @results.any(seen => seen.is_between(meeting.one, meeting.other)) {
-        @results.push(Result {
-          one: meeting.one,
-          other: meeting.other,
-          reaction: meeting.reaction,
-          day,
-        })
-      }
-
       // This has to be a pattern. In a browser, Stet 56 finds a growing cap `==` to a collected
       // one.
       if meeting.cap is some(:collected) { @album.enter(meeting.one, meeting.other, day) }
@@ -117,10 +106,80 @@ pub fn Garden.tick(edit self) {
   }
 }
 
-spec fn is_on_show(seen: Result, dishes: [Dish]) -> Bool {
-  any dish in dishes {
-    any meeting in dish.meetings {
-      meeting.one == seen.one and meeting.other == seen.other and meeting.reaction == seen.reaction
+pub fn Garden.unseen_count(self) -> Int { @dishes.sum(dish => dish.unseen_count()) }
+
+// The player has seen one of a dish's meetings.
+pub fn Garden.see(edit self, place: Size, index: Size) {
+  require place < @dishes.size and index < @dishes[place].meetings.size
+
+  // A pair's result is written once, and is dated the day that it's seen.
+  spec met = (old @dishes)[place].meetings[index]
+  claim if is_noted(met, old @results) {
+    @results == old @results
+  } else {
+    @results
+      == old @results
+        + [Result { one: met.one, other: met.other, reaction: met.reaction, day: clock.day(@time) }]
+  }
+
+  // That meeting is now seen, and the others are as they were.
+  claim @time == old @time and identical(@album, old @album)
+  claim every at, dish in @dishes {
+    dish.meetings.size == (old @dishes)[at].meetings.size
+      and every number, was in (old @dishes)[at].meetings {
+        identical(dish.meetings[number], Meeting {
+          ..was,
+          is_seen: was.is_seen or (at == place and number == index),
+        })
+      }
+  }
+
+  Meeting { one, other, reaction, .. } = @dishes[place].meetings[index]
+  if not @results.any(seen => seen.is_between(one, other)) {
+    @results.push(Result { one, other, reaction, day: clock.day(@time) })
+  }
+
+  @dishes[place].see(index)
+}
+
+// The player has been shown a strain with its parents' names, and so has seen that they joined.
+pub fn Garden.present(edit self, strain: Size) {
+  require strain < @album.strains.size
+
+  // Their meetings are now seen, and nothing is learned of any other pair.
+  spec child = (old @album).strains[strain]
+  claim every place, dish in @dishes {
+    dish.meetings.size == (old @dishes)[place].meetings.size
+      and every index, was in (old @dishes)[place].meetings {
+        identical(dish.meetings[index], Meeting {
+          ..was,
+          is_seen: was.is_seen or is_child(child, was),
+        })
+      }
+  }
+
+  claim every seen in @results[old @results.size..] {
+    child.parents is some((one, other)) and seen.is_between(one, other)
+  }
+
+  (one, other) = @album.strains[strain].parents else return
+  for place in 0..dish_count {
+    invariant every at, dish in @dishes {
+      every number, was in (old @dishes)[at].meetings {
+        dish.meetings[number].is_seen == (was.is_seen or (is_child(child, was) and at < place))
+      }
+    }
+
+    for index in 0..@dishes[place].meetings.size {
+      invariant every at, dish in @dishes {
+        every number, was in (old @dishes)[at].meetings {
+          dish.meetings[number].is_seen
+            == (was.is_seen
+              or (is_child(child, was) and (at < place or (at == place and number < index))))
+        }
+      }
+
+      if @dishes[place].meetings[index].is_between(one, other) { @see(place, index) }
     }
   }
 }

@@ -1,3 +1,5 @@
+import ../helpers { watch }
+
 // Each set's first spore is A1 B1, and its last has both of the strain's other versions.
 const deal = Deal { mating_a: :front, mating_b: :even, pigment: :front, drip: :front }
 
@@ -11,6 +13,10 @@ fn with_pair(one: Size, other: Size) -> Garden {
 }
 
 fn settle(edit garden: Garden) {
+  while garden.is_busy() { watch(edit garden) }
+}
+
+fn settle_unwatched(edit garden: Garden) {
   while garden.is_busy() { garden.tick() }
 }
 
@@ -32,13 +38,34 @@ test "colonies that merely touch leave a result and no strain" {
 
 test "a dish that's cleared before its colonies meet leaves nothing in the notebook" {
   var garden = with_pair(3, 7)
-  for _ in 0..99 { garden.tick() }
+  for _ in 0..99 { watch(edit garden) }
   garden.clear(0)
-  for _ in 0..99 { garden.tick() }
+  for _ in 0..99 { watch(edit garden) }
   expect garden.results.is_empty()
 }
 
-test "a result outlasts its dish, and nothing that the player does adds another" {
+test "a result is written once, and is dated the day that it's seen" {
+  var garden = with_pair(3, 11)
+  settle_unwatched(edit garden)
+  expect garden.results.is_empty() and garden.unseen_count() == 1
+  for _ in 0..2 {
+    garden.see(0, 0)
+    expect garden.results == [Result { one: 3, other: 11, reaction: :joined, day: 2 }]
+    expect garden.unseen_count() == 0
+  }
+}
+
+test "presenting a strain shows its parents' join in every dish, and no other meeting" {
+  var garden = with_pair(3, 11)
+  helpers.plant(edit garden, "Stable 4", "Barn 4", place: 1)
+  helpers.plant(edit garden, "Barn 4", "Hedge 4", place: 2)
+  settle_unwatched(edit garden)
+  garden.present(3)
+  expect garden.results == [Result { one: 3, other: 11, reaction: :joined, day: 2 }]
+  expect garden.dishes.map(dish => dish.unseen_count()) == [0, 0, 1]
+}
+
+test "a result outlasts its dish, and only seeing a meeting adds another" {
   var garden = with_pair(3, 7)
   settle(edit garden)
   first = Result { one: 3, other: 7, reaction: :thinned, day: 1 }
@@ -60,9 +87,9 @@ test "a saved garden isn't read if a result or a dish goes against the genes" {
   expect json.try_decode<Garden>(text) == garden
   (honest, forged) = each(
     (`"thinned","day"`, `"walled","day"`),
-    (`"thinned"}`, `"walled"}`),
-    (`"thinned"}`, `"thinned","cap":"ripe"}`),
-    (`"thinned"}`, `"joined","cap":"ripe"}`),
+    (`"thinned","is_seen"`, `"walled","is_seen"`),
+    (`"thinned","is_seen"`, `"thinned","cap":"ripe","is_seen"`),
+    (`"thinned","is_seen"`, `"joined","cap":"ripe","is_seen"`),
   )
   expect text.contains(honest) and json.try_decode<Garden>(text.replace(honest, forged)) is none
 }

@@ -4,7 +4,13 @@ import ./garden { Garden }
 import ./wording
 
 pub fn advice(garden: Garden, picked: Size?) -> Text {
-  conditions = garden.dishes.map(wording.condition)
+  // Even a dish's need for water could tell how an unseen meeting went, since a cap needs more.
+  conditions = garden.dishes.map(dish => if dish.unseen_count() == 0 {
+    some(wording.condition(dish))
+  } else {
+    none
+  })
+
   if conditions.find(:lonely) is some(place) {
     sown = garden.dishes[place].colonies[0].spore
     if picked is some(spore) and spore != sown {
@@ -27,6 +33,10 @@ pub fn advice(garden: Garden, picked: Size?) -> Text {
   }
 
   if conditions.has(:ripe) { return "A match! The caps will dissolve after dark." }
+  if conditions.find(none) is some(place) {
+    return "Threads have met in dish {place + 1}. Have a look."
+  }
+
   if not garden.dishes.any(dish => dish.has_room()) {
     return "Clear a dish to make room for another pair."
   }
@@ -61,5 +71,19 @@ pub proof fn advice_keeps_secret(garden: Garden, twin: Garden, picked: Size?) {
     garden.album.spore_name(spore) == twin.album.spore_name(spore)
   } by {
     album.spore_keeps_secret(garden.album, twin.album, spore)
+  }
+}
+
+// It would also be the same however the meetings had gone in a dish that has an unseen one.
+pub proof fn advice_waits_for_a_look(garden: Garden, twin: Garden, picked: Size?) {
+  require identical(garden.album, twin.album)
+  require every place, dish in garden.dishes {
+    identical(dish, twin.dishes[place])
+      or (dish.meetings.any(meeting => not meeting.is_seen)
+        and twin.dishes[place].meetings.any(meeting => not meeting.is_seen))
+  }
+
+  claim if advice(garden, picked) returns ours and advice(twin, picked) returns theirs {
+    ours == theirs
   }
 }

@@ -1,4 +1,4 @@
-import ../helpers { known_garden, plant }
+import ../helpers { known_garden, plant, watch }
 import ./geometry { Point }
 
 test "the guide leads from the first spore to the first ink" {
@@ -15,7 +15,7 @@ test "the guide leads from the first spore to the first ink" {
   var said = List<Text>()
   while garden.is_busy() {
     if not said.has(advice(garden, 7)) { said.push(advice(garden, 7)) }
-    garden.tick()
+    watch(edit garden)
   }
 
   expect said == [
@@ -28,7 +28,7 @@ test "the guide leads from the first spore to the first ink" {
 test "after a failed pairing, the guide suggests another" {
   var garden = known_garden()
   plant(edit garden, "Barn 1", "Barn 2")
-  while garden.is_busy() { garden.tick() }
+  while garden.is_busy() { watch(edit garden) }
   expect advice(garden, 1) == "They only touched, and the notebook knows why. Try another pair."
 }
 
@@ -37,7 +37,7 @@ test "a colony that fills its dish alone isn't said to have touched another" {
   garden.sow(0, 0, garden.dishes[0].good_spot())
   for _ in 0..3 {
     garden.mist(0)
-    while garden.is_busy() { garden.tick() }
+    while garden.is_busy() { watch(edit garden) }
   }
 
   expect advice(garden, 0) == "Barn 1 has left no room for a partner. Clear dish 1."
@@ -49,7 +49,23 @@ test "a dish's caption doesn't rule out a pair that never met" {
   var garden = known_garden()
   for spore in [5, 9, 0, 7] { garden.sow(0, spore, garden.dishes[0].good_spot()) }
   garden.mist(0)
-  while garden.is_busy() { garden.tick() }
+  while garden.is_busy() { watch(edit garden) }
   expect garden.results.size == 5
   expect wording.condition(garden.dishes[0]).caption == "Those that met only touched"
+}
+
+// Sown by the button, a matching pair's cap outlasts one misting, so only that dish gets thirsty.
+test "until a meeting is seen, the guide says the same whatever came of it" {
+  var garden = known_garden()
+  for spore in [0, each(1, 2, 3, 4)] { garden.sow(2, spore, garden.dishes[2].good_spot()) }
+  garden.mist(2)
+  while garden.unseen_count() == 0 { garden.tick() }
+  for _ in 0..2 {
+    while garden.is_busy() {
+      garden.tick()
+      expect advice(garden, 0) == "Threads have met in dish 3. Have a look."
+    }
+
+    garden.mist(2)
+  }
 }

@@ -93,7 +93,7 @@ view DishPicture(place: Size) {
   live darkness = sky.darkness(clock.hour(game.garden.time))
 
   <Picture
-    id="dish-{place + 1}"
+    id={game.picture_id(place)}
     class="dish"
     width="784"
     height="700"

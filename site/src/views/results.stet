@@ -43,7 +43,7 @@ pub view Results() {
     </ul>
     <h2>"What you have seen"</h2>
     if game.results.is_empty() {
-      <p>"No colonies have met yet. Sow two spores in a dish, and mist it."</p>
+      <p>"You haven't seen any colonies meet yet. Sow two spores in a dish, and mist it."</p>
     } else {
       <Meetings/>
     }

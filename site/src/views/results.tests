@@ -8,7 +8,9 @@ test "a pair that has only been sown isn't among the results" {
   plant(edit garden, "Barn 1", "Barn 2")
   tab = open_garden(garden)
   tab.click("Results")
-  expect tab.is_visible("No colonies have met yet. Sow two spores in a dish, and mist it.")
+  expect tab.is_visible(
+    "You haven't seen any colonies meet yet. Sow two spores in a dish, and mist it."
+  )
 }
 
 test "each meeting is listed once, with the newest first" {

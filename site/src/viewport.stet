@@ -1,0 +1,18 @@
+// What the browser's window is showing of the page.
+import browser
+
+// Whether the point at these shares of an element's width and height is on the screen.
+pub fn shows(id: Str, across: F64, down: F64) -> Bool {
+  element = document.get_element_by_id(id) else return false
+  box = element.get_bounding_client_rect()
+  (x, y) = (box.x + across * box.width, box.y + down * box.height)
+
+  // The browser finds no element at a point that's scrolled out of the window, or out of a box.
+  Window.is_visible() and is_in_zoom(x, y) and document.elements_from_point(x, y).has(element)
+}
+
+// A pinch magnifies a part of the window, and leaves the rest off the screen.
+fn is_in_zoom(x: F64, y: F64) -> Bool {
+  part = window.visual_viewport else return true
+  0.0 <= x - part.offset_left < part.width and 0.0 <= y - part.offset_top < part.height
+}
