@@ -2,41 +2,243 @@
 import json
 import math { tau }
 import random
-import test_tabs { BrowserTab, css, wait }
-import ./helpers { known_garden, open_garden, sow }
+import test_tabs { BrowserTab, css, open_blank_tab, open_tab, wait }
+import ./helpers { known_garden, open_garden, plant, sow }
+import ./rules/clock
 import ./rules/garden { Garden }
 import ./rules/geometry { Point }
 
 with test_tabs
 
-fn open_phone() -> BrowserTab {
-  tab = open_garden(known_garden())
+fn open_on_phone(saved: Str) -> BrowserTab {
+  tab = open_blank_tab()
   tab.resize(390, 844)
+  tab.set_frame_rate(5)
+  tab.store(:local, "garden", saved)
+  tab.visit("/")
+  tab
+}
+
+// Barn 1 has the same A as Barn 2 and the same B as Barn 3, and it matches Barn 4. Hedge's spores
+// are alike in that.
+fn sown_out_of_sight(pairs: [(Int, Text, Text)]) -> BrowserTab {
+  tab = open_on_phone(json.encode(known_garden()))
+  tab.click("Pause")
+  for (dish, one, other) in pairs {
+    sow(tab, dish, [one, other])
+    tab.click("Mist dish {dish}")
+  }
+
+  tab.click("Fast")
+  scroll_to_first_dish(tab)
+  tab
+}
+
+fn met_out_of_sight() -> BrowserTab {
+  tab = sown_out_of_sight([(3, "Barn 1", "Barn 2")])
+  wait(3s)
   tab
 }
 
 fn scroll_to_first_dish(tab: BrowserTab) { tab.scroll_by(css(".dishes"), -1000.0, 0.0) }
 
-// Barn 1 and Barn 2 have the same A, and have met in dish 3 while dish 1 was in view.
-fn met_out_of_sight() -> BrowserTab {
-  tab = open_phone()
-  sow(tab, 3, ["Barn 1", "Barn 2"])
-  tab.click("Mist dish 3")
-  scroll_to_first_dish(tab)
-  wait(10s)
-  tab
+fn guide(tab: BrowserTab) -> Text { tab.texts(css(".guide"))[0] }
+
+fn offers(tab: BrowserTab) -> List<Text> { tab.texts(css(".prompts button")) }
+
+// The rows of the Results screen. The bench then opens at its first dish.
+fn results(tab: BrowserTab) -> List<Text> {
+  tab.click("Results")
+  rows = tab.texts(css("tbody tr"))
+  tab.click("Bench")
+  rows
 }
 
-fn guide(tab: BrowserTab) -> Text { tab.texts(css(".guide"))[0] }
+const same_a = "1 Barn 1 × Barn 2 thinned out same A 1"
 
 test "the notebook and the guide know nothing of a meeting that was off the screen" {
   set_time_limit(120s)
   tab = met_out_of_sight()
-  expect tab.attribute(css("#dish-3"), "aria-label")
-    == "Straw sown with Barn 1, Barn 2. Barn 1 and Barn 2 thinned out"
+  for _ in 0..2 {
+    expect tab.attribute(css("#dish-3"), "aria-label")
+      == "Straw sown with Barn 1, Barn 2. Barn 1 and Barn 2 thinned out"
+    expect tab.bounding_box(css("#dish-3")).x > 390.0
+    for spore in ["Barn 1", "Barn 2"] {
+      tab.click(spore)
+      expect tab.count(css(".mark")) == 0 and tab.has_text(css(".tally"), "Nothing is settled yet.")
+    }
+
+    expect guide(tab) == "Threads have met in dish 3. Have a look."
+    expect offers(tab) == ["Look in dish 3"] and results(tab).is_empty()
+    tab.reload()
+    wait(1s)
+  }
+}
+
+type Way = button | scroll | wider_window
+
+test "a meeting is seen when its dish comes into view, even with the clock paused, and only once" {
+  set_time_limit(120s)
+  tab = met_out_of_sight()
+  tab.click("Pause")
+  match Way.all[each(0..Way.all.size)] {
+    :button => {
+      tab.press_in("Look in dish 3", "enter")
+      tab.press("tab")
+      expect tab.is_focused("Sow in dish 3")
+    }
+    :scroll => tab.scroll_by(css(".dishes"), 1000.0, 0.0)
+    :wider_window => tab.resize(1280, 800)
+  }
+
+  wait(400ms)
+  expect tab.count(css("[aria-label='Barn 1'] .ruled-out")) == 1 and offers(tab).is_empty()
+  expect results(tab) == [same_a]
+  tab.scroll_by(css(".dishes"), 1000.0, 0.0)
+  wait(400ms)
+  tab.reload()
+  expect offers(tab).is_empty() and results(tab) == [same_a]
+}
+
+test "a sliver of a dish's rim shows nothing, and each button looks in its own dish" {
+  set_time_limit(120s)
+  tab = sown_out_of_sight([(2, "Barn 1", "Barn 2"), (3, "Hedge 1", "Hedge 3")])
+  wait(3s)
+  expect tab.bounding_box(css("#dish-2")).x < 350.0
+  expect offers(tab) == ["Look in dish 2", "Look in dish 3"] and results(tab).is_empty()
+  tab.click("Look in dish 2")
+  wait(400ms)
+  expect offers(tab) == ["Look in dish 3"] and results(tab) == [same_a]
+}
+
+test "the morning's dialog shows a join that was off the screen, and nothing else" {
+  set_time_limit(120s)
+  tab = sown_out_of_sight([(2, "Hedge 1", "Hedge 3"), (3, "Barn 1", "Barn 4")])
+
+  // One misting doesn't ripen a cap this far from its spores, so it gets another before they meet.
+  wait(1s)
+  tab.click("Mist dish 3")
+  scroll_to_first_dish(tab)
+  wait(1s)
+  while not tab.is_visible("Back to the bench") {
+    expect guide(tab) == "Threads have met in dish 2. Have a look."
+    expect offers(tab) == ["Look in dish 2", "Look in dish 3"]
+    wait(400ms)
+  }
+
+  // The result doesn't depend on how the dialog goes away.
+  if each(true, false) { tab.click("Back to the bench") } else { tab.reload() }
+  expect results(tab) == ["1 Barn 1 × Barn 4 joined A and B both differ Agatha 2"]
+  expect offers(tab) == ["Look in dish 2"]
+}
+
+test "clearing a dish drops its unseen meeting" {
+  set_time_limit(120s)
+  tab = sown_out_of_sight([(3, "Barn 1", "Barn 2")])
+  tab.focus("Clear dish 3")
+  scroll_to_first_dish(tab)
+  wait(3s)
+  expect offers(tab) == ["Look in dish 3"]
+  tab.press("enter")
+  expect offers(tab).is_empty() and results(tab).is_empty()
+
+  sow(tab, 1, ["Barn 1", "Barn 2"])
+  tab.click("Mist dish 1")
+  wait(3s)
+  expect results(tab) == ["1 Barn 1 × Barn 2 thinned out same A 2"]
+}
+
+test "with every dish in view, a result is written as its meeting happens" {
+  set_time_limit(120s)
+  var planted = known_garden()
+  for place, partner in ["Barn 2", "Barn 3", "Barn 4"] {
+    plant(edit planted, "Barn 1", partner, place: place)
+    for _ in 0..20 { planted.tick() }
+  }
+
+  tab = open_garden(planted)
+  tab.click("Barn 1")
+  always(() => offers(tab).is_empty(), () => wait(3500ms))
+  expect results(tab).size == 3
+}
+
+// As the last release saved it, less two strains. Barn 1 and Barn 2 have met in dish 3.
+const old_save = `{"album":{"strains":[{"name":"Barn","couple":{`
+  + `"first":{"mating_a":1,"mating_b":1,"pigment":"soot","drip":"runs"},`
+  + `"second":{"mating_a":2,"mating_b":2,"pigment":"woad","drip":"feather"}},`
+  + `"generation":0,"day":1}],"sets":[{"strain":0,"sisters":[`
+  + `{"mating_a":1,"mating_b":1,"pigment":"soot","drip":"runs"},`
+  + `{"mating_a":1,"mating_b":2,"pigment":"soot","drip":"runs"},`
+  + `{"mating_a":2,"mating_b":1,"pigment":"woad","drip":"feather"},`
+  + `{"mating_a":2,"mating_b":2,"pigment":"woad","drip":"feather"}]}]},"dishes":[`
+  + `{"colonies":[],"meetings":[],"age":0,"moisture":0},`
+  + `{"colonies":[],"meetings":[],"age":0,"moisture":0},`
+  + `{"colonies":[{"spore":0,"at":{"x":-14,"y":40},"sown_at":0},`
+  + `{"spore":1,"at":{"x":14,"y":-40},"sown_at":0}],"meetings":[{"one":0,"other":1,`
+  + `"at":{"x":1.2521696093232142,"y":0.43825936326312437},"reaction":"thinned"}],`
+  + `"age":270,"moisture":0}],"results":[{"one":0,"other":1,"reaction":"thinned","day":1}],`
+  + `"time":510}`
+
+test "a garden that was saved before meetings could be unseen opens with its results" {
+  tab = open_on_phone(old_save)
+  expect offers(tab).is_empty() and results(tab) == [same_a]
+}
+
+test "a pair that has a result can meet unseen again, and gets no second one" {
+  set_time_limit(120s)
+  tab = sown_out_of_sight([(1, "Barn 1", "Barn 2"), (3, "Barn 2", "Barn 1")])
+  wait(3s)
+  expect offers(tab) == ["Look in dish 3"]
+  tab.click("Look in dish 3")
+  wait(400ms)
+  tab.reload()
+  expect offers(tab).is_empty() and results(tab) == [same_a]
+}
+
+test "a meeting that's seen in one tab is seen in all, while both run the clock" {
+  set_time_limit(120s)
+  tab = sown_out_of_sight([(3, "Barn 1", "Barn 2")])
+  other = open_tab("/")
+  other.set_frame_rate(5)
+  other.scroll_by(css(".dishes"), 1000.0, 0.0)
+  wait(4s)
   expect tab.bounding_box(css("#dish-3")).x > 390.0
-  expect tab.count(css(".mark")) == 0
-  expect not guide(tab).contains("touched")
+  for window in [tab, other] {
+    expect offers(window).is_empty() and results(window) == [same_a]
+  }
+}
+
+type Cover = other_screen | hidden_tab | question | morning
+
+test "a spot isn't seen from another screen, in a hidden tab or behind a dialog" {
+  set_time_limit(120s)
+  cover = Cover.all[each(0..Cover.all.size)]
+  var planted = known_garden()
+  plant(edit planted, "Hedge 1", "Hedge 4")
+  plant(edit planted, "Barn 1", "Barn 2", place: 2)
+  while clock.describe(planted.time) != "Day 2, 05:00" { planted.tick() }
+  tab = open_on_phone(json.encode(planted))
+  if cover != :morning { tab.click("Pause") }
+  wait(2s)
+  match cover {
+    :other_screen => tab.click("Album")
+    :hidden_tab => tab.hide()
+    :question => tab.click("Clear dish 1")
+    :morning => expect tab.is_visible("Back to the bench")
+  }
+
+  tab.resize(1280, 800)
+  wait(1s)
+  expect saved_garden(tab).results.size == 1
+  match cover {
+    :other_screen => tab.click("Bench")
+    :hidden_tab => tab.show()
+    :question => tab.click("Cancel")
+    :morning => tab.click("Back to the bench")
+  }
+
+  wait(400ms)
+  expect saved_garden(tab).results.size == 2
 }
 
 // Each dish has a pair of its own, somewhere on the straw, and they're all about to meet.
@@ -90,5 +292,18 @@ test "however the page is sized and scrolled, the results are of just the spots 
     }
 
     expect played.results.map(seen => seen.one).sorted() == shown.keys().sorted()
+  }
+}
+
+test "a dish's button shows its meeting wherever that is, even in a small window" {
+  set_time_limit(120s)
+  var rng = random.new(each(0..3))
+  tab = open_garden(scattered_pairs(edit rng))
+  tab.resize(320, 280)
+  wait(600ms)
+  for dish in [3, 1, 2] {
+    if offers(tab).has("Look in dish {dish}") { tab.press_in("Look in dish {dish}", "space") }
+    wait(400ms)
+    expect saved_garden(tab).dishes[dish - 1].meetings.map(it => it.is_seen) == [true]
   }
 }

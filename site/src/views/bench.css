@@ -12,16 +12,18 @@
 .nightfall { position: absolute; inset: 0; background: #0d123090; }
 .window { position: absolute; width: 100%; height: 6.75rem; object-fit: cover; object-position: bottom; }
 
+/* These lie over the window, so that nothing moves as they come and go. */
+.prompts { position: absolute; z-index: 1; inset: 0.7rem 0.4rem auto; text-align: center; pointer-events: none; }
+.prompts button { margin: 0.3rem 0.1rem 0; border-radius: 1rem; color: var(--ink); background: #f3dfa6; box-shadow: 0 1px 4px #0004; pointer-events: auto; }
+
 .guide {
-  position: absolute;
-  inset: 0.7rem 0.75rem auto;
   width: fit-content;
+  max-width: calc(100% - 0.7rem);
   margin: 0 auto;
   padding: 0.35rem 1.1rem;
   border-radius: 1.2rem;
   font-size: 1.05rem;
   line-height: 1.25;
-  text-align: center;
   color: var(--ink);
   background: #fbf6e9ee;
   box-shadow: 0 1px 4px #0004;
@@ -39,7 +41,7 @@
   scroll-snap-type: x mandatory;
 }
 
-.place { scroll-snap-align: center; }
+.place { scroll-snap-align: center; border-radius: 12px; outline-color: #f6ecd6; }
 .dish { display: block; width: 100%; height: auto; cursor: crosshair; }
 .condition { margin: 0 0 0.3rem; text-align: center; font-style: italic; }
 

@@ -23,17 +23,30 @@ pub view Bench() {
       subject={@hour}
       on.paint={sky.paint(value, @hour)}
     />
-    <p class="guide" role="status">
-      if game.pace == :paused {
-        "The clock is paused."
-      } else {
-        {guide.advice(game.garden, game.picked)}
+    <div class="prompts">
+      <p class="guide" role="status">
+        if game.pace == :paused {
+          "The clock is paused."
+        } else {
+          {guide.advice(game.garden, game.picked)}
+        }
+      </p>
+      for place in 0..dish_count {
+        if game.garden.dishes[place].unseen_count() > 0 {
+          <button class="small" on.click={turn_to_dish(place)}>"Look in dish {place + 1}"</button>
+        }
       }
-    </p>
+    </div>
     <div class="dishes">
       for place in 0..dish_count { <Place place={place}/> }
     </div>
   </div>
+}
+
+// The button that calls this is about to go, so the focus moves to the dish.
+fn turn_to_dish(place: Size) {
+  Window.focus("place-{place + 1}")
+  Window.scroll_into_view(game.picture_id(place))
 }
 
 pub view Timekeeper() {
@@ -54,7 +67,13 @@ view Place(place: Size) {
   live condition = wording.condition(@dish)
   live name = "dish {place + 1}"
 
-  <section class="place" class.thirsty={@condition == :thirsty} aria-label="Dish {place + 1}">
+  <section
+    id="place-{place + 1}"
+    tabindex="-1"
+    class="place"
+    class.thirsty={@condition == :thirsty}
+    aria-label="Dish {place + 1}"
+  >
     // The Sow button does this for someone who has no pointer.
     <div
       role="presentation"
