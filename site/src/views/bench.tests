@@ -103,6 +103,35 @@ test "every label can be read, wherever the caps stand and whether they're ripe 
   expect touches.size >= 3 and touches.all(meeting => is_label_clear(tab, meeting.at))
 }
 
+// The colors along a line through the name of a colony that's sown here.
+fn lettering(tab: BrowserTab, at: Point) -> List<TestColor> {
+  List.filled_by(10, step => pixel(tab, 103.0 + at.x + 2.0 * F64(step), 127.2 + 0.66 * at.y))
+}
+
+// A name's paper lets a fifth of what's behind it show through.
+fn is_alike(one: [TestColor], other: [TestColor]) -> Bool {
+  for index, found in one {
+    wanted = other[index]
+    channels = [found.r - wanted.r, found.g - wanted.g, found.b - wanted.b]
+    if channels.any(gap => gap.abs() > 52) { return false }
+  }
+
+  true
+}
+
+// Hedge 4 is sown second, and matches the other three.
+test "caps don't hide the name of the colony behind them" {
+  set_time_limit(120s)
+  [as_sown, ripe] = ["Day 1, 08:00", "Day 1, 20:00"].map(hour => {
+    tab = open_garden(four_grown([0, 7, 1, 8], hour))
+    colors = lettering(tab, Point(14.0, -40.0))
+    tab.close()
+    colors
+  }) else panic("there are two hours")
+
+  expect is_alike(ripe, as_sown)
+}
+
 test "a colony's tag follows a name that's changed in another tab" {
   var planted = known_garden()
   planted.sow(0, 0, Point(0.0, 0.0))
