@@ -9,6 +9,7 @@ import ../rules/wording
 import ./brush { Pen }
 import ./caps
 import ./color
+import ./tags { Tag }
 import ./threads { Mat }
 
 pub const width = 224.0
@@ -50,9 +51,10 @@ pub fn paint(canvas: HTMLCanvasElement, edit mat: Mat, dish: Dish, album: Album,
   paint_rim(pen)
   paint_night(pen, darkness)
   for index, colony in dish.colonies { paint_spore(pen, to_picture(colony.at), pigments[index]) }
-  paint_names(pen, dish, album)
+  words = words_of(dish, album)
+  paint_tags(pen, words[..dish.colonies.size])
   paint_caps(pen, dish, album)
-  paint_labels(pen, dish)
+  paint_tags(pen, words[dish.colonies.size..])
   paint_mist(pen, dish.moisture)
 }
 
@@ -142,29 +144,46 @@ fn paint_spore(pen: Pen, at: Point, pigment: color.Color) {
   brush.oval(pen, at, 3.4, 2.5)
 }
 
-// The notebook goes by what these say, so they go in front of the caps.
-fn paint_labels(pen: Pen, dish: Dish) {
-  pen.font = "italic 7.5px {brush.serif}"
-  for meeting in dish.meetings.filter(meeting => meeting.cap is none) {
-    paint_tag(pen, to_picture(meeting.at), wording.meaning(meeting.reaction), "#f6ecd6", "#7a2a1c")
-  }
+table Kind | slant: Str | paper: Str            | ink: Str {
+  colony   | "normal"   | "rgb(30 22 14 / 0.8)" | "#fbf4e2"
+  meeting  | "italic"   | "#f6ecd6"             | "#7a2a1c"
 }
 
-fn paint_names(pen: Pen, dish: Dish, album: Album) {
-  pen.font = "7.5px {brush.serif}"
-  for colony in dish.colonies {
-    below = to_picture(Point(colony.at.x, colony.at.y + 14.0))
-    paint_tag(pen, below, album.spore_name(colony.spore), "rgb(30 22 14 / 0.8)", "#fbf4e2")
-  }
+type Words { kind: Kind, text: Text, at: Point }
+
+fn words_of(dish: Dish, album: Album) -> List<Words> {
+  names = dish.colonies.map(colony => Words {
+    kind: :colony,
+    text: album.spore_name(colony.spore),
+    at: Point(colony.at.x, colony.at.y + 14.0),
+  })
+  labels = dish.meetings.filter(meeting => meeting.cap is none).map(meeting => Words {
+    kind: :meeting,
+    text: wording.meaning(meeting.reaction),
+    at: meeting.at,
+  })
+
+  names + labels
 }
 
-fn paint_tag(pen: Pen, at: Point, text: Str, paper: Str, ink: Str) {
-  half = min(pen.measure_text(text).width / 2.0 + 3.0, center.x)
-  x = at.x.clamp(half, width - half)
-  pen.fill_style = paper
+fn paint_tags(pen: Pen, all: [Words]) {
+  wanted = all.map(words => {
+    pen.font = words.kind.font()
+    Tag { middle: to_picture(words.at), width: pen.measure_text(words.text).width + 6.0 }
+  })
+
+  for index, tag in tags.arrange(wanted, Point(width, height)) { paint_tag(pen, tag, all[index]) }
+}
+
+fn Kind.font(self) -> Text { "{@slant} 7.5px {brush.serif}" }
+
+fn paint_tag(pen: Pen, tag: Tag, words: Words) {
+  Point { x, y } = tag.middle
+  pen.fill_style = words.kind.paper
   pen.begin_path()
-  pen.round_rect(x - half, at.y - 4.8, 2.0 * half, 9.6, 2.0)
+  pen.round_rect(x - tag.width / 2.0, y - tags.height / 2.0, tag.width, tags.height, 2.0)
   pen.fill()
-  pen.fill_style = ink
-  pen.fill_text(text, x, at.y + 0.4)
+  pen.font = words.kind.font()
+  pen.fill_style = words.kind.ink
+  pen.fill_text(words.text, x, y + 0.4)
 }

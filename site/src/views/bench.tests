@@ -132,6 +132,25 @@ test "caps don't hide the name of the colony behind them" {
   expect is_alike(ripe, as_sown)
 }
 
+// The second spore matches the other three, or else the first does.
+test "every name reads as it did when it was sown, at every stage of the caps" {
+  set_time_limit(120s)
+  spores: List<Size> = each([0, 7, 1, 8], [7, 0, 1, 8])
+  sown = four_grown(spores, "Day 1, 08:00")
+  bare = open_garden(sown)
+  as_sown = sown.dishes[0].colonies.map(colony => lettering(bare, colony.at))
+  bare.close()
+
+  grown = four_grown(spores, each("Day 1, 16:00", "Day 1, 20:00", "Day 1, 23:00", "Day 2, 06:00"))
+  tab = open_garden(grown)
+  for index, colony in grown.dishes[0].colonies {
+    expect is_alike(lettering(tab, colony.at), as_sown[index])
+  }
+
+  touches = grown.dishes[0].meetings.filter(meeting => meeting.cap is none)
+  expect touches.size == 2 and touches.all(meeting => is_label_clear(tab, meeting.at))
+}
+
 test "a colony's tag follows a name that's changed in another tab" {
   var planted = known_garden()
   planted.sow(0, 0, Point(0.0, 0.0))
