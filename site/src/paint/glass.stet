@@ -51,10 +51,10 @@ pub fn paint(canvas: HTMLCanvasElement, edit mat: Mat, dish: Dish, album: Album,
   paint_rim(pen)
   paint_night(pen, darkness)
   for index, colony in dish.colonies { paint_spore(pen, to_picture(colony.at), pigments[index]) }
-  words = words_of(dish, album)
-  paint_tags(pen, words[..dish.colonies.size])
   paint_caps(pen, dish, album)
-  paint_tags(pen, words[dish.colonies.size..])
+
+  // These say who met and what came of it, so they go in front of the caps.
+  paint_tags(pen, words_of(dish, album))
   paint_mist(pen, dish.moisture)
 }
 
@@ -151,6 +151,7 @@ table Kind | slant: Str | paper: Str            | ink: Str {
 
 type Words { kind: Kind, text: Text, at: Point }
 
+// The names come first, so that they keep their places as labels appear.
 fn words_of(dish: Dish, album: Album) -> List<Words> {
   names = dish.colonies.map(colony => Words {
     kind: :colony,

@@ -22,3 +22,13 @@ test "no tag covers another or leaves the picture" (drawn: [(u8, u8, u8); 10]) {
     expect placed[..index].all(earlier => is_apart(earlier, tag))
   }
 }
+
+test "a tag moves only if it must, and then the shorter way" {
+  wanted = [(100.0, 100.0), (120.0, 103.0), (80.0, 97.0), (140.0, 100.0)].map(((x, y)) => Tag {
+    middle: Point(x, y),
+    width: 40.0,
+  })
+
+  expect arrange(wanted, corner).map(tag => tag.middle)
+    == [Point(100.0, 100.0), Point(120.0, 110.0), Point(80.0, 90.0), Point(140.0, 100.0)]
+}

@@ -40,9 +40,9 @@ test "a match raises a cap, which leaves a puddle of its ink" {
   expect not is_near(pixel(tab, 112.0, 52.0), 0xc1945a)
   wait(2500ms)
   expect is_near(pixel(tab, 112.0, 52.0), 0xc1945a)
-  expect not is_near(pixel(tab, 130.0, 123.0), 0x17806a)
+  expect not is_near(pixel(tab, 125.0, 121.0), 0x17806a)
   wait(2500ms)
-  expect is_near(pixel(tab, 130.0, 123.0), 0x17806a)
+  expect is_near(pixel(tab, 125.0, 121.0), 0x17806a)
 }
 
 test "colonies that share gene B are drawn with a wall, until the dish is cleared" {
@@ -122,14 +122,11 @@ fn is_alike(one: [TestColor], other: [TestColor]) -> Bool {
 // Hedge 4 is sown second, and matches the other three.
 test "caps don't hide the name of the colony behind them" {
   set_time_limit(120s)
-  [as_sown, ripe] = ["Day 1, 08:00", "Day 1, 20:00"].map(hour => {
-    tab = open_garden(four_grown([0, 7, 1, 8], hour))
-    colors = lettering(tab, Point(14.0, -40.0))
-    tab.close()
-    colors
-  }) else panic("there are two hours")
-
-  expect is_alike(ripe, as_sown)
+  bare = open_garden(four_grown([0, 7, 1, 8], "Day 1, 08:00"))
+  as_sown = lettering(bare, Point(14.0, -40.0))
+  bare.close()
+  tab = open_garden(four_grown([0, 7, 1, 8], "Day 1, 20:00"))
+  expect is_alike(lettering(tab, Point(14.0, -40.0)), as_sown)
 }
 
 // The second spore matches the other three, or else the first does.
@@ -149,6 +146,24 @@ test "every name reads as it did when it was sown, at every stage of the caps" {
 
   touches = grown.dishes[0].meetings.filter(meeting => meeting.cap is none)
   expect touches.size == 2 and touches.all(meeting => is_label_clear(tab, meeting.at))
+}
+
+// The second and third colonies mingle, at a spot that the start of the second's name reaches.
+fn open_long_names(hour: Str) -> BrowserTab {
+  var planted = four_grown([3, 0, 4, 1], hour)
+  expect planted.rename(0, "Hayloft Window") is none
+  open_garden(planted)
+}
+
+test "a label makes way for a long name" {
+  set_time_limit(120s)
+  start_of_name = Point(-6.0, -40.0)
+  bare = open_long_names("Day 1, 08:00")
+  as_sown = lettering(bare, start_of_name)
+  bare.close()
+  tab = open_long_names("Day 1, 20:00")
+  expect is_alike(lettering(tab, start_of_name), as_sown)
+  expect is_label_clear(tab, Point(-28.0, -41.15))
 }
 
 test "a colony's tag follows a name that's changed in another tab" {
