@@ -1,3 +1,4 @@
+import browser
 import widgets/dialog
 import widgets/tabs
 import widgets/toasts
@@ -36,6 +37,13 @@ claim never uses album.Album.genome except [
 
 // Every set of spores is dealt at random.
 claim never uses garden.Garden.take_spores except [game.deal_spores]
+
+// A page test can ask only for the attributes that it knows of. secrecy.tests has to compare them
+// all, so it sends this event, and reads the whole markup from outside the body.
+task answer_inspection {
+  document.on("inspect", _ => document.document_element.dataset.markup = document.body.outer_html)
+  await sleep(forever)
+}
 
 view Page() {
   <main class="light">

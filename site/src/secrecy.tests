@@ -1,6 +1,7 @@
 // No claim can say what a view draws, so this plays two gardens that differ only in their mating
 // genes, and compares what the page shows of them.
 import test_tabs { BrowserTab, css, wait }
+import uuid
 import ./helpers { cross, known_deal, open_garden, pixels, plant }
 import ./rules/garden { Garden }
 import ./rules/genes { Deal }
@@ -34,32 +35,45 @@ fn about_to_meet(deals: [Deal]) -> Garden {
   planted
 }
 
+// What the page says, and all of its markup, with every attribute and style.
+fn look(tab: BrowserTab) -> Text {
+  tab.fire_event(css(if tab.is_visible(css("dialog")) { "dialog" } else { "main" }), "inspect")
+  markup = tab.attribute(css("html"), "data-markup") else ""
+  expect markup.contains(`aria-label="Screens"`)
+  tab.screen() + markup.split('"').list().map(value => without_uuid(value)).join(`"`)
+}
+
+// Stet's table and zoomable frame end their ids with random UUIDs.
+fn without_uuid(value: Str) -> Text {
+  if not value.starts_with("table-") and not value.starts_with("zoomable-") { return value }
+  stem = value.first_bytes(max(value.size - 36, 0))
+  if uuid.parse(value[stem.size..]) is none { value } else { stem }
+}
+
 fn dish_pictures(tab: BrowserTab) -> List<Text> {
   [1, 2, 3].map(dish => pixels(tab, "#dish-{dish}"))
 }
 
 // Everything that can be looked at without letting time pass.
 fn look_around(tab: BrowserTab) -> List<Text> {
-  var sights = [tab.screen()] + dish_pictures(tab)
+  var sights = [look(tab)] + dish_pictures(tab)
   for strain in ["Barn", "Hedge", "Stable", "Agatha"] {
     for number in 1..=4 {
       spore = "{strain} {number}"
       tab.click(spore)
-      sights.push(tab.screen())
-      sights.push("{spore}: {tab.attribute(spore, "class") else ""}")
-      sights.push("marks at {tab.count(css(".sure"))} and {tab.count(css(".ruled-out"))}")
+      sights.push(look(tab))
     }
   }
 
   tab.click("Barn 3")
   tab.click("Why Barn 4?")
-  sights.push(tab.screen())
+  sights.push(look(tab))
   tab.click("Results")
-  sights.push(tab.screen())
+  sights.push(look(tab))
   tab.click("Album")
-  sights.extend([tab.screen(), pixels(tab, "#cards"), pixels(tab, "#lines")])
+  sights.extend([look(tab), pixels(tab, "#cards"), pixels(tab, "#lines")])
   tab.click("Agatha, Verdigris Thistledown")
-  sights.extend([tab.screen(), pixels(tab, ".strain canvas")])
+  sights.extend([look(tab), pixels(tab, ".strain canvas")])
   tab.click("Close")
   tab.click("Bench")
   sights
@@ -71,7 +85,7 @@ fn visit(deals: [Deal]) -> Visit {
   tab = open_garden(about_to_meet(deals))
   before = look_around(tab)
   wait(1s)
-  after = [tab.screen()] + dish_pictures(tab)
+  after = [look(tab)] + dish_pictures(tab)
   tab.close()
   Visit { before, after }
 }
