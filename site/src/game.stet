@@ -46,7 +46,7 @@ pub var replacements = 0
 pub live album = @garden.album
 pub live results = @garden.results
 
-pub live notebook = Notebook(@album.sets.size, @results)
+pub live notebook = Notebook(@album.set_count(), @results)
 
 type Behind {}
 

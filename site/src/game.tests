@@ -324,7 +324,7 @@ const plain = Genome { mating_a: 1, mating_b: 1, pigment: :soot, drip: :runs }
 
 // The two sisters that have the plain version of a gene, in each of the garden's sets.
 fn splits_of(planted: Garden, gene: Gene) -> List<List<Int>> {
-  List.filled_by(planted.album.sets.size, set => {
+  List.filled_by(planted.album.set_count(), set => {
     [0, 1, 2, 3].filter(
       place => planted.album.genome(4 * set + place).version(gene) == plain.version(gene)
     )

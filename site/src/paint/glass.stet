@@ -158,6 +158,7 @@ fn words_of(dish: Dish, album: Album) -> List<Words> {
     text: album.spore_name(colony.spore),
     at: Point(colony.at.x, colony.at.y + 14.0),
   })
+
   labels = dish.meetings.filter(meeting => meeting.cap is none).map(meeting => Words {
     kind: :meeting,
     text: wording.meaning(meeting.reaction),

@@ -2,7 +2,8 @@
 // known by their positions, and are never removed.
 //
 // The fields that hold mating genes are private, so other files get them only from `Album.genome`,
-// and app.stet says who may call that.
+// and app.stet says who may call that. `==` would compare them all the same, so a set of sisters
+// doesn't leave this folder.
 import json { Json }
 import unicode
 import ./genes { Couple, Deal, Genome, Looks, Sisters }
@@ -21,7 +22,7 @@ pub type Strain {
 // Four sister spores, and the strain whose ink they came from.
 pub type SporeSet { pub readonly strain: Size, sisters: Sisters }
 
-pub type Album { pub readonly strains: List<Strain>, pub readonly sets: List<SporeSet> }
+pub type Album { pub readonly strains: List<Strain>, internal readonly sets: List<SporeSet> }
   // Each set carries exactly two copies of each parent's version of every gene.
   claim every set in @sets {
     set.strain < @strains.size and @strains[set.strain].couple.is_shared_by(set.sisters)
@@ -66,6 +67,8 @@ pub spec fn Album.keeps_strains_of(self, before: Album) -> Bool {
 }
 
 pub fn Strain.ink(self) -> Ink { inks.ink_of(@couple.first.looks(), @couple.second.looks()) }
+
+pub fn Album.set_count(self) -> Size { @sets.size }
 
 pub fn Album.spore_count(self) -> Int { 4 * @sets.size }
 

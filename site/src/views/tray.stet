@@ -14,12 +14,12 @@ fn Wanted.matches(self, looks: Looks) -> Bool {
 pub view Tray() {
   var wanted = Wanted {}
   live shown = List
-    .filled_by(game.album.sets.size, set => Size(set))
+    .filled_by(game.album.set_count(), set => Size(set))
     .filter(set => [0, 1, 2, 3].any(place => @wanted.matches(game.album.looks_of(4 * set + place))))
 
   // Neither a search nor the list's scrolling should hide a new set, so both start afresh.
   task show_new_set {
-    restart on game.album.sets.size
+    restart on game.album.set_count()
 
     @wanted = Wanted {}
   }
@@ -36,7 +36,7 @@ pub view Tray() {
         for drip in Drip.all { <option value={drip.name}>{drip.name}</option> }
       </select>
     </div>
-    <ul key={game.album.sets.size}>
+    <ul key={game.album.set_count()}>
       for set in @shown.reversed() { <Sisters set={set} wanted={@wanted}/> }
     </ul>
     if @shown.is_empty() {
@@ -49,7 +49,7 @@ pub view Tray() {
 }
 
 view Sisters(set: Size, wanted: Wanted) {
-  source = game.album.sets[set].strain
+  source = game.album.source_of(4 * set)
   strain = game.album.strains[source]
 
   <li>

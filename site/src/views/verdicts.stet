@@ -63,7 +63,7 @@ view Group(title: Str, spore: Size, others: [Size], edit asked: Size?) {
 }
 
 view Reason(one: Size, other: Size) {
-  live cited = notebook.evidence(game.album.sets.size, game.results, one, other)
+  live cited = notebook.evidence(game.album.set_count(), game.results, one, other)
   live is_direct = @cited.any(seen => seen.is_between(one, other))
 
   <ol class="reason" aria-live="polite">
