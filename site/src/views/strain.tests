@@ -1,5 +1,6 @@
-import test_tabs { css, role, wait }
+import test_tabs { BrowserTab, css, role, wait }
 import ../helpers { cross, first_condition, known_garden, open_garden, plant }
+import ../rules/clock
 
 with test_tabs
 
@@ -42,6 +43,32 @@ test "pairing the same two spores again makes no new strain" {
   wait(7s)
   expect tab.count(css(".strain")) == 0
   expect first_condition(tab) == "Its ink is in the album"
+}
+
+// Opens the morning's dialog on the joins of these spores, which are sown a dish at a time.
+fn open_morning(dishes: [List<Size>]) -> BrowserTab {
+  var garden = known_garden()
+  for place, spores in dishes {
+    for spore in spores { garden.sow(place, spore, garden.dishes[place].good_spot()) }
+  }
+
+  while clock.describe(garden.time + 1) != "Day 2, 06:00" {
+    for place in 0..3 { garden.mist(place) }
+    garden.tick()
+  }
+
+  tab = open_garden(garden)
+  wait(1s)
+  tab
+}
+
+const seven_joins: List<List<Size>> = [[0, 7, 1, 8], [0, 11, 1, 4], [0, 3]]
+
+test "with seven new strains, the way back to the bench isn't on a portrait" {
+  set_time_limit(120s)
+  tab = open_morning(seven_joins)
+  expect tab.count(css(".strain")) == 7
+  expect not tab.bounding_box("Back to the bench").overlaps(tab.bounding_box(css(".newcomers")))
 }
 
 // Where there's ink along a line below the rim, in the portrait of these two spores' first child.
