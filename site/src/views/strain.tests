@@ -71,6 +71,21 @@ test "with seven new strains, the way back to the bench isn't on a portrait" {
   expect not tab.bounding_box("Back to the bench").overlaps(tab.bounding_box(css(".newcomers")))
 }
 
+test "in any window, the way back is in reach and below the cards, which can all be reached" {
+  set_time_limit(120s)
+  tab = open_morning(seven_joins[each(0, 1, 2)..])
+  for (width, height) in [(1280, 800), (390, 844), (844, 390)] {
+    tab.resize(width, height)
+    for card in [":first-child", ":last-child"] {
+      tab.click(css(".strain{card} button"))
+      (back, cards) = (tab.bounding_box("Back to the bench"), tab.bounding_box(css(".newcomers")))
+      reached = tab.bounding_box(css(".strain{card} button"))
+      expect reached.y + reached.height <= cards.y + cards.height + 1.0
+      expect cards.y + cards.height + 8.0 <= back.y and back.y + back.height <= F64(height)
+    }
+  }
+}
+
 // Where there's ink along a line below the rim, in the portrait of these two spores' first child.
 fn drips_of(one: Str, other: Str, ink: Str) -> List<Bool> {
   var garden = known_garden()
