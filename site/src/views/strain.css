@@ -6,9 +6,21 @@
 .strain .thanks { font-weight: 700; color: #26633a; }
 .strain button { margin: 0.5rem 0 0.2rem; }
 
-.morning { width: fit-content; max-width: min(53rem, 100vw - 1.5rem); text-align: center; }
-.morning > .primary { position: sticky; bottom: 0; }
-.newcomers { display: flex; flex-wrap: wrap; justify-content: center; gap: 1rem; margin: 1rem 0; }
+/* Only the cards scroll, so the way back stays in reach, under a line of its own. */
+.morning { display: flex; flex-direction: column; width: fit-content; max-width: min(54rem, 100vw - 1.5rem); text-align: center; }
+.morning > .primary { flex: none; align-self: center; margin-top: 1rem; }
+
+.newcomers {
+  display: flex;
+  flex-wrap: wrap;
+  justify-content: center;
+  gap: 1rem;
+  overflow-y: auto;
+  margin: 0.6rem -0.4rem 0;
+  padding: 0.4rem 0.4rem 1rem;
+  border-bottom: 1px solid var(--rule);
+}
+
 .newcomers .strain { margin: 0; }
 
 /* A new portrait appears from the top down, as if its ink were running. */

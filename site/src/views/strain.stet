@@ -7,7 +7,7 @@ import ../rules/wording
 import ./picture { Picture }
 
 // One strain's portrait, with where it came from and a way to breed from it.
-pub view StrainCard(id: Size) {
+pub view StrainCard(id: Size, has_focus: Bool = false) {
   strain = game.album.strains.get(id) else return
   ink = strain.ink()
   spores = game.album.spores_taken_from(id)
@@ -27,7 +27,11 @@ pub view StrainCard(id: Size) {
     for letter in letters.all.filter(letter => letter.answer(game.album) == id) {
       <p class="thanks"><Icon name={icons.mail_check}/>" {letter.sender} is delighted"</p>
     }
-    <button aria-label="Take four spores from {strain.name}" on.click={game.take_spores(id)}>
+    <button
+      autofocus={has_focus}
+      aria-label="Take four spores from {strain.name}"
+      on.click={game.take_spores(id)}
+    >
       <Icon name={icons.pipette}/>
       "Take four spores"
     </button>
@@ -42,8 +46,9 @@ pub view Morning() {
     <h2>
       "Good morning. The night left {game.newcomers.size.with_noun("new strain", "new strains")}."
     </h2>
+    // Otherwise the focus would start on this box, once it has enough cards to scroll.
     <div class="newcomers">
-      for id in game.newcomers { <StrainCard id={id}/> }
+      for index, id in game.newcomers key id { <StrainCard id={id} has_focus={index == 0}/> }
     </div>
     <button class="primary" on.click={game.greet_morning()}>"Back to the bench"</button>
   </dialog.Dialog>

@@ -67,7 +67,7 @@ const seven_joins: List<List<Size>> = [[0, 7, 1, 8], [0, 11, 1, 4], [0, 3]]
 test "with seven new strains, the way back to the bench isn't on a portrait" {
   set_time_limit(120s)
   tab = open_morning(seven_joins)
-  expect tab.count(css(".strain")) == 7
+  expect tab.count(css(".strain")) == 7 and tab.is_focused("Take four spores from Agatha")
   expect not tab.bounding_box("Back to the bench").overlaps(tab.bounding_box(css(".newcomers")))
 }
 
