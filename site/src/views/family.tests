@@ -35,6 +35,33 @@ test "each strain is drawn in its ink, with a line from each parent in the pigme
   expect shows(tab, 361.0, 313.0, 0x1f56c4)
 }
 
+// Its first generation has this many strains, and its second has one.
+fn open_family(children: Size) -> BrowserTab {
+  var garden = known_garden()
+  pairs = [
+    ("Hedge 3", "Stable 4"), ("Barn 1", "Barn 4"), ("Barn 2", "Barn 3"), ("Stable 1", "Stable 4"),
+    ("Barn 4", "Stable 4"), ("Barn 1", "Hedge 4"), ("Hedge 1", "Hedge 4"), ("Hedge 2", "Hedge 3"),
+    ("Stable 2", "Stable 3"), ("Barn 1", "Stable 4"), ("Barn 2", "Hedge 4"),
+  ]
+  for (one, other) in pairs[..children] { cross(edit garden, one, other) }
+  garden.take_spores(3, helpers.known_deal)
+  cross(edit garden, "Agatha 1", "Barn 2")
+  tab = open_garden(garden)
+  tab.click("Album")
+  tab
+}
+
+// Whether a line is ruled above this row of cards, out to the right margin.
+fn is_ruled_above(tab: BrowserTab, row: Int) -> Bool {
+  shows(tab, 884.0, 64.0 + 262.0 * F64(row), 0xb3a381)
+}
+
+test "a generation's second row doesn't look like the start of another" {
+  set_time_limit(120s)
+  tab = open_family(6)
+  expect [1, 2, 3].map(row => is_ruled_above(tab, row)) == [true, false, true]
+}
+
 test "a renamed strain's spores take its name, and a bad name changes nothing" {
   tab = open_album()
   tab.click("Barn, Midnight Willow")
