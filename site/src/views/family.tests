@@ -62,6 +62,24 @@ test "a generation's second row doesn't look like the start of another" {
   expect [1, 2, 3].map(row => is_ruled_above(tab, row)) == [true, false, true]
 }
 
+// Whether there's writing in the left margin above this row, where no line of descent comes.
+fn is_labeled_above(tab: BrowserTab, row: Int) -> Bool {
+  List
+    .filled_by(24, step => 13.0 + F64(step))
+    .any(x => shows(tab, x, 64.0 + 262.0 * F64(row), 0x4a3d2b))
+}
+
+test "just the first row of each generation has a label and a line, however many rows it has" {
+  set_time_limit(120s)
+  children: Size = each(1, 5, 10, 11)
+  tab = open_family(children)
+  last_row = 1 + children.ceil_div(5)
+  for row in 0..=last_row {
+    is_first = row <= 1 or row == last_row
+    expect is_ruled_above(tab, row) == is_first and is_labeled_above(tab, row) == is_first
+  }
+}
+
 test "a renamed strain's spores take its name, and a bad name changes nothing" {
   tab = open_album()
   tab.click("Barn, Midnight Willow")
