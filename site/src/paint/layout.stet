@@ -11,13 +11,17 @@ const column_pitch = 170.0
 const row_pitch = 262.0
 const top_margin = 84.0
 
-// `places` has the middle of the top edge of each strain's card.
-pub data Layout { places: List<Point>, height: F64 }
+// `places` has the middle of the top edge of each strain's card, and `generation_tops` has the top
+// of each generation's first row.
+pub data Layout { places: List<Point>, generation_tops: List<F64>, height: F64 }
 
 pub fn arrange(album: Album) -> Layout {
   var places = List.filled(album.strains.size, Point {}), top = top_margin
+  var generation_tops = List<F64>()
   strains = List.filled_by(album.strains.size, strain => Size(strain))
   for generation in 0..=album.last_generation() {
+    generation_tops.push(top)
+
     // Fewer lines cross if children are in the same order as their parents.
     members = strains
       .filter(strain => album.strains[strain].generation == generation)
@@ -35,7 +39,7 @@ pub fn arrange(album: Album) -> Layout {
   }
 
   // A page with only the wild strains keeps a row free, to show that more will come.
-  Layout { places, height: max(top, top_margin + 2.0 * row_pitch) - 30.0 }
+  Layout { places, generation_tops, height: max(top, top_margin + 2.0 * row_pitch) - 30.0 }
 }
 
 // The way from the foot of a parent's card to the head of its child's. In each row between them it

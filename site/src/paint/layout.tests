@@ -16,6 +16,7 @@ test "a crowded generation wraps, and the next one starts below it" {
   expect places[..3] == ["280 84", "450 84", "620 84"]
   expect places[3..9] == ["790 346", "110 346", "280 346", "450 608", "620 346", "450 346"]
   expect places[9] == "450 870"
+  expect arrange(garden.album).generation_tops == [84.0, 346.0, 870.0]
 
   // Barn's line to its youngest child goes between the cards of both rows above that.
   route = arrange(garden.album).route(0, 9).map(at => "{at.x} {at.y}")

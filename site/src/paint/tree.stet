@@ -11,6 +11,14 @@ import ./portrait
 pub fn sharpness(page: Layout) -> F64 { min(2.0, 8000.0 / page.height) }
 
 const page_color = Color(0xf7efdb)
+const margin = 12.0
+
+// Each generation begins with a heading and a rule, this far above its first row.
+const heading_rise = 20.0
+const heading_font = "italic bold 16px"
+
+// A heading stops short of the lines that come down to the first card of a full row.
+const heading_room = 88.0
 
 pub fn paint_whole(canvas: HTMLCanvasElement, album: Album, page: Layout) {
   pen = brush.start(canvas, page_width) else return
@@ -40,11 +48,29 @@ fn draw_page(pen: Pen, album: Album, page: Layout, traced: Size?) {
     write(pen, promise, Point(page_width / 2.0, 420.0), "italic 20px", "#675a46")
   }
 
+  for top in page.generation_tops { draw_rule(pen, top - heading_rise) }
   fade = if traced is none { 0.15 } else { 0.88 }
   for id in 0..album.strains.size { draw_parentage(pen, album, page, id, fade) }
   if traced is some(strain) {
     for id in album.descent_of(strain) { draw_parentage(pen, album, page, id, 0.0) }
   }
+
+  for generation, top in page.generation_tops { draw_heading(pen, generation, top - heading_rise) }
+}
+
+fn draw_rule(pen: Pen, y: F64) {
+  pen.stroke_style = "#b3a381"
+  brush.line(pen, Point(margin, y), Point(page_width - margin, y), 2.0)
+}
+
+// A heading has a patch of bare page, so that neither its rule nor a line of descent crosses it.
+fn draw_heading(pen: Pen, generation: Int, y: F64) {
+  title = if generation == 0 { "Wild" } else { "Generation {generation}" }
+  pen.font = "{heading_font} {brush.serif}"
+  width = min(pen.measure_text(title).width, heading_room)
+  pen.fill_style = page_color.css()
+  pen.fill_rect(0, y - 9.0, margin + width + 3.0, 18.0)
+  write(pen, title, Point(margin + width / 2.0, y), heading_font, "#4a3d2b", room: heading_room)
 }
 
 fn draw_parentage(pen: Pen, album: Album, page: Layout, id: Size, fade: F64) {

@@ -62,7 +62,7 @@ test "a generation's second row doesn't look like the start of another" {
   expect [1, 2, 3].map(row => is_ruled_above(tab, row)) == [true, false, true]
 }
 
-// Whether there's writing in the left margin above this row, where no line of descent comes.
+// Whether there's writing in the left margin above this row.
 fn is_labeled_above(tab: BrowserTab, row: Int) -> Bool {
   List
     .filled_by(24, step => 13.0 + F64(step))
