@@ -60,3 +60,30 @@ test "a conclusion names the right genes" {
     expect tab.has_text(css(".reason"), "So Barn 1 and {other} {conclusion}.")
   }
 }
+
+// Barn 1 has met every other spore, and is in hand.
+fn open_full_page(name: Str) -> BrowserTab {
+  var garden = known_garden()
+  for spore in 1..12 { cross(edit garden, "Barn 1", garden.album.spore_name(spore)) }
+  expect garden.rename(1, name) is none
+  tab = open_garden(garden)
+  tab.click("Barn 1")
+  tab
+}
+
+// Where each line of a group's names starts.
+fn line_starts(tab: BrowserTab, title: Str) -> List<F64> {
+  var starts = List<F64>(), line: F64? = none
+  for name in tab.bounding_boxes(css("[aria-label='{title}'] button")) {
+    if line != name.y { starts.push(name.x) }
+    line = name.y
+  }
+
+  starts
+}
+
+test "a second line of names starts under the first" {
+  set_time_limit(120s)
+  starts = line_starts(open_full_page("Hedge"), "Ruled out")
+  expect starts.size >= 2 and starts[1] == starts[0]
+}
