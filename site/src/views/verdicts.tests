@@ -87,3 +87,18 @@ test "a second line of names starts under the first" {
   starts = line_starts(open_full_page("Hedge"), "Ruled out")
   expect starts.size >= 2 and starts[1] == starts[0]
 }
+
+test "every line of names starts at one place, clear of its heading, whatever the widths" {
+  set_time_limit(120s)
+  tab = open_full_page(each("H", "Hayloft Window"))
+  for width in [320, 390, 700, 1280] {
+    tab.resize(width, 800)
+    for title in ["Sure to fruit", "Ruled out"] {
+      heading = tab.bounding_box(css(".notebook h3", text: title))
+      starts = line_starts(tab, title)
+      expect starts.all(start => start == starts[0] and start >= heading.x + heading.width)
+    }
+
+    expect not tab.overflows_horizontally(css(".notebook, .notebook [role=group]"))
+  }
+}
