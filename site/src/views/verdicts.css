@@ -8,9 +8,10 @@
 }
 
 h2 small { font-size: inherit; font-weight: 400; font-style: italic; }
-h3 { margin: 0; min-width: 5.5rem; font-size: inherit; }
+h3 { flex: none; margin: 0; padding-block: 0.15rem; min-width: 5.5rem; font-size: inherit; line-height: inherit; }
 p { margin: 0.3rem 0 0; color: var(--faded); }
-[role="group"] { display: flex; flex-wrap: wrap; align-items: center; gap: 0.1rem; max-height: 7rem; overflow-y: auto; margin-top: 0.3rem; }
+[role="group"] { display: flex; align-items: start; gap: 0.1rem; margin-top: 0.3rem; }
+.names { display: flex; flex: 1; flex-wrap: wrap; gap: 0.1rem; max-height: 7rem; overflow-y: auto; }
 
 .partner { display: inline-flex; align-items: center; gap: 0.25rem; width: auto; padding: 0.15rem 0.4rem; border-radius: 1rem; }
 .partner:hover, .partner[aria-pressed="true"] { background: #f3dfa6; }

@@ -46,18 +46,20 @@ view Group(title: Str, spore: Size, others: [Size], edit asked: Size?) {
   if others.is_empty() { return }
   <div role="group" aria-label={title}>
     <h3>{title}</h3>
-    for other in others {
-      name = game.album.spore_name(other)
-      <button
-        class="plain partner"
-        aria-label="Why {name}?"
-        aria-pressed={@asked == other}
-        on.click={@asked = if @asked == other { none } else { other }}
-      >
-        <VerdictMark verdict={game.notebook.verdict(spore, other)}/>
-        {name}
-      </button>
-    }
+    <div class="names">
+      for other in others {
+        name = game.album.spore_name(other)
+        <button
+          class="plain partner"
+          aria-label="Why {name}?"
+          aria-pressed={@asked == other}
+          on.click={@asked = if @asked == other { none } else { other }}
+        >
+          <VerdictMark verdict={game.notebook.verdict(spore, other)}/>
+          {name}
+        </button>
+      }
+    </div>
   </div>
   if @asked is some(other) and others.has(other) { <Reason one={spore} other={other}/> }
 }
