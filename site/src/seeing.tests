@@ -307,3 +307,19 @@ test "a dish's button shows its meeting wherever that is, even in a small window
     expect saved_garden(tab).dishes[dish - 1].meetings.map(it => it.is_seen) == [true]
   }
 }
+
+test "a spot that a pinch has pushed off the screen isn't seen" {
+  set_time_limit(120s)
+  var planted = known_garden()
+  plant(edit planted, "Barn 1", "Barn 2")
+  tab = open_on_phone(json.encode(planted))
+  tab.finger_down(css(".tray"), 170.0, 150.0)
+  tab.finger_down(css(".tray"), 200.0, 150.0, finger: 2)
+  tab.finger_move(css(".tray"), 360.0, 150.0, finger: 2)
+  wait(4s)
+  expect saved_garden(tab).unseen_count() == 1
+  tab.finger_up()
+  tab.finger_up(finger: 2)
+  wait(400ms)
+  expect saved_garden(tab).results.size == 1
+}
