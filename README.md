@@ -9,15 +9,6 @@ It's written in Stet, whose pages are experimental. It has been tried only in Ch
     stet test           # the page tests need Chromium
     stet prove
 
-## Open questions
-
-- **Has a result been seen if its dish was scrolled out of view?** For now it has. A phone shows one
-  dish at a time, so the notebook can rule out a pair that met in another. The meeting stays in its
-  dish, and the notebook cites it. It could instead hold a result back until its dish has been on
-  the screen, or announce it.
-- **Should the notebook know that two sets from one strain have the same parents?** For now it
-  doesn't, so it leaves open some pairings that a patient player could settle.
-
 ## How to play
 
 1. Pick a spore from the tray, and click the straw or press **Sow**. A dish holds four, and a spore
@@ -26,9 +17,12 @@ It's written in Stet, whose pages are experimental. It has been tried only in Ch
 3. Watch where the colonies meet. A golden seam is a match. Otherwise they thin out (same gene A),
    build a wall (same B) or mingle (both the same).
 4. The notebook marks the sure and the hopeless partners of the spore in your hand. Choose a name
-   there to see the results that it went by.
+   there to see the results that it went by. It reasons only from those and from how four sisters
+   split a gene, and not from shared parents or descent, so it leaves open some pairings that a
+   patient player could settle.
 5. Caps dissolve overnight, and at dawn each new strain goes into the **Album**. Its shade blends its
    parents' pigments, and its pattern shows both of their drips. Take four spores from it, and go on.
+   Each generation has a heading there, and may take several rows.
 
 Nine letters ask for particular inks. You can rename strains, and save the album as a picture. Time
 passes only while the bench is open and something is happening, and the game is kept in the browser.
@@ -37,6 +31,26 @@ Two strains can't have names that differ only in case, spacing or characters tha
 share one garden: a tab that has fallen behind takes up the newer one, and says that the click which
 found that out wasn't carried out. If a saved garden can't be read, the page says so and starts a
 new one, and the first change moves the old text to the storage key `garden.unread`.
+
+## What counts as seen
+
+- A meeting is seen once the spot where the two met is on the screen, with the bench open, the tab
+  showing and no dialog up. That may be long after they met, with the clock paused or idle.
+- A join is also seen when the morning's dialog presents its strain, since that names the parents.
+- A pair's result is written once, is dated the day that it's seen, and stays. Until then the
+  notebook, its reasons, the tray's marks and the Results screen know nothing of it. The guide says
+  only that threads have met in that dish, and doesn't even ask for it to be misted.
+- The clock doesn't wait for a look. Colonies meet and caps ripen all the same.
+- While a dish has an unseen meeting, the bench offers a button such as **Look in dish 3**, whatever
+  the outcome, and even if that pair has a result from another meeting.
+- Clearing a dish drops its unseen meetings without a result.
+- An unseen meeting stays unseen through a reload, and one that's seen in any tab is seen in all.
+  In a garden that was saved before this rule, every meeting is seen.
+
+**The limit.** The page can't know what the player watched. A spot counts if it's on the screen for
+one frame, even under a toast or behind another window. And a player can learn of a meeting that
+doesn't count yet: from the dish's caption, its description for a screen reader, a cap that stands
+into view, the question about clearing it, or a clock that runs on into the night.
 
 ## The rules, and what's proved
 
@@ -65,15 +79,20 @@ the results and the number of sets, and never a genome. Proved:
 - The spores' real genes are such an assignment, so it never rules out a pair that would fruit.
 - The evidence for a verdict is taken from the results. It has that pair's own meeting, or else it
   leads to the same verdict by itself.
-- A new garden has no results. A tick of the clock keeps the old ones, adds one only if its meeting
-  is in a dish, and leaves no meeting without one.
-- Sowing, misting, clearing, taking spores and renaming leave the results as they were, and make no
-  meeting.
-- The clock ticks only while the bench is the open screen, and neither the morning's dialog nor the
-  question about clearing a dish is up.
+- A new garden has no results, and a new meeting is unseen. Only seeing a meeting adds a result. It
+  adds that meeting's own, with that day's date, unless the pair has one.
+- Every meeting that has been seen has a result, and no result is ever changed or removed.
+- The page sees a meeting in just two ways. One is that its check of the screen has just said yes,
+  while the bench is the open screen and neither the morning's dialog nor the question about
+  clearing a dish is up. The other is that a tick presents a strain, which shows every meeting of
+  that strain's parents and no other.
+- Sowing, misting, clearing, taking spores and renaming make no meeting.
+- The clock ticks only while the bench is the open screen, and neither of those dialogs is up.
+- The guide's advice is the same however the meetings went in a dish that has an unseen one.
 
-That's all that "seen" means, as the first open question says. Only tested: that a hidden tab's clock
-stops and doesn't catch up, that a meeting is drawn with its label in front of any cap, and that the
+Only tested: that the check of the screen is right and is made in time, that the strains presented
+are the ones in the morning's dialog, the Look buttons, that a hidden tab's clock stops and doesn't
+catch up, that names and labels are drawn in front of the caps and clear of each other, and that the
 page shows the notebook's verdicts on the right spores. A notebook that concluded nothing would meet
 the claims. That it does draw conclusions is only tested.
 
@@ -84,25 +103,30 @@ and the pictures are given a spore's looks, and not its genome.
   that the one call which hands out a genome is used only for a spore's looks, for the key's
   specimens, and during a tick, when two colonies meet or their ink goes into the album. Saving
   also encodes the genes, and compares them to tell one garden from another.
+- The compiler checks that a view can't take a set of sisters out of the album, to compare it with
+  another, and can't call `json.encode` or use the storage.
 - Proved: with other mating genes, a dish would grow in just the same way until its next meeting,
   and that would come at the same tick. Given the same dishes and results, these would be the same
   too: each spore's looks and name, each strain's ink, the guide's advice, the dishes' descriptions
   and the notebook's account of each result. A dish's caption is worked out from the dish alone.
-- No claim can say what a view draws, and one could still compare two sets with `==` or encode them.
-  So a test opens two gardens that differ only in their mating genes, and compares each screen's
-  text and a sample of the canvases' pixels. It would miss a leak through most elements' styles.
+- No claim can say what a view draws, and there are other ways to encode an album. So a test opens
+  two gardens that differ only in their mating genes. On all three screens, it compares the text,
+  the whole markup with every attribute and style, and a sample of the canvases' pixels. The page
+  hands it the markup in answer to an `inspect` event, which nothing else sends. It would miss a
+  leak that's the same in both gardens, or that shows only in a state that it doesn't visit.
 
 The genes are in the browser's storage, for anyone who goes looking.
 
 **Where the proofs stop.** A saved garden, or another tab's, is checked as it's read. It's refused if
-it breaks one of the first two rules, or has a result that goes against the genes, but its results
-are taken to have been seen. The proofs say nothing of calls that panic, or of the JavaScript that
-Stet generates, and those in game.stet rest on Stet's experimental model of a page. The rules'
-tests also run as JavaScript, under `stet test --scripts`.
+it breaks one of the first two rules, or has a result that goes against the genes or a seen meeting
+with no result, but its results are taken to have been seen. The proofs say nothing of calls that
+panic, or of the JavaScript that Stet generates, and those in game.stet rest on Stet's experimental
+model of a page. The rules' tests also run as JavaScript, under `stet test --scripts`.
 
 Everything else is only tested: inks, names, letters, saving, following another tab, the controls,
 and what's written and drawn, for which the tests read back text and sample pixels. The sky, the
-shapes of the drips and most of the threads were checked only by eye.
+shapes of the drips, most of the threads, the words of the album's headings and the saved picture
+were checked only by eye.
 
 ## Stet's parts
 
