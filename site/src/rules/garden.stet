@@ -164,12 +164,6 @@ pub fn Garden.present(edit self, strain: Size) {
 
   (one, other) = @album.strains[strain].parents else return
   for place in 0..dish_count {
-    invariant every at, dish in @dishes {
-      every number, was in (old @dishes)[at].meetings {
-        dish.meetings[number].is_seen == (was.is_seen or (is_child(child, was) and at < place))
-      }
-    }
-
     for index in 0..@dishes[place].meetings.size {
       invariant every at, dish in @dishes {
         every number, was in (old @dishes)[at].meetings {
