@@ -1,16 +1,11 @@
 // One sentence that says what to do next.
 import ./album
+import ./dish { Dish }
 import ./garden { Garden }
 import ./wording
 
 pub fn advice(garden: Garden, picked: Size?) -> Text {
-  // Even a dish's need for water could tell how an unseen meeting went, since a cap needs more.
-  conditions = garden.dishes.map(dish => if dish.unseen_count() == 0 {
-    some(wording.condition(dish))
-  } else {
-    none
-  })
-
+  conditions = garden.dishes.map(known_condition)
   if conditions.find(:lonely) is some(place) {
     sown = garden.dishes[place].colonies[0].spore
     if picked is some(spore) and spore != sown {
@@ -57,6 +52,11 @@ pub fn advice(garden: Garden, picked: Size?) -> Text {
   "Pick a spore from the tray below, and find it a partner."
 }
 
+// Even a dish's need for water could tell how an unseen meeting went, since a cap needs more.
+fn known_condition(dish: Dish) -> wording.Condition? {
+  if dish.unseen_count() == 0 { wording.condition(dish) } else { none }
+}
+
 fn is_on_the_bench(garden: Garden, spore: Size) -> Bool {
   garden.dishes.any(dish => dish.colonies.any(colony => colony.spore == spore))
 }
@@ -76,7 +76,8 @@ pub proof fn advice_keeps_secret(garden: Garden, twin: Garden, picked: Size?) {
 
 // It would also be the same however the meetings had gone in a dish that has an unseen one.
 pub proof fn advice_waits_for_a_look(garden: Garden, twin: Garden, picked: Size?) {
-  require identical(garden.album, twin.album)
+  require garden.album.looks_like(twin.album)
+  require if picked is some(spore) { spore < garden.album.spore_count() }
   require every place, dish in garden.dishes {
     identical(dish, twin.dishes[place])
       or (dish.meetings.any(meeting => not meeting.is_seen)
@@ -85,5 +86,19 @@ pub proof fn advice_waits_for_a_look(garden: Garden, twin: Garden, picked: Size?
 
   claim if advice(garden, picked) returns ours and advice(twin, picked) returns theirs {
     ours == theirs
+  }
+
+  prove every place, dish in garden.dishes {
+    if dish.unseen_count() == 0 {
+      identical(dish, twin.dishes[place])
+    } else {
+      twin.dishes[place].unseen_count() > 0
+    }
+  }
+
+  prove every spore in 0..garden.album.spore_count() {
+    garden.album.spore_name(spore) == twin.album.spore_name(spore)
+  } by {
+    album.spore_keeps_secret(garden.album, twin.album, spore)
   }
 }
