@@ -32,6 +32,46 @@ share one garden: a tab that has fallen behind takes up the newer one, and says 
 found that out wasn't carried out. If a saved garden can't be read, the page says so and starts a
 new one, and the first change moves the old text to the storage key `garden.unread`.
 
+## The matchmaker
+
+**The goal** is an ink, a shade alone or a pattern alone. Choose it in the Album's chart of all 100
+inks, where the arrow keys move and Enter or Space chooses, or by an open letter's button. The bench
+still shows only the next letter. The museum's button chooses the shelf's first missing shade, and
+the goal stays that shade once it's found. There's one goal at most, and none at first. It's kept
+with the garden, in every tab, until it's changed or dropped, or you start over.
+
+A goal takes two parents with certain looks, which are its *halves*. An ink with two pigments and two
+drips can be split into halves in two ways, and both count. A strain *sheds* a half if its ink has
+that pigment and that drip. The bench shows the first of these that applies:
+
+1. **Reached,** by the album's earliest strain that meets the goal.
+2. **Sow** one of the tray's pairs that would give it, unless the notebook rules that pair out. Sure
+   pairs come first, and then they go by the older spore, and then by the other. Five at most are
+   shown, with the total.
+3. **Take spores,** if both halves are shed. It's for the half that the tray has fewer of, from the
+   strain that sheds it most often, and the earliest of those.
+4. **Breed a parent first,** for each half that no strain sheds, from the pairs in which one has its
+   pigment and the other its drip. If none is left, take spores as in 3, for the pigment or the drip.
+
+Steps 3 and 4 go by the split with fewer halves that no strain sheds, and then with fewer that the
+tray lacks. **Other ties go by the order of the recipe,** such as "woad + madder, beads + feather":
+
+- Of two splits, it's the one that puts the first pigment with the first drip (woad beads).
+- Of two halves, it's the one with the first pigment, or for a pattern alone the first drip. That
+  half is also the first to be bred.
+- Of a half's pigment and its drip, it's the pigment.
+- Of four sisters, the one with the lower number counts as the older.
+
+A pair's button sows both in the first bare dish, brings that into view and doesn't mist it. The
+spore in your hand stays there. With no bare dish, it says so and changes nothing. A pair names each
+dish that it already shares, and can still be sown.
+
+These must always hold:
+
+- The plan goes only by looks, the album, where you've sown and the results you've seen.
+- A listed pair is never ruled out, and if it fruits it gives the ink shown.
+- Until the goal is reached, there's a step that can bring it nearer.
+
 ## What counts as seen
 
 - A meeting is seen once the spot where the two met is on the screen, with the bench open, the tab
