@@ -4,7 +4,8 @@ import test_tabs { BrowserTab, TestColor, css, open_blank_tab }
 import ./rules/garden { Garden }
 import ./rules/genes { Deal, Drip, Pigment, Split }
 import ./rules/geometry { Point }
-import ./rules/inks { Ink }
+import ./rules/goals { Goal }
+import ./rules/inks { Ink, Pattern, Shade }
 
 // A garden whose spores are known:
 //
@@ -19,6 +20,16 @@ pub fn known_garden() -> Garden {
 }
 
 pub const known_deal = Deal { mating_a: :front, mating_b: :even, pigment: :front, drip: :front }
+
+pub fn every_goal() -> List<Goal> {
+  var goals = Pattern.all.map(pattern => Goal { pattern })
+  for shade in Shade.all {
+    goals.push(Goal { shade })
+    for pattern in Pattern.all { goals.push(Goal { shade, pattern }) }
+  }
+
+  goals
+}
 
 // Sows two spores in a dish, so close that one misting would raise their cap in its middle. They
 // meet after three hours and twenty minutes.

@@ -1,10 +1,12 @@
-// The whole game as one value: the dishes on the bench, the album and the results seen so far.
+// The whole game as one value: the dishes on the bench, the album, the results seen so far and
+// the goal.
 import json { Json }
 import ./album { Album, Strain }
 import ./clock
 import ./dish { Dish, Meeting }
 import ./genes { Deal }
 import ./geometry { Point }
+import ./goals { Goal }
 import ./notebook { Guess, Notebook, Result }
 
 pub const dish_count = 3
@@ -14,6 +16,7 @@ pub type Garden {
   pub readonly dishes: List<Dish>,
   pub readonly results: List<Result> = [],
   pub readonly time: Size = clock.start,
+  pub readonly goal: Goal? = none,
 }
   claim @dishes.size == dish_count
   // What each dish shows is what its spores' genes call for, and so is each result in the notebook.
@@ -38,11 +41,14 @@ pub type Garden {
   claim every method except [take_spores] { @album.sets == old @album.sets }
   claim every method { @album.keeps_strains_of(old @album) }
   claim every method except [tick] { @album.strains.size == old @album.strains.size }
+  // The goal stays until the player changes it, even once it's reached.
+  claim every method except [set_goal] { @goal == old @goal }
 
 pub Garden is Json
 
 pub fn Garden.new() -> Garden {
   claim result.results.is_empty() and every dish in result.dishes { dish.meetings.is_empty() }
+  claim result.goal is none
 
   Garden { album: Album(), dishes: List.filled(dish_count, Dish()) }
 }
@@ -54,6 +60,8 @@ pub fn Garden.take_spores(edit self, strain: Size, deal: Deal) {
 }
 
 pub fn Garden.rename(edit self, strain: Size, name: Str) -> Text? { @album.rename(strain, name) }
+
+pub fn Garden.set_goal(edit self, goal: Goal?) { @goal = goal }
 
 pub fn Garden.sow(edit self, place: Size, spore: Size, at: Point) {
   require spore < @album.spore_count()

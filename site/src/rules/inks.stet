@@ -1,5 +1,6 @@
 // A strain's ink. Its shade is a blend of its parents' two pigments, and its pattern shows both of
 // their drips.
+import json { Json }
 import ./genes { Drip, Looks, Pigment }
 
 pub table Shade | title: Str  | first: Pigment | second: Pigment {
@@ -29,6 +30,9 @@ pub table Pattern | title: Str    | first: Drip | second: Drip {
 }
 
 pub data Ink { shade: Shade, pattern: Pattern }
+
+pub Shade is Json
+pub Pattern is Json
 
 pub fn ink_of(one: Looks, other: Looks) -> Ink {
   Ink { shade: blend(one.pigment, other.pigment), pattern: combine(one.drip, other.drip) }
