@@ -7,6 +7,7 @@ import ./rules/clock
 import ./rules/garden { Garden }
 import ./rules/genes { Deal, Split }
 import ./rules/geometry { Point }
+import ./rules/goals { Goal }
 import ./rules/notebook { Notebook }
 import ./viewport
 
@@ -45,6 +46,7 @@ pub var replacements = 0
 // The garden changes with every tick, but these parts of it seldom do.
 pub live album = @garden.album
 pub live results = @garden.results
+pub live goal = @garden.goal
 
 pub live notebook = Notebook(@album.set_count(), @results)
 
@@ -213,6 +215,11 @@ pub fn turn_to(chosen: Screen) { @screen = chosen }
 pub fn set_pace(chosen: Pace) { @pace = chosen }
 
 pub fn pick(spore: Size) { @picked = spore }
+
+pub fn set_goal(chosen: Goal?) {
+  @garden.set_goal(chosen)
+  save()
+}
 
 // Sows the spore in hand, in a good spot unless the player has chosen one.
 pub fn sow(place: Size, at: Point? = none) {

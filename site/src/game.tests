@@ -52,7 +52,7 @@ test "a tab that slept through another's play doesn't save over it" {
   expect tab.is_visible("Agatha, Verdigris Thistledown")
 }
 
-type Deed = sow | mist | clear | take_spores | rename | start_over | let_time_pass
+type Deed = sow | mist | clear | take_spores | rename | set_goal | start_over | let_time_pass
 
 fn carry_out(deed: Deed, tab: BrowserTab) {
   match deed {
@@ -65,6 +65,10 @@ fn carry_out(deed: Deed, tab: BrowserTab) {
       tab.click("Barn, Midnight Willow")
       tab.type("Name", "Hayloft")
       tab.click("Rename")
+    }
+    :set_goal => {
+      tab.click("Album")
+      tab.click("Gold Lace")
     }
     :start_over => {
       tab.click("Album")

@@ -21,6 +21,24 @@ pub fn known_garden() -> Garden {
 
 pub const known_deal = Deal { mating_a: :front, mating_b: :even, pigment: :front, drip: :front }
 
+// The garden of the matchmaker's cases. The numbers are genes A and B.
+//
+//            1                   2                 3                  4
+//   Barn     woad feather 1 1    woad runs 2 2     soot feather 1 2   soot runs 2 1
+//   Hedge    madder beads 1 1    madder runs 1 3   soot beads 2 1     soot runs 2 3
+//   Stable   ochre spatter 1 1   ochre runs 3 3    soot spatter 1 3   soot runs 3 1
+pub fn ticket_garden(deals: [Deal; 3] = ticket_deals) -> Garden {
+  var garden = Garden()
+  for strain, deal in deals { garden.take_spores(strain, deal) }
+  garden
+}
+
+pub const ticket_deals = [
+  Deal { mating_a: :even, mating_b: :outer, pigment: :back, drip: :odd },
+  Deal { mating_a: :front, mating_b: :even, pigment: :back, drip: :odd },
+  Deal { mating_a: :even, mating_b: :outer, pigment: :back, drip: :odd },
+]
+
 pub fn every_goal() -> List<Goal> {
   var goals = Pattern.all.map(pattern => Goal { pattern })
   for shade in Shade.all {

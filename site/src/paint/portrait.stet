@@ -20,6 +20,17 @@ pub fn paint(canvas: HTMLCanvasElement, ink: Ink, seed: Int) {
   draw(pen, ink, seed)
 }
 
+// A stroke of the ink, with its two drips hanging from it, for the chart.
+pub fn paint_swatch(canvas: HTMLCanvasElement, ink: Ink) {
+  pen = brush.start(canvas, 50.0) else return
+  var rng = random.new(1)
+  pen.fill_style = color.of_shade(ink.shade).css()
+  pen.stroke_style = color.of_shade(ink.shade).css()
+  brush.line(pen, Point(9.0, 9.0), Point(41.0, 9.0), 10.0)
+  draw_drip(pen, ink.pattern.first, Point(14.0, 13.0), 29.0, edit rng)
+  draw_drip(pen, ink.pattern.second, Point(34.0, 13.0), 29.0, edit rng)
+}
+
 // Draws downward from the pen's origin. The seed gives each strain a figure of its own.
 pub fn draw(pen: Pen, ink: Ink, seed: Int) {
   var rng = random.new(seed)

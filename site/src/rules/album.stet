@@ -68,6 +68,9 @@ pub spec fn Album.keeps_strains_of(self, before: Album) -> Bool {
 
 pub fn Strain.ink(self) -> Ink { inks.ink_of(@couple.first.looks(), @couple.second.looks()) }
 
+// Each strain's ink.
+pub fn Album.inks(self) -> List<Ink> { @strains.map(strain => strain.ink()) }
+
 pub fn Album.set_count(self) -> Size { @sets.size }
 
 pub fn Album.spore_count(self) -> Int { 4 * @sets.size }

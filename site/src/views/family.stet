@@ -7,15 +7,19 @@ import widgets/toasts
 import ../game
 import ../paint/layout { card_height, card_width, page_width }
 import ../paint/tree
+import ./chart { Chart, turn_to_chart }
 import ./picture { Picture }
 import ./post { Letters, Shelf }
 import ./strain { StrainCard }
 
 pub view AlbumScreen() {
   <div class="desk">
-    <FamilyTree/>
+    <div class="stack"><FamilyTree/><Chart/></div>
     <aside class="stack">
-      <p class="muted">"Choose a portrait to rename its strain, or to take spores from its ink."</p>
+      <p class="muted">
+        "Choose a portrait to rename its strain, or to take spores from its ink. "
+        <button class="link" on.click={turn_to_chart()}>"Go to the ink chart"</button>
+      </p>
       <Shelf/>
       <Letters/>
       <div class="row">
