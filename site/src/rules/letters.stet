@@ -1,5 +1,6 @@
 // Neighbors write to ask for inks. A letter is answered as soon as the album has what it asks for.
 import ./album { Album }
+import ./goals { Goal }
 import ./inks { Ink, Pattern, Shade }
 import ./wording
 
@@ -86,6 +87,18 @@ pub fn Letter.answer(self, album: Album) -> Size? {
       firsts = Shade.all.filter_map(shade => first_of(shade, album))
       if firsts.size == Shade.all.size { firsts.max() } else { none }
     }
+  }
+}
+
+// What to breed toward for this letter, if it asks for looks that the album lacks.
+pub fn Letter.goal(self, album: Album) -> Goal? {
+  if @answer(album) is not none { return none }
+  match @wish {
+    :generation(_) => none
+    :shade(shade) => Goal { shade }
+    :pattern(pattern) => Goal { pattern }
+    :ink(shade, pattern) => Goal { shade, pattern }
+    :every_shade => Goal { shade: try Shade.all.first_where(it => first_of(it, album) is none) }
   }
 }
 

@@ -13,7 +13,10 @@ pub view NextLetter() {
   <section class="letter" aria-label="Next letter">
     <Icon name={icons.mail}/>
     if @waiting.first() is some(letter) {
-      <p>"{letter.sender} writes: " <q>{letter.words}</q> " " <b>{letter.wish.describe()}</b></p>
+      <p>
+        "{letter.sender} writes: " <q>{letter.words}</q> " " <b>{letter.wish.describe()}</b>
+        <GoalButton letter={letter}/>
+      </p>
     } else {
       <p>
         <b>"Every letter is answered."</b>
@@ -46,8 +49,17 @@ view Entry(letter: Letter) {
       } else {
         <small>"{letter.sender}: " <q>{letter.words}</q></small>
       }
+      <GoalButton letter={letter}/>
     </p>
   </li>
+}
+
+view GoalButton(letter: Letter) {
+  goal = letter.goal(game.album) else return
+
+  <button class="small" aria-pressed={game.goal == goal} on.click={game.set_goal(goal)}>
+    "Plan for {goal.title()}"
+  </button>
 }
 
 pub view Shelf() {

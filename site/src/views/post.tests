@@ -1,5 +1,5 @@
 import test_tabs { css, wait }
-import ../helpers { cross, finished_garden, is_near, known_garden, open_garden }
+import ../helpers { cross, finished_garden, is_near, known_garden, open_garden, ticket_garden }
 
 with test_tabs
 
@@ -37,4 +37,34 @@ test "a finished album can be saved as a picture, and then started over" {
   expect tab.count(css(".spore")) == 12 and tab.count(css(".spore[aria-pressed=true]")) == 0
   tab.reload()
   expect tab.texts(css(".letter b")) == ["Any strain of your own"]
+}
+
+test "each open letter that asks for looks has a button that makes them the goal" {
+  set_time_limit(120s)
+  tab = open_garden(ticket_garden())
+  expect tab.has_text(css(".letter"), "Aunt Maud") and tab.count(css(".letter button")) == 0
+  tab.click("Album")
+  for row, goal in [
+    none, some("Verdigris"), some("Pearls"), some("Crimson"), none, some("Damson Catkins"),
+    some("Cobalt Starburst"), some("Gold Lace"), some("Lampblack"),
+  ] {
+    button = css(".letters li:nth-child({row + 1}) button")
+    expect tab.count(button) == Int(goal is not none)
+    title = goal else continue
+    tab.click(button)
+    expect tab.texts(css(".chart [role=status]")) == ["Your goal is {title}."]
+    expect tab.texts(css(".letters [aria-pressed=true]")) == ["Plan for {title}"]
+  }
+}
+
+test "the bench's letter has its button too, an answered one has none, and the museum's moves on" {
+  var garden = ticket_garden()
+  cross(edit garden, "Barn 3", "Barn 4")
+  cross(edit garden, "Barn 1", "Stable 2")
+  tab = open_garden(garden)
+  tab.click("Plan for Pearls")
+  tab.click("Album")
+  expect tab.texts(css(".chart [role=status]")) == ["Your goal is Pearls."]
+  expect tab.count(css(".answered")) == 2 and tab.count(css(".answered button")) == 0
+  expect tab.texts(css(".letters li:last-child button")) == ["Plan for Cobalt"]
 }
