@@ -1,5 +1,6 @@
 // What the player is breeding toward.
 import json { Json }
+import ./genes { Drip, Looks, Pigment }
 import ./inks { Ink, Pattern, Shade }
 
 // An ink, or a shade alone, or a pattern alone.
@@ -16,4 +17,35 @@ pub fn Goal.title(self) -> Text {
   [@shade.map(it => Text(it.title)), @pattern.map(it => Text(it.title))]
     .filter_map(it => it)
     .join(" ")
+}
+
+// Looks that are being searched for, such as one half of a goal. A part that's none can be anything.
+pub data Wanted { pigment: Pigment? = none, drip: Drip? = none }
+
+pub fn Wanted.matches(self, looks: Looks) -> Bool {
+  (@pigment is none or @pigment == looks.pigment) and (@drip is none or @drip == looks.drip)
+}
+
+// What two parents have to look like.
+pub data Halves { first: Wanted, second: Wanted }
+
+pub fn Halves.fit(self, one: Looks, other: Looks) -> Bool {
+  (@first.matches(one) and @second.matches(other))
+    or (@first.matches(other) and @second.matches(one))
+}
+
+// The two ways to split a goal. They come to the same unless it has two pigments and two drips.
+pub fn Goal.splits(self) -> [Halves; 2] {
+  (pigment, other_pigment) = (@shade?.first, @shade?.second)
+  (drip, other_drip) = (@pattern?.first, @pattern?.second)
+  [
+    Halves {
+      first: Wanted { pigment, drip },
+      second: Wanted { pigment: other_pigment, drip: other_drip },
+    },
+    Halves {
+      first: Wanted { pigment, drip: other_drip },
+      second: Wanted { pigment: other_pigment, drip },
+    },
+  ]
 }

@@ -1,14 +1,8 @@
 import ../game
-import ../rules/genes { Drip, Looks, Pigment }
+import ../rules/genes { Drip, Pigment }
+import ../rules/goals { Wanted }
 import ./spore { Spore }
 import ./verdicts { VerdictMark }
-
-// The looks that the player is searching for.
-data Wanted { pigment: Pigment? = none, drip: Drip? = none }
-
-fn Wanted.matches(self, looks: Looks) -> Bool {
-  (@pigment is none or @pigment == looks.pigment) and (@drip is none or @drip == looks.drip)
-}
 
 // Every spore, in its set of sisters, with the newest set first.
 pub view Tray() {
