@@ -26,6 +26,17 @@ pub fn Wanted.matches(self, looks: Looks) -> Bool {
   (@pigment is none or @pigment == looks.pigment) and (@drip is none or @drip == looks.drip)
 }
 
+// How many in four of a strain's spores have these looks, on average. It's 0 if it doesn't shed them.
+pub fn Wanted.in_four(self, ink: Ink) -> Int {
+  [ink.shade.first, ink.shade.second].count(pigment => @pigment is none or @pigment == pigment)
+    * [ink.pattern.first, ink.pattern.second].count(drip => @drip is none or @drip == drip)
+}
+
+// What a strain's parents have to look like, for it to shed these looks.
+pub fn Wanted.ingredients(self) -> Halves {
+  Halves { first: Wanted { pigment: @pigment }, second: Wanted { drip: @drip } }
+}
+
 // What two parents have to look like.
 pub data Halves { first: Wanted, second: Wanted }
 

@@ -2,6 +2,7 @@
 import ./album { Album, Strain, spore_keeps_secret }
 import ./dish { Dish }
 import ./genes { Reaction }
+import ./goals { Wanted }
 import ./inks { Ink, Pattern, Shade }
 import ./notebook { Result, Verdict }
 
@@ -90,6 +91,13 @@ pub fn recipe(ink: Ink) -> Text { "{shade_recipe(ink.shade)}, {pattern_recipe(in
 pub fn shade_recipe(shade: Shade) -> Text { "{shade.first.name} + {shade.second.name}" }
 
 pub fn pattern_recipe(pattern: Pattern) -> Text { "{pattern.first.name} + {pattern.second.name}" }
+
+// Such as "ochre feather", or just "ochre".
+pub fn looks(wanted: Wanted) -> Text {
+  [wanted.pigment.map(it => Text(it.name)), wanted.drip.map(it => Text(it.name))]
+    .filter_map(it => it)
+    .join(" ")
+}
 
 pub fn origin(strain: Strain, album: Album) -> Text {
   (one, other) = strain.parents else return "Found growing wild"
