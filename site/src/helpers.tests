@@ -27,7 +27,7 @@ pub const known_deal = Deal { mating_a: :front, mating_b: :even, pigment: :front
 //   Barn     woad feather 1 1    woad runs 2 2     soot feather 1 2   soot runs 2 1
 //   Hedge    madder beads 1 1    madder runs 1 3   soot beads 2 1     soot runs 2 3
 //   Stable   ochre spatter 1 1   ochre runs 3 3    soot spatter 1 3   soot runs 3 1
-pub fn ticket_garden(deals: [Deal; 3] = ticket_deals) -> Garden {
+pub fn ticket_garden(deals: [Deal] = ticket_deals) -> Garden {
   var garden = Garden()
   for strain, deal in deals { garden.take_spores(strain, deal) }
   garden
@@ -47,6 +47,11 @@ pub fn every_goal() -> List<Goal> {
   }
 
   goals
+}
+
+pub fn random_deal(edit rng: random.Rng) -> Deal {
+  splits = List.filled_by(4, _ => Split.all[rng.below(6)])
+  Deal { mating_a: splits[0], mating_b: splits[1], pigment: splits[2], drip: splits[3] }
 }
 
 // Sows two spores in a dish, so close that one misting would raise their cap in its middle. They
@@ -149,14 +154,7 @@ fn find_spore(edit garden: Garden, looks: Looks, edit rng: random.Rng) -> Size {
   }) else panic("no strain has those genes")
 
   loop {
-    splits = List.filled_by(4, _ => Split.all[rng.below(6)])
-    garden.take_spores(source, Deal {
-      mating_a: splits[0],
-      mating_b: splits[1],
-      pigment: splits[2],
-      drip: splits[3],
-    })
-
+    garden.take_spores(source, random_deal(edit rng))
     for spore in garden.album.spore_count() - 4..garden.album.spore_count() {
       genome = garden.album.genome(spore)
       if (genome.pigment, genome.drip) == looks { return spore }

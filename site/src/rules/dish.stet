@@ -67,9 +67,11 @@ pub fn Colony.front(self, age: Int) -> Circle {
   Circle { center: @at, radius: F64(age - @sown_at) * growth_per_tick }
 }
 
+pub fn Dish.has_spore(self, spore: Size) -> Bool { @colonies.any(colony => colony.spore == spore) }
+
 pub fn Dish.refusal(self, spore: Size, at: Point) -> Refusal? {
   if @colonies.size >= most_colonies { return :full }
-  if @colonies.any(colony => colony.spore == spore) { return :already_sown }
+  if @has_spore(spore) { return :already_sown }
   if not (at.length() <= radius - 4.0) { return :off_the_straw }
   if @is_bare_around(at) { none } else { :crowded }
 }

@@ -69,6 +69,25 @@ pub fn Garden.sow(edit self, place: Size, spore: Size, at: Point) {
   @dishes[place].sow(spore, at)
 }
 
+// Sows two spores in the first bare dish, and returns which that was, if there's one.
+pub fn Garden.sow_pair(edit self, one: Size, other: Size) -> Size? {
+  require one != other and one < @album.spore_count() and other < @album.spore_count()
+
+  place = try @dishes.find_where(dish => dish.colonies.is_empty())
+  for spore in [one, other] {
+    @sow(place, spore, @dishes[place].good_spot()) catch _ { panic("a bare dish has room for two") }
+  }
+
+  place
+}
+
+// The dishes that both of these spores have been sown in.
+pub fn Garden.places_of(self, one: Size, other: Size) -> List<Size> {
+  List
+    .filled_by(dish_count, place => Size(place))
+    .filter(place => @dishes[place].has_spore(one) and @dishes[place].has_spore(other))
+}
+
 pub fn Garden.mist(edit self, place: Size) { @dishes[place].mist() }
 
 pub fn Garden.clear(edit self, place: Size) {

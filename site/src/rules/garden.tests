@@ -1,4 +1,4 @@
-import ../helpers { watch }
+import ../helpers { known_garden, watch }
 
 // Each set's first spore is A1 B1, and its last has both of the strain's other versions.
 const deal = Deal { mating_a: :front, mating_b: :even, pigment: :front, drip: :front }
@@ -120,4 +120,18 @@ test "in any game, each pair has one result at most, and each strain comes from 
   for (one, other) in garden.album.strains.filter_map(strain => strain.parents) {
     expect garden.results.any(seen => seen.is_between(one, other) and seen.reaction == :joined)
   }
+}
+
+test "a pair goes in the first bare dish, just as two presses of Sow would put it" {
+  var garden = known_garden()
+  garden.sow(0, 3, garden.dishes[0].good_spot())
+  for place in 1..3 {
+    var by_hand = copy garden
+    for spore in [3, 8] { by_hand.sow(place, spore, by_hand.dishes[place].good_spot()) }
+    expect garden.sow_pair(3, 8) == place and garden == by_hand
+  }
+
+  expect garden.places_of(8, 3) == [1, 2] and garden.places_of(3, 4).is_empty()
+  full = copy garden
+  expect garden.sow_pair(0, 1) is none and garden == full
 }

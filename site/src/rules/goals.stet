@@ -19,14 +19,16 @@ pub fn Goal.title(self) -> Text {
     .join(" ")
 }
 
-// Looks that are being searched for, such as one half of a goal. A part that's none can be anything.
+// Looks that are being searched for, such as one half of a goal. A part that's none can be
+// anything.
 pub data Wanted { pigment: Pigment? = none, drip: Drip? = none }
 
 pub fn Wanted.matches(self, looks: Looks) -> Bool {
   (@pigment is none or @pigment == looks.pigment) and (@drip is none or @drip == looks.drip)
 }
 
-// How many in four of a strain's spores have these looks, on average. It's 0 if it doesn't shed them.
+// How many in four of a strain's spores have these looks, on average. It's 0 if it doesn't shed
+// them.
 pub fn Wanted.in_four(self, ink: Ink) -> Int {
   [ink.shade.first, ink.shade.second].count(pigment => @pigment is none or @pigment == pigment)
     * [ink.pattern.first, ink.pattern.second].count(drip => @drip is none or @drip == drip)

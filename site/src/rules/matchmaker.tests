@@ -1,5 +1,7 @@
-import ../helpers { cross, ticket_garden }
+import random
+import ../helpers { cross, every_goal, random_deal, ticket_garden, watch }
 import ./garden { Garden }
+import ./genes { Deal, Split }
 import ./wording
 
 fn book_of(garden: Garden) -> Notebook { Notebook(garden.album.set_count(), garden.results) }
@@ -111,4 +113,63 @@ test "with no pair to breed a parent from, spores are taken for its pigment or i
   garden.take_spores(2, helpers.known_deal)
   expect lines(goal, garden)
     == ["breed woad beads", "Barn for woad, 2", "breed ochre beads", "Hedge for beads, 2"]
+}
+
+test "the plan is the same for every goal, however the mating genes were dealt" (
+  splits: [(Split, Split); 3],
+) {
+  twin = ticket_garden([0, 1, 2].map(set => Deal {
+    ..helpers.ticket_deals[set],
+    mating_a: splits[set].0,
+    mating_b: splits[set].1,
+  }))
+
+  ours = ticket_garden()
+  for goal in every_goal() { expect plan_for(goal, twin) == plan_for(goal, ours) }
+}
+
+// Keeps doing the first thing that the plan says, until the goal is reached.
+fn follow(goal: Goal, edit garden: Garden, edit rng: random.Rng) {
+  var sown = Set<(Size, Size)>()
+  while plan_for(goal, garden) is :steps(steps) {
+    match steps[0].action {
+      :take_spores(source) => garden.take_spores(source.strain, random_deal(edit rng))
+      :sow(listing) => {
+        pair = listing.shown[0]
+        expect not sown.has((pair.one, pair.other))
+        sown.add((pair.one, pair.other))
+        expect garden.sow_pair(pair.one, pair.other) == 0
+        while garden.dishes[0].has_growing_to_do() {
+          garden.mist(0)
+          while garden.is_busy() { watch(edit garden) }
+        }
+
+        garden.clear(0)
+        if garden.album.child_of(pair.one, pair.other) is some(child) {
+          expect garden.album.strains[child].ink() == pair.ink
+        } else {
+          expect not pair.is_sure
+        }
+      }
+    }
+  }
+
+  expect garden.album.inks().any(ink => goal.is_met_by(ink))
+}
+
+test "following the plan from a new garden reaches every goal, and sows no pair twice" {
+  set_time_limit(120s)
+  var rng = random.new(each(0..3))
+  for goal in every_goal() {
+    var garden = Garden()
+    for strain in 0..3 { garden.take_spores(strain, random_deal(edit rng)) }
+    follow(goal, edit garden, edit rng)
+  }
+}
+
+test "following the plan for one goal after another fills the chart" {
+  set_time_limit(120s)
+  var garden = ticket_garden(), rng = random.new(1)
+  for goal in every_goal() { follow(goal, edit garden, edit rng) }
+  expect Set.of(garden.album.inks()).size == 100
 }
