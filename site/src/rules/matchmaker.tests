@@ -173,3 +173,120 @@ test "following the plan for one goal after another fills the chart" {
   for goal in every_goal() { follow(goal, edit garden, edit rng) }
   expect Set.of(garden.album.inks()).size == 100
 }
+
+// A slow model, written from the ticket's words. A half is a list of words, such as ["woad",
+// "runs"].
+type Words = List<Text>
+
+fn has_all(looks: Words, half: Words) -> Bool { half.all(word => looks.has(word)) }
+
+fn words_of(garden: Garden, spore: Size) -> Words {
+  looks = garden.album.looks_of(spore)
+  [looks.pigment.name, looks.drip.name]
+}
+
+fn model_meets(goal: Goal, ink: Ink) -> Bool {
+  [ink.title(), Text(ink.shade.title), Text(ink.pattern.title)].has(goal.title())
+}
+
+fn model_odds(half: Words, ink: Ink) -> Int {
+  var count = 0
+  for pigment in [ink.shade.first, ink.shade.second] {
+    for drip in [ink.pattern.first, ink.pattern.second] {
+      if has_all([pigment.name, drip.name], half) { count += 1 }
+    }
+  }
+
+  count
+}
+
+fn model_is_shed(garden: Garden, half: Words) -> Bool {
+  garden.album.strains.any(strain => model_odds(half, strain.ink()) > 0)
+}
+
+fn model_count(garden: Garden, half: Words) -> Int {
+  List
+    .filled_by(garden.album.spore_count(), it => words_of(garden, it))
+    .count(it => has_all(it, half))
+}
+
+fn model_pairs(garden: Garden, is_useful: fn(Ink) -> Bool) -> List<Text> {
+  (album, book) = (garden.album, book_of(garden))
+  var pairs = List<(Bool, Size, Size)>()
+  for other in 0..album.spore_count() {
+    for one in 0..other {
+      verdict = book.verdict(other, one)
+      if is_useful(inks.ink_of(album.looks_of(one), album.looks_of(other)))
+          and not verdict.is_ruled_out {
+        pairs.push((verdict != :sure, one, other))
+      }
+    }
+  }
+
+  said = pairs.sorted().map(((is_open, one, other)) => {
+    "{album.spore_name(one)} × {album.spore_name(other)}{if is_open { "" } else { " (sure)" }}"
+  })
+
+  if said.size > 5 { said[..5] + ["of {said.size}"] } else { said }
+}
+
+fn model_take(garden: Garden, halves: [Words]) -> Text {
+  half = halves.sorted_by(it => model_count(garden, it))[0]
+  strain = garden.album.strains.sorted_by(it => -model_odds(half, it.ink()))[0]
+  "{strain.name} for {half.join(" ")}, {model_odds(half, strain.ink())}"
+}
+
+fn model_split(goal: Goal, is_crossed: Bool) -> List<Words> {
+  var halves: List<Words> = [[], []]
+  if goal.shade is some(shade) {
+    halves[0].push(shade.first.name)
+    halves[1].push(shade.second.name)
+  }
+
+  if goal.pattern is some(pattern) {
+    halves[Int(is_crossed and goal.shade is not none)].push(pattern.first.name)
+    halves[Int(not is_crossed or goal.shade is none)].push(pattern.second.name)
+  }
+
+  halves
+}
+
+fn model(goal: Goal, garden: Garden) -> List<Text> {
+  for strain in garden.album.strains {
+    if model_meets(goal, strain.ink()) { return ["reached by {strain.name}"] }
+  }
+
+  direct = model_pairs(garden, ink => model_meets(goal, ink))
+  if not direct.is_empty() { return direct }
+
+  halves = [model_split(goal, false), model_split(goal, true)].sorted_by(
+    it => (
+      it.count(half => not model_is_shed(garden, half)),
+      it.count(half => model_count(garden, half) == 0),
+    )
+  )[0]
+  missing = Set.of(halves.filter(half => not model_is_shed(garden, half))).keys()
+  if missing.is_empty() { return [model_take(garden, halves)] }
+  missing.flat_map(half => {
+    pairs = model_pairs(garden, ink => model_odds(half, ink) > 0)
+    advice = if pairs.is_empty() { [model_take(garden, [[half[0]], [half[1]]])] } else { pairs }
+    ["breed {half.join(" ")}"] + advice
+  })
+}
+
+test "the plan agrees with a slow model, for every goal, as a garden is played at random" {
+  set_time_limit(120s)
+  var garden = Garden(), rng = random.new(each(0..12))
+  for _ in 0..25 {
+    count = garden.album.spore_count()
+    if count == 0 or rng.below(4) == 0 {
+      garden.take_spores(rng.below(garden.album.strains.size), random_deal(edit rng))
+    } else {
+      one = rng.below(count)
+      other = (one + 1 + rng.below(count - 1)) % count
+      cross(edit garden, garden.album.spore_name(one), garden.album.spore_name(other))
+    }
+
+    for goal in every_goal() { expect lines(goal, garden) == model(goal, garden) }
+  }
+}
