@@ -9,6 +9,7 @@ import ./rules/dish
 import ./rules/garden
 import ./views/bench { Bench, Timekeeper }
 import ./views/family { AlbumScreen }
+import ./views/plan { Matchmaker }
 import ./views/post { NextLetter }
 import ./views/results { Results }
 import ./views/strain { Morning }
@@ -64,6 +65,7 @@ view Page() {
       match game.screen {
         :bench => {
           <Bench/>
+          <Matchmaker/>
           <div class="desk">
             <Tray/>
             <aside class="stack"><NextLetter/><Verdicts/></aside>

@@ -8,6 +8,7 @@ import ./rules/garden { Garden }
 import ./rules/genes { Deal, Split }
 import ./rules/geometry { Point }
 import ./rules/goals { Goal }
+import ./rules/matchmaker { Stock }
 import ./rules/notebook { Notebook }
 import ./viewport
 
@@ -49,6 +50,7 @@ pub live results = @garden.results
 pub live goal = @garden.goal
 
 pub live notebook = Notebook(@album.set_count(), @results)
+pub live plan = @goal.map(goal => Stock(@album).plan(@notebook, goal))
 
 type Behind {}
 
@@ -231,6 +233,14 @@ pub fn sow(place: Size, at: Point? = none) {
   spot = at else @garden.dishes[place].good_spot()
   @garden.sow(place, spore, spot) catch refusal { toasts.show(refusal.message) }
   save()
+}
+
+// Returns the dish that they went in, if one was bare.
+pub fn sow_pair(one: Size, other: Size) -> Size? {
+  place = @garden.sow_pair(one, other)
+  if place is none { toasts.show("No dish is bare. Clear one first.") }
+  save()
+  place
 }
 
 pub fn mist(place: Size) {

@@ -43,8 +43,8 @@ pub view Bench() {
   </div>
 }
 
-// The button that calls this is about to go, so the focus moves to the dish.
-fn turn_to_dish(place: Size) {
+// The focus moves to the dish too, since the button that calls this may go, or be scrolled away.
+pub fn turn_to_dish(place: Size) {
   Window.focus("place-{place + 1}")
   Window.scroll_into_view(game.picture_id(place))
 }

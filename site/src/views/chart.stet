@@ -37,6 +37,13 @@ pub fn turn_to_chart() {
   Window.scroll_to("chart")
 }
 
+// The page goes back to its top first, so that the dishes show with the plan.
+fn turn_to_plan() {
+  game.turn_to(:bench)
+  Window.scroll_to("screens")
+  Window.focus("plan")
+}
+
 pub view Chart() {
   // Tab stops only at this cell, and the arrow keys reach the rest.
   var current = Cell { row: 1, column: 1 }
@@ -88,6 +95,7 @@ pub view Chart() {
         }
       </p>
       if game.goal is not none {
+        <button class="small primary" on.click={turn_to_plan()}>"See the plan"</button>
         <button class="small ghost" on.click={game.set_goal(none)}>"Drop the goal"</button>
       }
     </div>

@@ -2,7 +2,7 @@ h2 small { font-size: 0.95rem; font-weight: 400; font-style: italic; color: var(
 ul { margin: 0.4rem 0 0; padding: 0; list-style: none; }
 p { margin: 0; }
 q { font-style: italic; }
-button { margin-top: 0.25rem; background: var(--sheet); }
+button { margin-top: 0.25rem; border: 1px solid var(--rule); background: var(--sheet); }
 button[aria-pressed="true"] { background: #f3dfa6; box-shadow: inset 0 0 0 1px var(--ink); }
 
 .letter, .letters li { display: flex; gap: 0.6rem; font-size: 0.95rem; line-height: 1.3; }

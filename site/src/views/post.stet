@@ -2,6 +2,7 @@
 import icons { Icon }
 import ../game
 import ../paint/bottle
+import ../rules/goals { Goal }
 import ../rules/inks { Shade }
 import ../rules/letters { Letter }
 import ../rules/wording
@@ -57,9 +58,15 @@ view Entry(letter: Letter) {
 view GoalButton(letter: Letter) {
   goal = letter.goal(game.album) else return
 
-  <button class="small" aria-pressed={game.goal == goal} on.click={game.set_goal(goal)}>
+  <button class="small" aria-pressed={game.goal == goal} on.click={plan_for(goal)}>
     "Plan for {goal.title()}"
   </button>
+}
+
+// On a phone, the bench's letter is a long way below its plan.
+fn plan_for(goal: Goal) {
+  game.set_goal(goal)
+  if game.screen == :bench { Window.scroll_into_view("plan") }
 }
 
 pub view Shelf() {
