@@ -2,7 +2,7 @@
 // genes, and compares what the page shows of them.
 import test_tabs { BrowserTab, css, wait }
 import uuid
-import ./helpers { cross, known_deal, open_garden, pixels, plant }
+import ./helpers { cross, known_deal, open_garden, pixels, plant, sow, ticket_deals, ticket_garden }
 import ./rules/garden { Garden }
 import ./rules/genes { Deal }
 
@@ -75,6 +75,16 @@ fn look_around(tab: BrowserTab) -> List<Text> {
   tab.click("Agatha, Verdigris Thistledown")
   sights.extend([look(tab), pixels(tab, ".strain canvas")])
   tab.click("Close")
+
+  // These goals are reached, or call for sowing, taking spores and breeding a parent.
+  for goal in ["Verdigris", "Lampblack", "Crimson Drizzle", "Gold Pearls"] {
+    tab.click(goal)
+    sights.push(look(tab))
+    tab.click("See the plan")
+    sights.push(look(tab))
+    tab.click("Album")
+  }
+
   tab.click("Bench")
   sights
 }
@@ -91,10 +101,76 @@ fn visit(deals: [Deal]) -> Visit {
 }
 
 test "the page shows nothing of the mating genes until colonies meet" {
-  set_time_limit(120s)
+  set_time_limit(240s)
   (ours, theirs) = (visit([known_deal; 4]), visit(other_deals))
   for index, sight in ours.before { expect sight == theirs.before[index] }
 
   // Once they've met, the same ways of looking do tell the gardens apart.
   for index, sight in ours.after { expect sight != theirs.after[index] }
+}
+
+fn plan_markup(tab: BrowserTab) -> Text {
+  (_, rest) = look(tab).cut_text(`aria-label="Plan"`)
+  (rest else panic("the plan should be on the bench")).cut_text("</section>").0
+}
+
+// The one pair for Crimson meets in dish 3, while a phone is showing dish 1.
+fn meet_unseen(deals: [Deal], sight: Str) -> BrowserTab {
+  tab = open_garden(ticket_garden(deals))
+  tab.resize(390, 844)
+  for control in ["Album", "Crimson", "Bench", "Pause"] { tab.click(control) }
+  expect tab.texts(css(".plan h3, .plan .ink")) == ["Hedge 1 × Hedge 2", "Crimson Drizzle, new"]
+  sow(tab, 3, ["Hedge 1", "Hedge 2"])
+  tab.click("Mist dish 3")
+  tab.scroll_by(css(".dishes"), -1000.0, 0.0)
+  before = plan_markup(tab)
+  tab.click("Fast")
+  wait(3s)
+  expect (tab.attribute(css("#dish-3"), "aria-label") else "").ends_with(sight)
+  expect before.contains("dish 3") and plan_markup(tab) == before
+  tab
+}
+
+test "the plan knows nothing of a meeting until it's seen" {
+  set_time_limit(120s)
+  swapped = [ticket_deals[0], Deal { ..ticket_deals[1], mating_a: :outer }, ticket_deals[2]]
+  twin = meet_unseen(swapped, "joined")
+  theirs = plan_markup(twin)
+  twin.close()
+  tab = meet_unseen(ticket_deals, "thinned out")
+  expect plan_markup(tab) == theirs
+
+  tab.click("Look in dish 3")
+  wait(400ms)
+  expect tab.texts(css(".plan p"))
+    == ["Take spores from Hedge, hoping for madder: 2 in four on average."]
+  tab.click("Take four spores from Hedge")
+  expect tab.texts(css(".plan p")) == ["Sow. 5 pairs could give it."]
+    and tab.count(css(".plan li")) == 5
+}
+
+// The chart has a tab of its own, since a change of screens is slow.
+fn plans_and_charts(deals: [Deal]) -> List<Text> {
+  bench = open_garden(ticket_garden(deals))
+  album = test_tabs.open_tab("/")
+  album.click("Album")
+  var sights = List<Text>()
+  for row in 0..=10 {
+    for column in Int(row == 0)..=10 {
+      album.click(css("#chart-{row}-{column}"))
+      expect bench.texts(css(".plan h2")) == ["Goal: {album.texts(css(".chart b"))[0]}"]
+      sights.push(album.screen() + plan_markup(bench))
+    }
+  }
+
+  for tab in [album, bench] { tab.close() }
+  sights
+}
+
+test "for each of the 120 goals, the plan and the chart are the same with other mating genes" {
+  set_time_limit(360s)
+  ours = plans_and_charts(ticket_deals)
+  expect Set.of(ours).size == 120
+  expect ours
+    == plans_and_charts(ticket_deals.map(it => Deal { ..it, mating_a: :inner, mating_b: :back }))
 }

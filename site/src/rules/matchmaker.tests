@@ -82,6 +82,17 @@ test "with no pair left, spores are taken for the split that's shed, and its sca
   expect lines(goal, garden) == ["Hedge for madder beads, 1"]
 }
 
+test "after the one pair for Crimson fails, a new set from Hedge gives five, whatever the deal" (
+  deal: Deal,
+) {
+  var garden = ticket_garden()
+  cross(edit garden, "Hedge 1", "Hedge 2")
+  expect lines(Goal { shade: :crimson }, garden) == ["Hedge for madder, 2"]
+  garden.take_spores(1, deal)
+  expect plan_for(Goal { shade: :crimson }, garden)
+    is :steps([Step { action: :sow(Listing { total: 5, .. }), .. }])
+}
+
 test "spores are taken from the strain that sheds the half most often, and no spore pairs with itself" {
   goal = Goal { shade: :cobalt, pattern: :lace }
   var garden = ticket_garden()
