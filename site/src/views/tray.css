@@ -1,3 +1,4 @@
+.tray { display: grid; grid-template: auto 1fr / minmax(0, 1fr); align-items: start; align-self: stretch; row-gap: 0.4rem; }
 .search { display: flex; align-items: center; gap: 0.4rem; }
 .search h2 { margin: 0 auto 0 0; }
 .search select { width: auto; min-height: 0; height: 1.9rem; padding-block: 0; font-size: 0.9rem; background-color: var(--sheet); }
@@ -6,13 +7,17 @@ ul {
   display: grid;
   grid-template-columns: repeat(auto-fill, minmax(15rem, 1fr));
   gap: 0.6rem;
+  align-content: start;
+  /* The list makes the desk no taller than this, but fills it if the notebook does. */
   max-height: max(14.5rem, 100dvh - 36rem);
+  min-height: 100%;
   overflow-y: auto;
-  margin: 0.4rem 0 0;
+  margin: 0;
   padding: 0;
   list-style: none;
 }
 
+ul:empty { display: none; }
 li { padding: 0.45rem 0.5rem; border: 1px solid var(--rule); border-radius: 8px; background: var(--sheet); }
 header { display: flex; align-items: center; justify-content: space-between; margin: 0 0 0.2rem 0.25rem; }
 .more { flex: none; width: auto; padding: 0 0.45rem; border: 1px solid var(--rule); border-radius: 1rem; font-size: 0.9rem; }

@@ -1,5 +1,5 @@
 import test_tabs { css }
-import ../helpers { known_garden, open_garden }
+import ../helpers { cross, known_garden, open_garden }
 
 with test_tabs
 
@@ -34,4 +34,31 @@ test "more spores from one strain mix its genes in every way, and are kept after
   expect looks.size == 36
   expect Set.of(looks[..24])
     == Set<Text>.of(["soot runs", "soot feather", "woad runs", "woad feather"])
+}
+
+fn bottom(tab: test_tabs.BrowserTab, selector: Str) -> F64 {
+  box = tab.bounding_box(css(selector))
+  box.y + box.height
+}
+
+test "the tray fills the paper beside a long notebook, and a long tray doesn't stretch the page" {
+  set_time_limit(120s)
+  var garden = known_garden()
+  for spore in 1..12 { cross(edit garden, "Barn 1", garden.album.spore_name(spore)) }
+  for _ in 0..each(0, 30) { garden.take_spores(1, helpers.known_deal) }
+  tab = open_garden(garden)
+  tab.resize(1280, 800)
+  expect tab.bounding_box(css(".tray ul")).height <= 240.0
+  set_height = tab.bounding_box(css(".tray li:first-child")).height
+
+  tab.click("Barn 1")
+  tab.click("Why Barn 2?")
+  expect tab.bounding_box(css(".tray ul")).height > 300.0
+  expect (bottom(tab, ".tray ul") - bottom(tab, ".notebook")).abs() < 1.0
+  expect tab.bounding_box(css(".tray li:first-child")).height == set_height
+
+  // A search that finds nothing says so under its fields, and not at the foot of the paper.
+  tab.type("Pigment", "woad")
+  tab.type("Drip", "runs")
+  expect bottom(tab, ".tray p") - bottom(tab, ".tray .search") < 60.0
 }
