@@ -161,3 +161,23 @@ fn find_spore(edit garden: Garden, looks: Looks, edit rng: random.Rng) -> Size {
     }
   }
 }
+
+// A garden of 400 spores, most of them soot, in which this many pairs have been seen to meet.
+pub fn large_garden(meetings: Int) -> Garden {
+  var garden = ticket_garden(), rng = random.new(1)
+  cross(edit garden, "Barn 3", "Barn 4")
+  while garden.album.spore_count() < 400 { garden.take_spores(3, random_deal(edit rng)) }
+  while garden.results.size < meetings {
+    (one, other) = (rng.below(400), rng.below(400))
+    if one == other { continue }
+
+    // The dish is cleared before any cap can ripen.
+    garden.sow(0, one, Point(-8.0, 0.0))
+    garden.sow(0, other, Point(8.0, 0.0))
+    garden.mist(0)
+    while garden.dishes[0].meetings.is_empty() { watch(edit garden) }
+    garden.clear(0)
+  }
+
+  garden
+}

@@ -87,6 +87,15 @@ pub fn Likeness.is_same(self, one: Size, other: Size) -> Bool? {
   none
 }
 
+// Just what bears on one spore, which is quicker to ask about each of its partners.
+pub fn Likeness.about(self, one: Size) -> Likeness {
+  leader = @leaders[one]
+  Likeness {
+    leaders: @leaders,
+    differences: @differences.filter(((x, y)) => @leaders[x] == leader or @leaders[y] == leader),
+  }
+}
+
 fn Likeness.learn(edit self, clue: Clue) {
   claim every versions: List<Int> {
     if (old self).is_true_of(versions) and holds(clue, versions) { @is_true_of(versions) }

@@ -90,9 +90,10 @@ fn Stock.source(self, halves: Halves) -> Source? {
 fn Stock.listing(self, book: Notebook, splits: [Halves]) -> Listing? {
   var sure = List<(Size, Size)>(), open = List<(Size, Size)>()
   for one, looks in @spores {
+    page = book.about(one)
     for other in one + 1..@spores.size {
       if not splits.any(halves => halves.fit(looks, @spores[other])) { continue }
-      match book.verdict(one, other) {
+      match page.verdict(one, other) {
         :sure => sure.push((one, other))
         :open => open.push((one, other))
         :same_a | :same_b | :same_both => {}

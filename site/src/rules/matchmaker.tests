@@ -301,3 +301,10 @@ test "the plan agrees with a slow model, for every goal, as a garden is played a
     for goal in every_goal() { expect lines(goal, garden) == model(goal, garden) }
   }
 }
+
+test "the plan agrees with the model in a garden of 400 spores" {
+  set_time_limit(120s)
+  garden = helpers.large_garden(300)
+  goal = each(Goal { shade: :lampblack, pattern: :downpour }, Goal { shade: :gold, pattern: :lace })
+  expect lines(goal, garden) == model(goal, garden)
+}

@@ -80,6 +80,11 @@ pub fn Notebook.verdict(self, one: Size, other: Size) -> Verdict {
   }
 }
 
+// One spore's page. It has the same verdicts on that spore, and is quicker to read.
+pub fn Notebook.about(self, one: Size) -> Notebook {
+  Notebook { mating_a: @mating_a.about(one), mating_b: @mating_b.about(one) }
+}
+
 pub data Partners { sure: List<Size>, ruled_out: List<Size>, open: List<Size> }
 
 // Every other spore, sorted by the verdict on pairing it with this one.

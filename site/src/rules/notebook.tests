@@ -70,6 +70,8 @@ test "verdicts on real spores are right, and their evidence is enough" (
 
   if results.any(seen => seen.is_between(one, other)) { expect verdict != :open }
 
+  expect Notebook(3, results).about(one).verdict(one, other) == verdict
+
   cited = evidence(3, results, one, other)
   expect cited.all(seen => results.has(seen))
   expect Notebook(3, cited).verdict(one, other) == verdict

@@ -168,3 +168,14 @@ fn is_in_phone(tab: BrowserTab, target: Str) -> Bool {
   box = tab.bounding_box(target)
   -1.0 < box.x < 391.0 - box.width and -1.0 < box.y < 845.0 - box.height
 }
+
+test "a garden of 400 spores gets its plan, and the plan follows the clock" {
+  set_time_limit(120s)
+  tab = open_plan("Lampblack Downpour", garden: helpers.large_garden(300))
+  first = pairs(tab)[0]
+  expect pairs(tab).size == 5 and notes(tab)[0] == "sure"
+  tab.click("Sow {first}")
+  mist_until_they_meet(tab, 1)
+  raise(tab, 1)
+  expect advice(tab) == ["Reached by Barnaby, whose ink is Lampblack Downpour."]
+}
