@@ -73,6 +73,17 @@ pub fn Garden.sow(edit self, place: Size, spore: Size, at: Point) {
 pub fn Garden.sow_pair(edit self, one: Size, other: Size) -> Size? {
   require one != other and one < @album.spore_count() and other < @album.spore_count()
 
+  // Nothing changes but that dish, which isn't misted.
+  claim result == (old @dishes).find_where(dish => dish.colonies.is_empty())
+  claim every index, dish in @dishes {
+    if result == index {
+      dish.colonies.map(colony => colony.spore) == [one, other]
+        and dish.moisture == (old @dishes)[index].moisture
+    } else {
+      identical(dish, (old @dishes)[index])
+    }
+  }
+
   place = try @dishes.find_where(dish => dish.colonies.is_empty())
   for spore in [one, other] {
     @sow(place, spore, @dishes[place].good_spot()) catch _ { panic("a bare dish has room for two") }
@@ -83,6 +94,12 @@ pub fn Garden.sow_pair(edit self, one: Size, other: Size) -> Size? {
 
 // The dishes that both of these spores have been sown in.
 pub fn Garden.places_of(self, one: Size, other: Size) -> List<Size> {
+  claim every place, dish in @dishes {
+    result.has(place)
+      == ((any it in dish.colonies { it.spore == one })
+        and (any it in dish.colonies { it.spore == other }))
+  }
+
   List
     .filled_by(dish_count, place => Size(place))
     .filter(place => @dishes[place].has_spore(one) and @dishes[place].has_spore(other))

@@ -35,6 +35,9 @@ pub Shade is Json
 pub Pattern is Json
 
 pub fn ink_of(one: Looks, other: Looks) -> Ink {
+  claim is_same_pair((result.shade.first, result.shade.second), (one.pigment, other.pigment))
+  claim is_same_pair((result.pattern.first, result.pattern.second), (one.drip, other.drip))
+
   Ink { shade: blend(one.pigment, other.pigment), pattern: combine(one.drip, other.drip) }
 }
 

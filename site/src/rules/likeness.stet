@@ -77,6 +77,9 @@ pub fn Likeness.is_same(self, one: Size, other: Size) -> Bool? {
     }
   }
 
+  claim (result == some(true)) == (@leaders[one] == @leaders[other])
+  claim (result is none) == (@leaders[one] != @leaders[other] and not @sets_apart(one, other))
+
   (left, right) = (@leaders[one], @leaders[other])
   if left == right { return true }
   for (x, y) in @differences {
@@ -87,8 +90,22 @@ pub fn Likeness.is_same(self, one: Size, other: Size) -> Bool? {
   none
 }
 
+spec fn Likeness.sets_apart(self, one: Size, other: Size) -> Bool {
+  any pair in @differences {
+    (@leaders.get(pair.0) == @leaders.get(one) and @leaders.get(pair.1) == @leaders.get(other))
+      or (@leaders.get(pair.0) == @leaders.get(other) and @leaders.get(pair.1) == @leaders.get(one))
+  }
+}
+
 // Just what bears on one spore, which is quicker to ask about each of its partners.
 pub fn Likeness.about(self, one: Size) -> Likeness {
+  claim result.leaders == @leaders
+  claim every other in 0..@leaders.size {
+    if result.is_same(one, other) returns ours and @is_same(one, other) returns theirs {
+      ours == theirs
+    }
+  }
+
   leader = @leaders[one]
   Likeness {
     leaders: @leaders,

@@ -1,12 +1,9 @@
 import random
 import ../helpers { cross, every_goal, random_deal, ticket_garden, watch }
-import ./garden { Garden }
 import ./genes { Deal, Split }
 import ./wording
 
 fn book_of(garden: Garden) -> Notebook { Notebook(garden.album.set_count(), garden.results) }
-
-fn plan_for(goal: Goal, garden: Garden) -> Plan { Stock(garden.album).plan(book_of(garden), goal) }
 
 fn lines(goal: Goal, garden: Garden) -> List<Text> {
   album = garden.album

@@ -82,6 +82,12 @@ pub fn Notebook.verdict(self, one: Size, other: Size) -> Verdict {
 
 // One spore's page. It has the same verdicts on that spore, and is quicker to read.
 pub fn Notebook.about(self, one: Size) -> Notebook {
+  claim every other: Size {
+    if result.verdict(one, other) returns ours and @verdict(one, other) returns theirs {
+      ours == theirs
+    }
+  }
+
   Notebook { mating_a: @mating_a.about(one), mating_b: @mating_b.about(one) }
 }
 
