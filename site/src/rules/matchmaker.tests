@@ -123,6 +123,11 @@ test "with no pair to breed a parent from, spores are taken for its pigment or i
     == ["breed woad beads", "Barn for woad, 2", "breed ochre beads", "Hedge for beads, 2"]
 }
 
+test "an edited save whose album has lost a pigment gets no step toward it" {
+  barn_alone = Stock { spores: [], inks: [Ink { shade: :midnight, pattern: :willow }] }
+  expect barn_alone.plan(Notebook(0, []), Goal { shade: :gold }) is :steps([])
+}
+
 test "the plan is the same for every goal, however the mating genes were dealt" (
   splits: [(Split, Split); 3],
 ) {
