@@ -24,8 +24,9 @@ It's written in Stet, whose pages are experimental. It has been tried only in Ch
    parents' pigments, and its pattern shows both of their drips. Take four spores from it, and go on.
    Each generation has a heading there, and may take several rows.
 
-Nine letters ask for particular inks. You can rename strains, and save the album as a picture. Time
-passes only while the bench is open and something is happening, and the game is kept in the browser.
+Nine letters ask for particular inks, and the matchmaker plans toward any that you choose. You can
+rename strains, and save the album as a picture. Time passes only while the bench is open and
+something is happening, and the game is kept in the browser.
 
 Two strains can't have names that differ only in case, spacing or characters that don't show. Tabs
 share one garden: a tab that has fallen behind takes up the newer one, and says that the click which
@@ -64,7 +65,8 @@ tray lacks. **Other ties go by the order of the recipe,** such as "woad + madder
 
 A pair's button sows both in the first bare dish, brings that into view and doesn't mist it. The
 spore in your hand stays there. With no bare dish, it says so and changes nothing. A pair names each
-dish that it already shares, and can still be sown.
+dish that it already shares, and can still be sown. Every listed ink turns out to be marked as new,
+since a strain with that ink would already have met the goal, or shed the half.
 
 These must always hold:
 
@@ -78,8 +80,8 @@ These must always hold:
   showing and no dialog up. That may be long after they met, with the clock paused or idle.
 - A join is also seen when the morning's dialog presents its strain, since that names the parents.
 - A pair's result is written once, is dated the day that it's seen, and stays. Until then the
-  notebook, its reasons, the tray's marks and the Results screen know nothing of it. The guide says
-  only that threads have met in that dish, and doesn't even ask for it to be misted.
+  notebook, its reasons, the tray's marks, the plan and the Results screen know nothing of it. The
+  guide says only that threads have met in that dish, and doesn't even ask for it to be misted.
 - The clock doesn't wait for a look. Colonies meet and caps ripen all the same.
 - While a dish has an unseen meeting, the bench offers a button such as **Look in dish 3**, whatever
   the outcome, and even if that pair has a result from another meeting.
@@ -157,6 +159,31 @@ and the pictures are given a spore's looks, and not its genome.
 
 The genes are in the browser's storage, for anyone who goes looking.
 
+**The plan is sound, and gives nothing away.** The matchmaker is given each spore's looks, each
+strain's ink and the notebook, and never a genome or a dish. Proved:
+
+- Two gardens with the same results, whose albums differ only in mating genes, have the same plan,
+  whatever is in their dishes. The dishes that a pair names go only by where its spores were sown.
+- A listed pair isn't ruled out, and is marked as sure exactly when the notebook says so. If it
+  raises a strain, that has the ink shown, which meets the goal or sheds the half that's missing.
+- A goal is called reached exactly when a strain meets it, and the earliest is named. Otherwise, if
+  any pair that isn't ruled out would give it, the plan is to sow for it.
+- Until then there's a step, so long as the album has its three wild strains. A step to sow lists
+  from one to five pairs. A step to take spores is for a half of the goal, or a missing half's
+  pigment or drip, and names the earliest of the strains that shed it most often.
+- A strain that sheds some looks can give them in a spore that fruits with any given partner.
+- Sowing a pair puts both spores in the first bare dish without misting it, and changes no other
+  dish. With none bare, it changes none. Only choosing or dropping the goal changes a garden's goal.
+
+Only tested, against a slow model: the order of the pairs, their total, which split and which half
+the plan goes by, and whether the odds are 4, 2 or 1. Also only tested: that following the plan does
+reach each of the 120 goals and sows no pair twice, that the page gives the matchmaker the current
+album and notebook and shows what it says, the chart, every button and the layout.
+
+The plan is worked out when the goal, the album or the results change, and not at each tick. With 400
+spores that took about 4 ms as JavaScript, and up to 50 ms under Chromium's profiler. That was
+measured by hand, and no test times it.
+
 **Where the proofs stop.** A saved garden, or another tab's, is checked as it's read. It's refused if
 it breaks one of the first two rules, or has a result that goes against the genes or a seen meeting
 with no result, but its results are taken to have been seen. The proofs say nothing of calls that
@@ -173,4 +200,7 @@ were checked only by eye.
 The page uses the starter's look, icons, tabs, dialog, toasts, extra/data_table for the results, and
 extra/zoomable for the album. It leaves extra/tree_view, because a strain has two parents and the
 tree is an ink drawing, and extra/sortable, because a spore goes to a point on the straw and not a
-place in a list. Every control has visible words, so there are no tooltips.
+place in a list. The ink chart takes its keys from widgets/list_keys. It leaves extra/data_table and
+its grid, whose headings sort and whose cursor selects and edits cells: the chart has a fixed order,
+and each heading and cell is a button that chooses a goal. Every control has visible words, or a row
+and a column that name it, so there are no tooltips.
