@@ -63,16 +63,29 @@ tray lacks. **Other ties go by the order of the recipe,** such as "woad + madder
 - Of a half's pigment and its drip, it's the pigment.
 - Of four sisters, the one with the lower number counts as the older.
 
-A pair's button sows both in the first bare dish, brings that into view and doesn't mist it. The
-spore in your hand stays there. With no bare dish, it says so and changes nothing. A pair names each
-dish that it already shares, and can still be sown. Every listed ink turns out to be marked as new,
-since a strain with that ink would already have met the goal, or shed the half.
+**A pair's button** sows both in the first bare dish. With none bare, it clears the first *finished*
+dish without asking, and sows them there. It brings that dish into view, and leaves it dry. The spore
+in your hand stays there. With no dish bare or finished, it says that no dish is free, and changes
+nothing. A pair shows its ink and names each dish that it already shares, and can still be sown.
+
+A dish is finished when it has nothing more to give. Its caption then says "Its ink is in the album",
+"Those that met only touched" or "No room for a partner". **A dish with an unseen meeting isn't
+finished, whatever its caption says.** It still has that result to give, and to call it free would
+tell you that the pair hadn't joined.
+
+Whenever the plan lists pairs, it says once where the next would go: "Next pair: dish 2", "Next pair:
+dish 2, which will be cleared" or "No dish is free".
 
 These must always hold:
 
-- The plan goes only by looks, the album, where you've sown and the results you've seen.
+- The plan goes only by looks, the album, where you've sown and the results you've seen. Where the
+  next pair would go also follows how far the dishes have grown, but gives away no mating gene and no
+  unseen meeting.
 - A listed pair is never ruled out, and if it fruits it gives the ink shown.
 - Until the goal is reached, there's a step that can bring it nearer.
+- A pair's button never throws out a cap, ink that hasn't reached the album, an unseen meeting, or
+  colonies that are still going to meet.
+- It changes one dish at most, and that's the one that the plan named.
 
 ## What counts as seen
 
