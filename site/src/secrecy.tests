@@ -119,7 +119,7 @@ fn meet_unseen(deals: [Deal], sight: Str) -> BrowserTab {
   tab = open_garden(ticket_garden(deals))
   tab.resize(390, 844)
   for control in ["Album", "Crimson", "Bench", "Pause"] { tab.click(control) }
-  expect tab.texts(css(".plan h3, .plan .ink")) == ["Hedge 1 × Hedge 2", "Crimson Drizzle, new"]
+  expect tab.texts(css(".plan h3, .plan .ink")) == ["Hedge 1 × Hedge 2", "Crimson Drizzle"]
   sow(tab, 3, ["Hedge 1", "Hedge 2"])
   tab.click("Mist dish 3")
   tab.scroll_by(css(".dishes"), -1000.0, 0.0)

@@ -23,8 +23,8 @@ pub fn Stock.new(album: Album) -> Stock {
   }
 }
 
-// Two spores, the older first. Their ink is new if the album lacks it.
-pub data Pair { one: Size, other: Size, ink: Ink, is_new: Bool, is_sure: Bool }
+// Two spores, the older first.
+pub data Pair { one: Size, other: Size, ink: Ink, is_sure: Bool }
 
 pub data Listing { shown: List<Pair>, total: Size }
 
@@ -180,7 +180,7 @@ fn Stock.listing(self, book: Notebook, splits: [Halves]) -> Listing? {
 
 fn Stock.pair(self, book: Notebook, one: Size, other: Size) -> Pair {
   ink = inks.ink_of(@spores[one], @spores[other])
-  Pair { one, other, ink, is_new: not @inks.has(ink), is_sure: book.verdict(one, other) == :sure }
+  Pair { one, other, ink, is_sure: book.verdict(one, other) == :sure }
 }
 
 // Whether the step is a true one, and can bring the goal nearer.
@@ -216,7 +216,6 @@ spec fn Stock.is_true_listing(self, book: Notebook, listing: Listing) -> Bool {
     and every pair in listing.shown {
       pair.one < pair.other < @spores.size
         and pair.ink == inks.ink_of(@spores[pair.one], @spores[pair.other])
-        and pair.is_new == (every ink in @inks { ink != pair.ink })
         and not book.verdict(pair.one, pair.other).is_ruled_out
         and pair.is_sure == (book.verdict(pair.one, pair.other) == :sure)
     }

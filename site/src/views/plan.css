@@ -10,7 +10,6 @@ small { font-size: 0.85rem; line-height: 1.2; color: var(--faded); }
 ol { display: grid; grid-template-columns: repeat(auto-fill, minmax(13.5rem, 1fr)); gap: 0.4rem; margin: 0; padding: 0; list-style: none; }
 li { display: grid; grid-template-columns: minmax(0, 1fr) auto; align-content: start; column-gap: 0.3rem; margin: 0; padding: 0.25rem 0.4rem 0.3rem 0.55rem; border: 1px solid var(--rule); border-radius: 8px; background: var(--sheet); }
 li button { grid-area: 2 / 2 / 4; align-self: end; }
-.ink b { color: #8a3020; }
 
 /* This keeps its line when it's empty, so that nothing moves as a pair is sown. */
 .notes { display: flex; flex-wrap: wrap; align-items: center; gap: 0 0.25rem; min-height: 1.1rem; }

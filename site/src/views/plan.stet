@@ -92,10 +92,7 @@ view Candidate(pair: Pair) {
 
   <li>
     <h3>{@names}</h3>
-    <small class="ink">
-      "{pair.ink.title()}, "
-      if pair.is_new { <b>"new"</b> } else { "in the album" }
-    </small>
+    <small class="ink">{pair.ink.title()}</small>
     <small class="notes">
       if pair.is_sure {
         <b class="certain"><VerdictMark verdict={:sure}/>"sure"</b>

@@ -66,7 +66,7 @@ test "the postmistress's pairs follow what's sown and seen, until a strain is in
   expect pairs(tab)
     == ["Barn 1 × Stable 1", "Barn 1 × Stable 2", "Barn 2 × Stable 1", "Barn 2 × Stable 2"]
   expect tab.texts(css(".plan .ink"))
-    == ["Thistledown", "Willow", "Squall", "Downpour"].map(it => "Verdigris {it}, new")
+    == ["Thistledown", "Willow", "Squall", "Downpour"].map(it => "Verdigris {it}")
   expect notes(tab) == ["", "", "", ""]
 
   tab.click("Sow Barn 1 × Stable 1")
