@@ -169,6 +169,13 @@ pub fn Dish.has_caps_to_lose(self) -> Bool {
   @meetings.any(meeting => meeting.cap is some(cap) and cap is not :collected)
 }
 
+// Whether the dish has nothing more to give. An unseen meeting still has its result to give, and
+// that goes for any outcome, so the answer doesn't tell how it went.
+pub fn Dish.is_finished(self) -> Bool {
+  if @colonies.is_empty() or (@colonies.size == 1 and @has_room()) { return false }
+  @unseen_count() == 0 and not @has_caps_to_lose() and not @has_growing_to_do()
+}
+
 // Whether the dish has kept its colonies and meetings, and any new meeting is of two that touch,
 // and has yet to be seen.
 pub spec fn Dish.follows(self, before: Dish) -> Bool {

@@ -1,4 +1,6 @@
+import random
 import ./genes { Deal }
+import ./wording
 
 // Barn's four spores have the mating types A1 B1, A1 B2, A2 B1 and A2 B2.
 fn barn() -> Album {
@@ -116,4 +118,65 @@ test "two colonies alone always meet, wherever and whenever they're sown" (
   }
 
   expect dish.meetings.size == 1
+}
+
+fn see_all(edit dish: Dish) {
+  for index in 0..dish.meetings.size { dish.see(index) }
+}
+
+test "a dish isn't finished until its meeting has been seen, whatever came of it" {
+  var dish = sown([(0, -20.0), (each(1, 2, 3), 20.0)])
+  dish.mist()
+  run(edit dish, 8, 32)
+  expect wording.condition(dish) is :spent | :harvested and not dish.is_finished()
+  see_all(edit dish)
+  expect dish.is_finished()
+}
+
+test "a dish with a cap isn't finished until dawn" {
+  var dish = sown([(0, -20.0), (3, 20.0)])
+  dish.mist()
+  for hour in 8..30 {
+    expect not dish.is_finished()
+    run(edit dish, hour, hour + 1)
+    see_all(edit dish)
+  }
+
+  expect dish.is_finished()
+}
+
+test "a colony alone is finished once it has left no room for a partner" {
+  var dish = sown([(0, 0.0)])
+  for is_overgrown in [false, true] {
+    dish.mist()
+    run(edit dish, 8, 17)
+    expect dish.is_finished() == is_overgrown
+  }
+
+  expect wording.condition(dish) == :overgrown and not Dish().is_finished()
+}
+
+test "wherever and whenever its spores were sown, nothing more comes of a finished dish" {
+  var dish = Dish(), rng = random.new(each(0..300)), hour = 0
+  while not dish.is_finished() {
+    if rng.below(2) == 0 {
+      at = Point {}.moved(rng.float() * 6.3, rng.float() * 96.0)
+      dish.sow(rng.below(4), at) catch _ { continue }
+    }
+
+    dish.mist()
+    run(edit dish, hour, hour + 1)
+    see_all(edit dish)
+    hour += 1
+  }
+
+  expect wording.condition(dish) is :harvested | :spent | :overgrown
+
+  // In two more days, any colony could cross the whole dish.
+  meetings = copy dish.meetings
+  for later in hour..hour + 48 {
+    dish.mist()
+    run(edit dish, later, later + 1)
+    expect dish.meetings == meetings and dish.is_finished()
+  }
 }
