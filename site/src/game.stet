@@ -235,10 +235,10 @@ pub fn sow(place: Size, at: Point? = none) {
   save()
 }
 
-// Returns the dish that they went in, if one was bare.
+// Returns the dish that they went in, if one was free.
 pub fn sow_pair(one: Size, other: Size) -> Size? {
   place = @garden.sow_pair(one, other)
-  if place is none { toasts.show("No dish is bare. Clear one first.") }
+  if place is none { toasts.show("No dish is free.") }
   save()
   place
 }

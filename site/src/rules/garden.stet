@@ -35,7 +35,7 @@ pub type Garden {
   // Only seeing a meeting writes a result. Time doesn't, and nor does anything else.
   claim every method except [see, present] { @results == old @results }
   // Only time makes a meeting, and only clearing its dish takes one away.
-  claim every method except [tick, clear, see, present] {
+  claim every method except [tick, clear, sow_pair, see, present] {
     every place, dish in @dishes { identical(dish.meetings, (old @dishes)[place].meetings) }
   }
   claim every method except [take_spores] { @album.sets == old @album.sets }
@@ -69,22 +69,41 @@ pub fn Garden.sow(edit self, place: Size, spore: Size, at: Point) {
   @dishes[place].sow(spore, at)
 }
 
-// Sows two spores in the first bare dish, and returns which that was, if there's one.
+// A dish that's free for a pair. It needs clearing unless it's bare.
+pub data Vacancy { place: Size, needs_clearing: Bool }
+
+// Where the next pair would go: the first bare dish, or else the first finished one.
+pub fn Garden.vacancy(self) -> Vacancy? {
+  if @dishes.find_where(dish => dish.colonies.is_empty()) is some(place) {
+    return Vacancy { place, needs_clearing: false }
+  }
+
+  Vacancy { place: try @dishes.find_where(dish => dish.is_finished()), needs_clearing: true }
+}
+
+// Sows two spores in the vacant dish, and returns which that was, if there's one.
 pub fn Garden.sow_pair(edit self, one: Size, other: Size) -> Size? {
   require one != other and one < @album.spore_count() and other < @album.spore_count()
 
-  // Nothing changes but that dish, which isn't misted.
-  claim result == (old @dishes).find_where(dish => dish.colonies.is_empty())
+  // Nothing changes but that dish. It starts afresh if it needs clearing, and isn't misted.
+  spec named = (old self).vacancy()
+  claim result == named?.place
   claim every index, dish in @dishes {
-    if result == index {
+    if named is some(vacancy) and vacancy.place == index {
+      was = (old @dishes)[index]
       dish.colonies.map(colony => colony.spore) == [one, other]
-        and dish.moisture == (old @dishes)[index].moisture
+        and if vacancy.needs_clearing {
+          dish.meetings.is_empty() and dish.age == 0 and dish.moisture == 0
+        } else {
+          identical(dish.meetings, was.meetings) and dish.moisture == was.moisture
+        }
     } else {
       identical(dish, (old @dishes)[index])
     }
   }
 
-  place = try @dishes.find_where(dish => dish.colonies.is_empty())
+  Vacancy { place, needs_clearing } = try @vacancy()
+  if needs_clearing { @clear(place) }
   for spore in [one, other] {
     @sow(place, spore, @dishes[place].good_spot()) catch _ { panic("a bare dish has room for two") }
   }

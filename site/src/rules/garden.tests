@@ -1,4 +1,6 @@
+import random
 import ../helpers { known_garden, watch }
+import ./wording
 
 // Each set's first spore is A1 B1, and its last has both of the strain's other versions.
 const deal = Deal { mating_a: :front, mating_b: :even, pigment: :front, drip: :front }
@@ -134,4 +136,82 @@ test "a pair goes in the first bare dish, just as two presses of Sow would put i
   expect garden.places_of(8, 3) == [1, 2] and garden.places_of(3, 4).is_empty()
   full = copy garden
   expect garden.sow_pair(0, 1) is none and garden == full
+}
+
+test "with no dish bare, a pair goes in the first finished one, just as Clear and Sow would put it" {
+  var garden = with_pair(3, 11)
+  helpers.plant(edit garden, "Barn 1", "Barn 2", place: 1)
+  for _ in 0..200 { watch(edit garden) }
+  expect garden.vacancy() == Vacancy { place: 2, needs_clearing: false }
+  expect garden.sow_pair(4, 5) == 2
+
+  // Dish 1 has a cap, and dish 2 is finished but still damp.
+  expect garden.vacancy() == Vacancy { place: 1, needs_clearing: true }
+  expect garden.dishes[1].moisture > 0
+  var by_hand = copy garden
+  by_hand.clear(1)
+  for spore in [3, 8] { by_hand.sow(1, spore, by_hand.dishes[1].good_spot()) }
+  expect garden.sow_pair(3, 8) == 1 and garden == by_hand
+  expect garden.vacancy() is none
+
+  garden.mist(2)
+  settle(edit garden)
+  expect garden.sow_pair(0, 1) == 0 and garden.sow_pair(0, 1) == 2
+}
+
+// A slow model, written from the ticket's words. It goes by the captions.
+fn model_vacancy(garden: Garden) -> Vacancy? {
+  captions = garden.dishes.map(dish => Text(wording.condition(dish).caption))
+  if captions.find("Bare straw") is some(place) { return Vacancy { place, needs_clearing: false } }
+  endings = ["Its ink is in the album", "Those that met only touched", "No room for a partner"]
+  for place, caption in captions {
+    is_all_seen = garden.dishes[place].meetings.all(meeting => meeting.is_seen)
+    if endings.any(it => it == caption) and is_all_seen {
+      return Vacancy { place, needs_clearing: true }
+    }
+  }
+
+  none
+}
+
+// Whether a player who kept this dish, and went on misting and watching it, would get any more.
+fn has_more_to_give(take garden: Garden, place: Size) -> Bool {
+  for other in 0..dish_count {
+    if other != place { garden.clear(other) }
+  }
+
+  before = copy garden
+  for _ in 0..4 {
+    garden.mist(place)
+    settle(edit garden)
+  }
+
+  (garden.results, garden.album, garden.dishes[place].meetings)
+    != (before.results, before.album, before.dishes[place].meetings)
+}
+
+test "in a garden played at random, a pair goes where the model says, and nothing is lost" {
+  set_time_limit(120s)
+  var garden = known_garden(), rng = random.new(each(0..12)), clearings = 0
+  for _ in 0..200 {
+    (place, spore) = (rng.below(dish_count), rng.below(11))
+    expect garden.vacancy() == model_vacancy(garden)
+    match rng.below(6) {
+      0 => garden.sow(place, spore, garden.dishes[place].good_spot()) catch _ { continue }
+      1 => garden.mist(place)
+      2 => for _ in 0..rng.below(300) { watch(edit garden) }
+      3 => for _ in 0..rng.below(300) { garden.tick() }
+      4 => if rng.below(8) == 0 { garden.clear(place) }
+      else => {
+        before = copy garden
+        expect garden.sow_pair(spore, 11) == model_vacancy(before)?.place
+        if before.vacancy() is some(vacancy) and vacancy.needs_clearing {
+          expect not has_more_to_give(before, vacancy.place)
+          clearings += 1
+        }
+      }
+    }
+  }
+
+  expect clearings > 0
 }

@@ -127,13 +127,13 @@ test "two parents get a list each, and it all shows with the dishes at 1280 by 8
   expect boxes.size == 4 and boxes.all(box => box.y >= 0.0 and box.y + box.height <= 800.0)
 }
 
-test "a pair's button needs a bare dish, and a pair can be sown again" {
+test "a pair's button needs a free dish, and a pair can be sown again" {
   set_time_limit(120s)
   tab = open_plan("Verdigris")
   for dish in 1..=3 { sow(tab, dish, ["Barn 4"]) }
   saved = tab.stored(:local, "garden")
   tab.click("Sow Barn 1 × Stable 2")
-  expect tab.is_visible("No dish is bare. Clear one first.")
+  expect tab.is_visible("No dish is free.")
   expect straw(tab) == List<Text>.filled(3, "Straw sown with Barn 4")
   expect tab.stored(:local, "garden") == saved
 
