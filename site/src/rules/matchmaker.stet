@@ -39,6 +39,10 @@ pub data Step { parent: Wanted? = none, action: Action }
 // There are no steps only if a saved album has been edited, and has lost a pigment or a drip.
 pub type Plan = reached(Size) | steps(List<Step>)
 
+pub fn Plan.lists_pairs(self) -> Bool {
+  self is :steps(steps) and steps.any(step => step.action is :sow(_))
+}
+
 pub fn Stock.plan(self, book: Notebook, goal: Goal) -> Plan {
   // It's reached by the earliest strain that meets it. Until then there's a step, and it's sound.
   claim match result {

@@ -1,6 +1,7 @@
 // The goal, and the matchmaker's plan for it.
 import icons { Icon }
 import ../game
+import ../rules/garden { Vacancy }
 import ../rules/matchmaker { Listing, Pair, Source, Step }
 import ../rules/wording
 import ./bench { turn_to_dish }
@@ -14,6 +15,7 @@ pub view Matchmaker() {
   <section id="plan" class="plan" aria-label="Plan" tabindex="-1">
     <header>
       <h2>"Goal: {goal.title()}"</h2>
+      if plan.lists_pairs() { <NextPair/> }
       <button class="small ghost" on.click={turn_to_chart()}>"Change"</button>
       <button class="small ghost" aria-label="Drop the goal" on.click={game.set_goal(none)}>
         "Drop"
@@ -30,6 +32,20 @@ pub view Matchmaker() {
       }
     }
   </section>
+}
+
+// This follows every tick, so it's kept apart from the plan, which takes longer to work out.
+view NextPair() {
+  live vacancy = game.garden.vacancy()
+
+  <span class="next" aria-live="polite">
+    if @vacancy is some(Vacancy { place, needs_clearing }) {
+      "Next pair: dish {place + 1}"
+      if needs_clearing { ", which will be cleared" }
+    } else {
+      "No dish is free"
+    }
+  </span>
 }
 
 view Advice(step: Step) {

@@ -1,3 +1,4 @@
+import json
 import test_tabs { BrowserTab, becomes_true, css, open_tab, wait }
 import ../helpers { cross, open_garden, sow, ticket_deals, ticket_garden }
 import ../rules/garden { Garden }
@@ -24,6 +25,11 @@ fn pairs(tab: BrowserTab) -> List<Text> { tab.texts(css(".plan h3")) }
 
 fn notes(tab: BrowserTab) -> List<Text> { tab.texts(css(".plan .notes")) }
 
+// Where the next pair would go, as many times as the plan says it.
+fn next(tab: BrowserTab) -> List<Text> { tab.texts(css(".plan .next")) }
+
+fn captions(tab: BrowserTab) -> List<Text> { tab.texts(css(".condition")) }
+
 fn straw(tab: BrowserTab) -> List<Text> {
   [1, 2, 3].map(dish => tab.attribute(css("#dish-{dish}"), "aria-label") else "")
 }
@@ -44,6 +50,7 @@ test "the bench shows the goal and its plan, in every tab, until it's dropped" {
   set_time_limit(120s)
   tab = open_plan("Midnight Willow, found")
   expect advice(tab) == ["Reached by Barn, whose ink is Midnight Willow."]
+  expect next(tab).is_empty()
   tab.click("Change")
   tab.click("Lampblack")
   tab.reload()
@@ -97,6 +104,7 @@ test "once the one pair has failed, the plan is to take spores for the split tha
   tab.click("Sow Barn 1 × Hedge 1")
   mist_until_they_meet(tab, 1)
   expect advice(tab) == ["Take spores from Barn, hoping for woad feather: 1 in four on average."]
+  expect next(tab).is_empty()
 }
 
 test "a parent is bred first, and then its spores are taken" {
@@ -123,8 +131,20 @@ test "two parents get a list each, and it all shows with the dishes at 1280 by 8
     "Barn 1 × Hedge 1", "Barn 1 × Hedge 3", "Barn 2 × Hedge 1", "Barn 2 × Hedge 3",
     "Hedge 1 × Stable 1", "Hedge 1 × Stable 2", "Hedge 3 × Stable 1", "Hedge 3 × Stable 2",
   ]
+  expect next(tab) == ["Next pair: dish 1"] and shows_dishes_and_plan(tab)
+}
+
+fn shows_dishes_and_plan(tab: BrowserTab) -> Bool {
   boxes = tab.bounding_boxes(css(".place, .plan"))
-  expect boxes.size == 4 and boxes.all(box => box.y >= 0.0 and box.y + box.height <= 800.0)
+  boxes.size == 4 and boxes.all(box => box.y >= 0.0 and box.y + box.height <= 800.0)
+}
+
+test "the next pair's dish is named even if only the second step lists pairs" {
+  var garden = Garden()
+  for strain in [1, 2] { garden.take_spores(strain, ticket_deals[strain]) }
+  tab = open_plan("Verdigris Pearls", garden: garden)
+  expect advice(tab).map(it => it.contains("Take spores")) == [true, false]
+  expect next(tab) == ["Next pair: dish 1"]
 }
 
 test "a pair's button needs a free dish, and a pair can be sown again" {
@@ -178,4 +198,118 @@ test "a garden of 400 spores gets its plan, and the plan follows the clock" {
   mist_until_they_meet(tab, 1)
   raise(tab, 1)
   expect advice(tab) == ["Reached by Barnaby, whose ink is Lampblack Downpour."]
+}
+
+const none_free: List<Text> = ["No dish is free"]
+
+fn will_clear(dish: Int) -> List<Text> { ["Next pair: dish {dish}, which will be cleared"] }
+
+fn saved_garden(tab: BrowserTab) -> Garden {
+  json.decode<Garden>(tab.stored(:local, "garden") else panic("it's saved on the first visit"))
+}
+
+fn expect_refusal(tab: BrowserTab, pair: Str) {
+  (before, saved) = (straw(tab), saved_garden(tab))
+  expect next(tab) == none_free and not tab.is_visible("No dish is free.")
+  tab.click("Sow {pair}")
+  expect tab.is_visible("No dish is free.") and straw(tab) == before and saved_garden(tab) == saved
+}
+
+test "pairs fill the bare dishes, and then take each dish as it's finished" {
+  set_time_limit(240s)
+  tab = open_plan("Verdigris")
+  for index, pair in ["Barn 1 × Stable 1", "Barn 2 × Stable 1", "Barn 2 × Stable 2"] {
+    expect next(tab) == ["Next pair: dish {index + 1}"]
+    tab.click("Sow {pair}")
+    expect straw(tab)[index] == "Straw sown with {pair.replace(" ×", ",")}"
+  }
+
+  unsprouted = helpers.pixels(tab, "#dish-1")
+  expect_refusal(tab, "Barn 1 × Stable 2")
+
+  // The first pair mingles, and its dish is taken while it's still damp.
+  tab.click("Steady")
+  for dish in 1..=3 { tab.click("Mist dish {dish}") }
+  wait(8s)
+  tab.click("Pause")
+  expect straw(tab).map(it => it.cut_last(' ').1 else "") == ["mingled", "joined", "joined"]
+  expect next(tab) == will_clear(1) and shows_dishes_and_plan(tab)
+  expect saved_garden(tab).dishes[0].moisture > 0 and helpers.pixels(tab, "#dish-1") != unsprouted
+  others = straw(tab)[1..]
+  tab.click("Sow Barn 1 × Stable 2")
+  expect not tab.is_visible(css("dialog"))
+  for _ in 0..2 {
+    expect straw(tab) == ["Straw sown with Barn 1, Stable 2"] + others
+    expect captions(tab) == ["Dry. Mist it to make it grow", "Damp and growing", "Damp and growing"]
+    expect helpers.pixels(tab, "#dish-1") == unsprouted
+    expect not pairs(tab).has("Barn 1 × Stable 1") and saved_garden(tab).results.size == 3
+    tab.reload()
+  }
+
+  // The other two are kept until their ink is in the album.
+  tab.click("Fast")
+  choose(tab, "Crimson")
+  for dish in [2, 3] { tab.click("Mist dish {dish}") }
+  var stages = Set<Text>()
+  while not tab.is_visible("Back to the bench") {
+    expect next(tab) == none_free
+    stages.add(captions(tab)[1])
+    wait(200ms)
+  }
+
+  expect stages.keys() == ["Damp and growing", "Ripe, and waiting for night", "Dissolving into ink"]
+  tab.click("Back to the bench")
+  expect next(tab) == will_clear(2)
+  tab.click("Sow Hedge 1 × Hedge 2")
+  expect straw(tab)[1] == "Straw sown with Hedge 1, Hedge 2" and next(tab) == will_clear(3)
+  expect saved_garden(tab).album.inks()[3..].map(ink => ink.title())
+    == ["Verdigris Squall", "Verdigris Downpour"]
+}
+
+test "a bare dish is taken before an earlier one that's finished" {
+  set_time_limit(120s)
+  tab = open_plan("Verdigris")
+  tab.click("Sow Barn 1 × Stable 1")
+  mist_until_they_meet(tab, 1)
+  expect next(tab) == ["Next pair: dish 2"]
+  for pair in ["Barn 1 × Stable 2", "Barn 2 × Stable 1"] { tab.click("Sow {pair}") }
+  expect straw(tab)
+    == [
+      "Barn 1, Stable 1. Barn 1 and Stable 1 mingled",
+      "Barn 1, Stable 2",
+      "Barn 2, Stable 1",
+    ].map(it => "Straw sown with {it}")
+  tab.click("Sow Barn 2 × Stable 2")
+  expect straw(tab)[0] == "Straw sown with Barn 2, Stable 2"
+}
+
+test "a dish with no room for a partner is cleared by a pair's button, and not by its own Sow" {
+  set_time_limit(120s)
+  tab = open_plan("Verdigris")
+  for dish in 1..=3 { sow(tab, dish, ["Barn 4"]) }
+  while captions(tab)[2] != "No room for a partner" {
+    expect next(tab) == none_free
+    tab.click("Mist dish 3")
+    wait(3s)
+  }
+
+  expect next(tab) == will_clear(3)
+  tab.click("Sow in dish 3")
+  expect tab.is_visible("That spore is already in this dish. Pick another to be its partner.")
+  expect straw(tab) == List<Text>.filled(3, "Straw sown with Barn 4") and next(tab) == will_clear(3)
+  tab.click("Sow Barn 1 × Stable 1")
+  expect straw(tab) == ["Barn 4", "Barn 4", "Barn 1, Stable 1"].map(it => "Straw sown with {it}")
+  expect tab.attribute("Barn 4", "aria-pressed") == "true"
+}
+
+test "a dry dish with half-grown caps isn't free, though one of its pairs only touched" {
+  set_time_limit(120s)
+  tab = open_plan("Verdigris")
+  for dish in [2, 3] { sow(tab, dish, ["Barn 4"]) }
+  sow(tab, 1, ["Barn 1", "Stable 1", "Barn 2"])
+  mist_until_they_meet(tab, 1)
+  dish = saved_garden(tab).dishes[0]
+  expect dish.moisture == 0 and dish.meetings.count(it => it.reaction == :mingled) == 1
+  expect dish.meetings.count(it => it.cap is some(:growing(_))) == 2
+  expect_refusal(tab, "Barn 1 × Stable 2")
 }
