@@ -1,10 +1,12 @@
 // No claim can say what a view draws, so this plays two gardens that differ only in their mating
 // genes, and compares what the page shows of them.
+import json
 import test_tabs { BrowserTab, css, wait }
 import uuid
 import ./helpers { cross, known_deal, open_garden, pixels, plant, sow, ticket_deals, ticket_garden }
 import ./rules/garden { Garden }
-import ./rules/genes { Deal }
+import ./rules/genes { Deal, Split }
+import ./rules/goals { Goal }
 
 with test_tabs
 
@@ -147,6 +149,34 @@ test "the plan knows nothing of a meeting until it's seen" {
   tab.click("Take four spores from Hedge")
   expect tab.texts(css(".plan p")) == ["Sow. 5 pairs could give it."]
     and tab.count(css(".plan li")) == 5
+}
+
+test "a dish with an unseen meeting isn't free, whatever came of it, until it's seen" {
+  set_time_limit(120s)
+  (gene_a, caption) = each(
+    (Split.front, "Those that met only touched"),
+    (Split.outer, "Dry. Mist it to make it grow"),
+  )
+  deals = [ticket_deals[0], Deal { ..ticket_deals[1], mating_a: gene_a }, ticket_deals[2]]
+  var garden = ticket_garden(deals)
+  for _ in 0..3 { _ = garden.sow_pair(4, 5) }
+  garden.mist(2)
+  while garden.is_busy() { garden.tick() }
+  garden.set_goal(Goal { shade: :verdigris })
+  tab = test_tabs.open_blank_tab()
+  tab.resize(390, 844)
+  tab.store(:local, "garden", json.encode(garden))
+  tab.visit("/")
+  expect tab.texts(css(".condition"))[2] == caption
+  expect tab.texts(css(".plan .next")) == ["No dish is free"]
+  tab.click("Sow Barn 1 × Stable 1")
+  expect tab.is_visible("No dish is free.") and tab.stored(:local, "garden") == json.encode(garden)
+
+  tab.click("Look in dish 3")
+  wait(400ms)
+  expect tab.texts(css(".plan .next")) == [
+    if gene_a == :front { "Next pair: dish 3, which will be cleared" } else { "No dish is free" },
+  ]
 }
 
 // The chart has a tab of its own, since a change of screens is slow.

@@ -313,3 +313,53 @@ test "a dry dish with half-grown caps isn't free, though one of its pairs only t
   expect dish.meetings.count(it => it.cap is some(:growing(_))) == 2
   expect_refusal(tab, "Barn 1 × Stable 2")
 }
+
+// Each dish has a pair that has been seen to mingle.
+fn three_finished() -> Garden {
+  var garden = ticket_garden()
+  for place in 0..3 {
+    helpers.plant(edit garden, "Barn 1", "Stable 1", place: place)
+  }
+
+  while garden.is_busy() { helpers.watch(edit garden) }
+  garden
+}
+
+test "two tabs take turns with the finished dishes, and both name the same one" {
+  set_time_limit(120s)
+  tab = open_plan("Verdigris", garden: three_finished())
+  other = open_tab("/")
+  for index, window in [tab, other, tab] {
+    expect next(tab) == will_clear(index + 1) and next(other) == will_clear(index + 1)
+    window.click("Sow Barn 2 × Stable 2")
+  }
+
+  expect next(tab) == none_free and next(other) == none_free
+  expect straw(other) == List<Text>.filled(3, "Straw sown with Barn 2, Stable 2")
+}
+
+test "a tab that has fallen behind clears neither the dish that it named nor another" {
+  set_time_limit(120s)
+  tab = open_plan("Verdigris", garden: three_finished())
+  var played = saved_garden(tab)
+  expect played.sow_pair(1, 8) == 0
+  tab.store(:local, "garden", json.encode(played), is_heard: false)
+  expect next(tab) == will_clear(1)
+  tab.click("Sow Barn 2 × Stable 2")
+  expect tab.is_visible("Another tab has played on, so that wasn't done. Here is its garden.")
+  expect saved_garden(tab) == played and next(tab) == will_clear(2)
+  expect straw(tab)[0] == "Straw sown with Barn 2, Stable 1"
+}
+
+test "on a phone, a finished dish comes into view as it's sown again" {
+  set_time_limit(120s)
+  var garden = three_finished()
+  for _ in 0..2 { _ = garden.sow_pair(2, 3) }
+  tab = open_plan("Verdigris", garden: garden)
+  tab.resize(390, 844)
+  expect next(tab) == will_clear(3) and not tab.overflows_horizontally(css("html"))
+  expect not is_in_phone(tab, css("#dish-3"))
+  tab.click("Sow Barn 2 × Stable 2")
+  wait(400ms)
+  expect is_in_phone(tab, css("#dish-3")) and straw(tab)[2] == "Straw sown with Barn 2, Stable 2"
+}
