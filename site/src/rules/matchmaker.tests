@@ -1,6 +1,7 @@
 import random
 import ../helpers { cross, every_goal, random_deal, ticket_garden, watch }
 import ./genes { Deal, Split }
+import ./letters
 import ./wording
 
 fn book_of(garden: Garden) -> Notebook { Notebook(garden.album.set_count(), garden.results) }
@@ -141,7 +142,8 @@ test "the plan is the same for every goal, however the mating genes were dealt" 
   for goal in every_goal() { expect plan_for(goal, twin) == plan_for(goal, ours) }
 }
 
-// Keeps doing the first thing that the plan says, until the goal is reached.
+// Keeps doing the first thing that the plan says, until the goal is reached. It never clears a
+// dish.
 fn follow(goal: Goal, edit garden: Garden, edit rng: random.Rng) {
   var sown = Set<(Size, Size)>()
   while plan_for(goal, garden) is :steps(steps) {
@@ -151,13 +153,13 @@ fn follow(goal: Goal, edit garden: Garden, edit rng: random.Rng) {
         pair = listing.shown[0]
         expect not sown.has((pair.one, pair.other))
         sown.add((pair.one, pair.other))
-        expect garden.sow_pair(pair.one, pair.other) == 0
-        while garden.dishes[0].has_growing_to_do() {
-          garden.mist(0)
+        place = garden.dishes.find_where(dish => dish.colonies.is_empty()) else 0
+        expect garden.sow_pair(pair.one, pair.other) == place
+        while garden.dishes[place].has_growing_to_do() {
+          garden.mist(place)
           while garden.is_busy() { watch(edit garden) }
         }
 
-        garden.clear(0)
         if garden.album.child_of(pair.one, pair.other) is some(child) {
           expect garden.album.strains[child].ink() == pair.ink
         } else {
@@ -185,6 +187,17 @@ test "following the plan for one goal after another fills the chart" {
   var garden = ticket_garden(), rng = random.new(1)
   for goal in every_goal() { follow(goal, edit garden, edit rng) }
   expect Set.of(garden.album.inks()).size == 100
+}
+
+test "following the plan for each letter in turn answers all seven that ask for inks" {
+  set_time_limit(120s)
+  var garden = Garden(), rng = random.new(each(0..20))
+  for strain in 0..3 { garden.take_spores(strain, random_deal(edit rng)) }
+  for letter in letters.all {
+    while letter.goal(garden.album) is some(goal) { follow(goal, edit garden, edit rng) }
+  }
+
+  expect letters.unanswered(garden.album).all(letter => letter.wish is :generation(_))
 }
 
 // A slow model, written from the ticket's words. A half is a list of words, such as ["woad",

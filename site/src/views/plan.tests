@@ -2,6 +2,7 @@ import json
 import test_tabs { BrowserTab, becomes_true, css, open_tab, wait }
 import ../helpers { cross, open_garden, sow, ticket_deals, ticket_garden }
 import ../rules/garden { Garden }
+import ../rules/letters
 
 with test_tabs
 
@@ -362,4 +363,51 @@ test "on a phone, a finished dish comes into view as it's sown again" {
   tab.click("Sow Barn 2 × Stable 2")
   wait(400ms)
   expect is_in_phone(tab, css("#dish-3")) and straw(tab)[2] == "Straw sown with Barn 2, Stable 2"
+}
+
+// Presses the plan's first button. If that sows a pair, it mists and watches until nothing more
+// comes of it.
+fn take_first_step(tab: BrowserTab) {
+  if advice(tab)[0].contains("Take spores") {
+    tab.click(css(".plan header + .step button"))
+    return
+  }
+
+  (pair, named, before) = (pairs(tab)[0], next(tab), straw(tab))
+  place = [0, 1, 2].first_where(it => named[0].starts_with("Next pair: dish {it + 1}"))
+    else panic("a dish should be free")
+  tab.click(css(".plan header + .step li:first-child button"))
+  for index, sown in straw(tab) {
+    expect sown
+      == if index == place { "Straw sown with {pair.replace(" ×", ",")}" } else { before[index] }
+  }
+
+  while captions(tab)[place] is not "Its ink is in the album" | "Those that met only touched" {
+    if captions(tab)[place].starts_with("Dry") { tab.click("Mist dish {place + 1}") }
+    wait(2500ms)
+  }
+
+  if tab.is_visible("Back to the bench") { tab.click("Back to the bench") }
+}
+
+test "a new garden's seven letters that ask for inks are answered without a press of Clear" {
+  set_time_limit(600s)
+  tab = open_tab("/")
+  tab.set_frame_rate(4)
+  tab.resize(1280, 800)
+  tab.click("Fast")
+
+  // Starting over draws another garden.
+  if each(false, true) {
+    for control in ["Album", "Start over", "Throw it all out"] { tab.click(control) }
+  }
+
+  for letter in letters.all {
+    while letter.goal(saved_garden(tab).album) is some(goal) {
+      choose(tab, "Plan for {goal.title()}")
+      while not advice(tab)[0].starts_with("Reached") { take_first_step(tab) }
+    }
+  }
+
+  expect letters.unanswered(saved_garden(tab).album).all(letter => letter.wish is :generation(_))
 }
