@@ -74,6 +74,17 @@ pub data Vacancy { place: Size, needs_clearing: Bool }
 
 // Where the next pair would go: the first bare dish, or else the first finished one.
 pub fn Garden.vacancy(self) -> Vacancy? {
+  claim match result {
+    none => every dish in @dishes { not dish.colonies.is_empty() and not dish.is_finished() }
+    some(Vacancy { place, needs_clearing: false }) => place < @dishes.size
+      and @dishes[place].colonies.is_empty()
+      and every dish in @dishes[..place] { not dish.colonies.is_empty() }
+    some(Vacancy { place, needs_clearing: true }) => place < @dishes.size
+      and @dishes[place].is_finished()
+      and (every dish in @dishes { not dish.colonies.is_empty() })
+      and every dish in @dishes[..place] { not dish.is_finished() }
+  }
+
   if @dishes.find_where(dish => dish.colonies.is_empty()) is some(place) {
     return Vacancy { place, needs_clearing: false }
   }
@@ -102,9 +113,26 @@ pub fn Garden.sow_pair(edit self, one: Size, other: Size) -> Size? {
     }
   }
 
+  // No cap is thrown out, nor ink that hasn't been collected, nor a meeting that hasn't been seen,
+  // and colonies that are still going to meet are left to do so.
+  claim every index, was in old @dishes {
+    every met in was.meetings {
+      if met.cap is some(:growing(_) | :ripe | :melting(_) | :ink) or not met.is_seen {
+        identical(@dishes[index].meetings, was.meetings)
+      }
+    }
+  }
+
+  claim every index, was in old @dishes {
+    if not was.colonies.is_empty() and was.has_growing_to_do() { identical(@dishes[index], was) }
+  }
+
   Vacancy { place, needs_clearing } = try @vacancy()
   if needs_clearing { @clear(place) }
-  for spore in [one, other] {
+  for count, spore in [one, other] {
+    invariant @dishes[place].colonies.size == count
+    invariant every at, colony in @dishes[place].colonies { colony.spore == [one, other][at] }
+
     @sow(place, spore, @dishes[place].good_spot()) catch _ { panic("a bare dish has room for two") }
   }
 
@@ -251,6 +279,23 @@ spec fn is_noted(meeting: Meeting, results: [Result]) -> Bool {
     (seen.one == meeting.one and seen.other == meeting.other)
       or (seen.one == meeting.other and seen.other == meeting.one)
   }
+}
+
+// The next pair would go in the same dish whatever the mating genes were, and however the meetings
+// had gone in a dish that has an unseen one. Nor does it tell that dish from one that's still
+// growing.
+pub proof fn vacancy_waits_for_a_look(garden: Garden, twin: Garden) {
+  require every place, dish in garden.dishes {
+    identical(dish, twin.dishes[place])
+      or (is_in_suspense(dish) and is_in_suspense(twin.dishes[place]))
+  }
+
+  claim if garden.vacancy() returns ours and twin.vacancy() returns theirs { ours == theirs }
+}
+
+spec fn is_in_suspense(dish: Dish) -> Bool {
+  not dish.colonies.is_empty()
+    and (dish.meetings.any(meeting => not meeting.is_seen) or dish.has_growing_to_do())
 }
 
 // The spores' real genes are among the guesses that fit the results. The notebook's verdicts hold

@@ -36,6 +36,12 @@ pub fn condition(dish: Dish) -> Condition {
     not dish.has_caps_to_lose() and any met in dish.meetings { met.cap is some(:collected) }
   }
 
+  // A dish is finished exactly when it has one of these three captions, and no unseen meeting.
+  claim if dish.is_finished() returns is_finished {
+    is_finished
+      == (result is :harvested | :spent | :overgrown and every met in dish.meetings { met.is_seen })
+  }
+
   if dish.colonies.is_empty() { return :bare }
   if dish.colonies.size == 1 and dish.has_room() { return :lonely }
   if dish.has_growing_to_do() {
