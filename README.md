@@ -98,7 +98,7 @@ These must always hold:
 - The clock doesn't wait for a look. Colonies meet and caps ripen all the same.
 - While a dish has an unseen meeting, the bench offers a button such as **Look in dish 3**, whatever
   the outcome, and even if that pair has a result from another meeting.
-- Clearing a dish drops its unseen meetings without a result.
+- A dish's Clear button drops its unseen meetings without a result. A pair's button never does.
 - An unseen meeting stays unseen through a reload, and one that's seen in any tab is seen in all.
   In a garden that was saved before this rule, every meeting is seen.
 
@@ -176,7 +176,8 @@ The genes are in the browser's storage, for anyone who goes looking.
 strain's ink and the notebook, and never a genome or a dish. Proved:
 
 - Two gardens with the same results, whose albums differ only in mating genes, have the same plan,
-  whatever is in their dishes. The dishes that a pair names go only by where its spores were sown.
+  whatever is in their dishes, apart from where the next pair would go. The dishes that a pair names
+  go only by where its spores were sown.
 - A listed pair isn't ruled out, and is marked as sure exactly when the notebook says so. If it
   raises a strain, that has the ink shown, which meets the goal or sheds the half that's missing.
 - A goal is called reached exactly when a strain meets it, and the earliest is named. Otherwise, if
@@ -185,8 +186,7 @@ strain's ink and the notebook, and never a genome or a dish. Proved:
   from one to five pairs. A step to take spores is for a half of the goal, or a missing half's
   pigment or drip, and names the earliest of the strains that shed it most often.
 - A strain that sheds some looks can give them in a spore that fruits with any given partner.
-- Sowing a pair puts both spores in the first bare dish without misting it, and changes no other
-  dish. With none bare, it changes none. Only choosing or dropping the goal changes a garden's goal.
+- Only choosing or dropping the goal changes a garden's goal.
 
 Only tested, against a slow model: the order of the pairs, their total, which split and which half
 the plan goes by, and whether the odds are 4, 2 or 1. Also only tested: that following the plan does
@@ -196,6 +196,23 @@ album and notebook and shows what it says, the chart, every button and the layou
 The plan is worked out when the goal, the album or the results change, and not at each tick. With 400
 spores that took about 4 ms as JavaScript, and up to 50 ms under Chromium's profiler. That was
 measured by hand, and no test times it.
+
+**A pair's button throws out nothing that you still need.** Proved:
+
+- The dish that's worked out for the next pair is the first bare one, or else the first finished one,
+  and there's none only if no dish is either. A dish is finished exactly when it has one of the three
+  captions and no unseen meeting.
+- Sowing a pair leaves just its two spores in that dish, and changes no other. A finished dish starts
+  afresh and dry, and a bare one isn't misted. With no dish free, none changes.
+- It never removes a cap, ink that hasn't been collected or an unseen meeting. It leaves alone any
+  dish whose colonies are forecast to meet. That the forecast is right is only tested.
+- Which dish is next goes by the dishes alone. It's the same however the meetings went in a dish that
+  has an unseen one, and the same as if that dish were still growing.
+
+Only tested: that the plan's line names that dish and keeps up, in a second tab too, that the dish
+comes into view with no old threads, and that the seven letters for inks can be answered without
+Clear. The line is worked out at each tick, which took about 0.1 ms or less as JavaScript with four
+colonies in every dish. That was measured by hand.
 
 **Where the proofs stop.** A saved garden, or another tab's, is checked as it's read. It's refused if
 it breaks one of the first two rules, or has a result that goes against the genes or a seen meeting
