@@ -110,15 +110,27 @@ into view, the question about clearing it, or a clock that runs on into the nigh
 ## The rules, and what's proved
 
 The rules are in site/src/rules, which has no vars or views. The canvas code is in paint/, the
-markup in views/, and the state in game.stet.
+markup in views/, and the state in game.stet. A *tick* is one step of the game's clock, and there
+are 30 in each of its hours.
 
-**Two colonies fruit together only when both mating genes differ.** Proved: colonies that have met
-have a cap exactly when both genes differ, and the two parents of every strain differ at both. A new
-meeting is of two colonies in the same dish whose circles reach each other, and it stays until the
-dish is cleared. A strain enters the album only when its parents' ink has been collected, no such
-ink is left out, and after that only the strain's name can change. A caption speaks of touching,
-caps or ink only if the dish has them. Only tested: the circles' arithmetic, that colonies which
-touch do meet, that the glass or a third colony can keep them apart, and how a cap ripens into ink.
+**The proofs don't cover saving.** Where they say that a strain, a result, a dish or the goal is
+kept, that's while you play one garden in one tab. Starting over replaces the garden. That it
+survives a reload, or play in another tab, is only tested, and two windows that both run the clock
+can lose a click (see REVIEWS.md).
+
+**Two colonies fruit together only when both mating genes differ.** Proved:
+
+- Colonies that have met have a cap exactly when both genes differ. The two parents of every strain
+  differ at both.
+- Two colonies meet only if they're in the same dish and have spread far enough to reach each other.
+  Their meeting stays until the dish is cleared.
+- Collected ink always has its strain in the album, and no new strain gets there any other way.
+  After that, only the strain's name can change.
+- A caption speaks of touching, caps or ink only if the dish has them.
+
+Only tested: how far colonies spread, that the glass or a third colony can keep two apart, how a cap
+ripens into ink, and that colonies which touch do meet. In a crowded dish, two that share only a
+very short border can fail to meet.
 
 **Each set of four sister spores carries exactly two copies of each parent's version of every gene.**
 Proved for every set in the album, and for all four genes. If both parents have the same version,
@@ -129,20 +141,20 @@ from all six ways. That the draws come out even and unrelated is only tested.
 **The notebook rules out a pairing only from results the player has seen.** Its reasoning is given
 the results and the number of sets, and never a genome. Proved:
 
-- A pairing that it rules out fails under every assignment of genes that fits those results and the
-  rule about sisters. One that it calls sure fruits under every such assignment.
-- The spores' real genes are such an assignment, so it never rules out a pair that would fruit.
+- It rules out a pairing only if those results and the rule about sisters leave it no way to fruit.
+  It calls one sure only if they leave it no way to fail.
+- So it never rules out a pair that would really fruit, or calls one sure that wouldn't.
 - The evidence for a verdict is taken from the results. It has that pair's own meeting, or else it
   leads to the same verdict by itself.
 - A new garden has no results, and a new meeting is unseen. Only seeing a meeting adds a result. It
   adds that meeting's own, with that day's date, unless the pair has one.
 - Every meeting that has been seen has a result, and no result is ever changed or removed.
-- The page sees a meeting in just two ways. One is that its check of the screen has just said yes,
-  while the bench is the open screen and neither the morning's dialog nor the question about
-  clearing a dish is up. The other is that a tick presents a strain, which shows every meeting of
-  that strain's parents and no other.
+- The clock ticks only while the bench is open, with neither the morning's dialog nor the question
+  about clearing a dish over it.
+- A meeting becomes seen in just two ways. Either the bench is open like that, and the page's check
+  has just found its spot on the screen. Or a new strain is presented, which counts for its parents'
+  meetings and no others.
 - Sowing, misting, clearing, taking spores and renaming make no meeting.
-- The clock ticks only while the bench is the open screen, and neither of those dialogs is up.
 - The guide's advice is the same however the meetings went in a dish that has an unseen one.
 
 Only tested: that the check of the screen is right and is made in time, that the strains presented
@@ -155,9 +167,9 @@ the claims. That it does draw conclusions is only tested.
 and the pictures are given a spore's looks, and not its genome.
 
 - The compiler checks that only the album can read the fields that hold the genes. It also checks
-  that the one call which hands out a genome is used only for a spore's looks, for the key's
-  specimens, and during a tick, when two colonies meet or their ink goes into the album. Saving
-  also encodes the genes, and compares them to tell one garden from another.
+  that the one call which hands out a genome is used only for a spore's looks, for the sample
+  dishes on the Results screen, and during a tick, when two colonies meet or their ink goes into the
+  album. Saving also encodes the genes, and compares them to tell one garden from another.
 - The compiler checks that a view can't take a set of sisters out of the album, to compare it with
   another, and can't call `json.encode` or use the storage.
 - Proved: with other mating genes, a dish would grow in just the same way until its next meeting,
@@ -204,26 +216,30 @@ measured by hand, and no test times it.
   captions and no unseen meeting.
 - Sowing a pair leaves just its two spores in that dish, and changes no other. A finished dish starts
   afresh and dry, and a bare one isn't misted. With no dish free, none changes.
-- It never removes a cap, ink that hasn't been collected or an unseen meeting. It leaves alone any
-  dish whose colonies are forecast to meet. That the forecast is right is only tested.
+- It never removes an unseen meeting, or a cap whose ink hasn't been collected. It leaves alone any
+  dish in which the game forecasts that more colonies will meet.
 - Which dish is next goes by the dishes alone. It's the same however the meetings went in a dish that
   has an unseen one, and the same as if that dish were still growing.
 
-Only tested: that the plan's line names that dish and keeps up, in a second tab too, that the dish
-comes into view with no old threads, and that the seven letters for inks can be answered without
-Clear. The line is worked out at each tick, which took about 0.1 ms or less as JavaScript with four
-colonies in every dish. That was measured by hand.
+That forecast is only tested, and so is the check that a lone colony has left no room for a partner.
+The captions go by the same two, so if either were wrong, the button could clear colonies that you
+still wanted and the proofs would still hold.
+
+Also only tested: that the button sows the pair that it shows and does nothing else, that the plan's
+line names that dish and keeps up, in a second tab too, that the dish comes into view with no old
+threads, and that the seven letters for inks can be answered without Clear. The line is worked out at
+each tick, which took about 0.1 ms or less as JavaScript with four colonies in every dish. That was
+measured by hand.
 
 **Where the proofs stop.** A saved garden, or another tab's, is checked as it's read. It's refused if
-it breaks one of the first two rules, or has a result that goes against the genes or a seen meeting
-with no result, but its results are taken to have been seen. The proofs say nothing of calls that
-panic, or of the JavaScript that Stet generates, and those in game.stet rest on Stet's experimental
-model of a page. The rules' tests also run as JavaScript, under `stet test --scripts`.
+a cap, a strain, a set of sisters or a result goes against the genes, or if a seen meeting has no
+result. Nothing checks that you really saw its results. The proofs say nothing of calls that panic,
+or of the JavaScript that Stet generates, and those in game.stet rest on Stet's experimental model of
+a page. The rules' tests also run as JavaScript, under `stet test --scripts`.
 
-Everything else is only tested: inks, names, letters, saving, following another tab, the controls,
-and what's written and drawn, for which the tests read back text and sample pixels. The sky, the
-shapes of the drips, most of the threads, the words of the album's headings and the saved picture
-were checked only by eye.
+Everything else is only tested: inks, names, letters, the controls, and what's written and drawn, for
+which the tests read back text and sample pixels. The sky, the shapes of the drips, most of the
+threads, the words of the album's headings and the saved picture were checked only by eye.
 
 ## Stet's parts
 
