@@ -3,9 +3,10 @@ import json
 import math { tau }
 import random
 import test_tabs { BrowserTab, css, open_blank_tab, open_tab, wait }
-import ./helpers { known_garden, open_garden, plant, sow }
+import ./helpers { known_garden, open_garden, plant, sow, ticket_deals, ticket_garden }
 import ./rules/clock
 import ./rules/garden { Garden }
+import ./rules/genes { Deal }
 import ./rules/geometry { Point }
 
 with test_tabs
@@ -130,6 +131,85 @@ test "the morning's dialog shows a join that was off the screen, and nothing els
   if each(true, false) { tab.click("Back to the bench") } else { tab.reload() }
   expect results(tab) == ["1 Barn 1 × Barn 4 joined A and B both differ Agatha 2"]
   expect offers(tab) == ["Look in dish 2"]
+}
+
+// Sows these spores a dish at a time, and keeps them damp and unwatched until a tick before dawn.
+fn grown_overnight(take planted: Garden, dishes: [List<Size>]) -> Garden {
+  for place, spores in dishes {
+    for spore in spores { planted.sow(place, spore, planted.dishes[place].good_spot()) }
+  }
+
+  while not clock.is_dawn(planted.time + 1) {
+    for place in 0..3 { planted.mist(place) }
+    planted.tick()
+  }
+
+  planted
+}
+
+// Barn 1 has joined Barn 2 in dish 2 and Barn 3 in dish 3, so it can't fruit with Barn 4. The
+// dialog has room for only the first strain's parents.
+fn morning_of_two_joins() -> BrowserTab {
+  barn = Deal { ..ticket_deals[0], mating_a: :outer }
+  planted = ticket_garden([barn, ticket_deals[1], ticket_deals[2]])
+  tab = open_on_phone(json.encode(grown_overnight(planted, [[], [0, 1], [0, 2]])))
+  wait(1s)
+  expect tab.texts(css(".strain .ink")) == ["Cobalt Willow", "Midnight Lace"]
+  tab
+}
+
+// The spores that are sure to fruit with Barn 1, and those that are ruled out.
+fn verdicts_on_barn_1(tab: BrowserTab) -> (List<Text>, List<Text>) {
+  tab.click("Barn 1")
+  (tab.texts(css(".partner:has(.sure)")), tab.texts(css(".partner:has(.ruled-out)")))
+}
+
+const first_join = "1 Barn 1 × Barn 2 joined A and B both differ Agatha 2"
+const second_join = "2 Barn 1 × Barn 3 joined A and B both differ Barnaby 2"
+
+test "a join whose parents were never scrolled to stays unseen, until a look in its dish" {
+  set_time_limit(120s)
+  tab = morning_of_two_joins()
+  tab.click("Back to the bench")
+  for _ in 0..2 {
+    // Reading the parents in the album doesn't count.
+    tab.click("Album")
+    expect tab.is_visible("Agatha, Cobalt Willow")
+    tab.click("Barnaby, Midnight Lace")
+    wait(400ms)
+    expect tab.is_visible("Barn 1 × Barn 3, day 2")
+    tab.click("Close")
+    expect results(tab) == [first_join] and offers(tab) == ["Look in dish 3"]
+    expect verdicts_on_barn_1(tab) == (["Barn 2"], [])
+    tab.reload()
+  }
+
+  tab.click("Look in dish 3")
+  wait(400ms)
+  expect results(tab) == [second_join, first_join]
+  expect verdicts_on_barn_1(tab) == (["Barn 2", "Barn 3"], ["Barn 4"])
+}
+
+test "scrolling the morning's dialog to a strain's parents shows their join" {
+  set_time_limit(120s)
+  tab = morning_of_two_joins()
+  tab.scroll_by(css(".newcomers"), 0.0, 1000.0)
+  wait(400ms)
+  if each(true, false) { tab.click("Back to the bench") } else { tab.reload() }
+  expect offers(tab).is_empty() and results(tab) == [second_join, first_join]
+  expect verdicts_on_barn_1(tab) == (["Barn 2", "Barn 3"], ["Barn 4"])
+}
+
+test "a strain outlasts its unseen join, and the garden still opens" {
+  set_time_limit(120s)
+  tab = morning_of_two_joins()
+  tab.click("Back to the bench")
+  tab.fire_event(css("[aria-label='Clear dish 3']"), "click")
+  tab.reload()
+  expect tab.count(css(".toast")) == 0 and tab.texts(css(".condition"))[2] == "Bare straw"
+  expect offers(tab).is_empty() and results(tab) == [first_join]
+  tab.click("Album")
+  expect tab.is_visible("Agatha, Cobalt Willow") and tab.is_visible("Barnaby, Midnight Lace")
 }
 
 test "clearing a dish drops its unseen meeting" {
