@@ -375,6 +375,58 @@ test "however the page is sized and scrolled, the results are of just the spots 
   }
 }
 
+test "however the morning's dialog is sized and scrolled, the joins are of the parents it showed" {
+  set_time_limit(120s)
+  var rng = random.new(each(0..6))
+  planted = grown_overnight(known_garden(), [[0, 7, 1, 8], [0, 11, 1, 4], [0, 3]])
+  tab = open_blank_tab()
+  tab.resize(320 + rng.below(700), 300 + rng.below(600))
+  tab.set_frame_rate(5)
+  tab.store(:local, "garden", json.encode(planted))
+  tab.visit("/")
+  var shown = Set<Size>(), glimpsed = Set<Size>()
+  for move in 0..9 {
+    wait(600ms)
+    played = saved_garden(tab)
+    cards = tab.bounding_box(css(".newcomers"))
+    for index, line in tab.bounding_boxes(css(".strain p", showing: "×")) {
+      if cards.y <= line.y and line.y + line.height <= cards.y + cards.height { shown.add(index) }
+
+      // The words don't quite fill their line, so they can be whole when it isn't.
+      if cards.y <= line.y + 4.0 and line.y + line.height - 4.0 <= cards.y + cards.height {
+        glimpsed.add(index)
+      }
+
+      (one, other) = played.album.strains[3 + index].parents else panic("it isn't a wild strain")
+      is_written = played.results.any(seen => seen.is_between(one, other))
+      expect if is_written { glimpsed.has(index) } else { not shown.has(index) }
+    }
+
+    if move % 3 == 2 {
+      tab.resize(320 + rng.below(700), 300 + rng.below(600))
+    } else {
+      tab.scroll_by(css(".newcomers"), 0.0, rng.float() * 900.0 - 300.0)
+    }
+  }
+}
+
+test "a line of parents that's cut off by the dialog's edge isn't seen, from either side" {
+  set_time_limit(120s)
+  tab = morning_of_two_joins()
+  tab.resize(390, 400)
+  cards = tab.bounding_box(css(".newcomers"))
+  for edge in [cards.y + cards.height, cards.y] {
+    line = tab.bounding_box(css(".strain:last-child p", showing: "×"))
+    tab.scroll_by(css(".newcomers"), 0.0, (line.y + line.height / 2.0 - edge).round())
+    wait(400ms)
+    expect saved_garden(tab).results.size == 1
+  }
+
+  tab.scroll_by(css(".newcomers"), 0.0, -12.0)
+  wait(400ms)
+  expect saved_garden(tab).results.size == 2
+}
+
 test "a dish's button shows its meeting wherever that is, even in a small window" {
   set_time_limit(120s)
   var rng = random.new(each(0..3))
