@@ -91,7 +91,9 @@ These must always hold:
 
 - A meeting is seen once the spot where the two met is on the screen, with the bench open, the tab
   showing and no dialog up. That may be long after they met, with the clock paused or idle.
-- A join is also seen when the morning's dialog presents its strain, since that names the parents.
+- A join is also seen once the words that name its parents have been on the screen, whole, in the
+  morning's dialog. If that's closed first, the meeting stays unseen until you look in its dish. Its
+  strain enters the album at dawn either way.
 - A pair's result is written once, is dated the day that it's seen, and stays. Until then the
   notebook, its reasons, the tray's marks, the plan and the Results screen know nothing of it. The
   guide says only that threads have met in that dish, and doesn't even ask for it to be misted.
@@ -102,10 +104,12 @@ These must always hold:
 - An unseen meeting stays unseen through a reload, and one that's seen in any tab is seen in all.
   In a garden that was saved before this rule, every meeting is seen.
 
-**The limit.** The page can't know what the player watched. A spot counts if it's on the screen for
-one frame, even under a toast or behind another window. And a player can learn of a meeting that
-doesn't count yet: from the dish's caption, its description for a screen reader, a cap that stands
-into view, the question about clearing it, or a clock that runs on into the night.
+**The limit.** The page can't know what the player watched. A spot or a line of parents counts if it's
+on the screen for one frame, even under a toast or behind another window. And a player can learn of a
+meeting that doesn't count yet: from the dish's caption, its description for a screen reader, a cap
+that stands into view, the question about clearing it, or a clock that runs on into the night.
+**Reading a strain's parents in the Album doesn't count,** so the notebook can leave open a pair
+whose strain is there.
 
 ## The rules, and what's proved
 
@@ -152,13 +156,13 @@ the results and the number of sets, and never a genome. Proved:
 - The clock ticks only while the bench is open, with neither the morning's dialog nor the question
   about clearing a dish over it.
 - A meeting becomes seen in just two ways. Either the bench is open like that, and the page's check
-  has just found its spot on the screen. Or a new strain is presented, which counts for its parents'
-  meetings and no others.
+  has just found its spot on the screen. Or a strain is in the morning's dialog, and the check has
+  just found its parents' names on the screen. That counts for their meetings and no others.
 - Sowing, misting, clearing, taking spores and renaming make no meeting.
 - The guide's advice is the same however the meetings went in a dish that has an unseen one.
 
-Only tested: that the check of the screen is right and is made in time, that the strains presented
-are the ones in the morning's dialog, the Look buttons, that a hidden tab's clock stops and doesn't
+Only tested: that the checks of the screen are right and are made in time, that the dialog draws
+each new strain with its own parents' names, the Look buttons, that a hidden tab's clock stops and doesn't
 catch up, that names and labels are drawn in front of the caps and clear of each other, and that the
 page shows the notebook's verdicts on the right spores. A notebook that concluded nothing would meet
 the claims. That it does draw conclusions is only tested.

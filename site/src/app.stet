@@ -19,10 +19,9 @@ import ./views/verdicts { Verdicts }
 // Only the clock moves the garden on, so nothing gets round its rule that the bench is in view.
 claim never uses garden.Garden.tick except [game.tick]
 
-// A meeting is seen only by a look at the screen, or when the morning's dialog presents its strain.
+// A meeting is seen only by a look at the screen, at its spot or at the morning's dialog.
 claim never uses garden.Garden.see except [game.look, garden.Garden.present]
-claim never uses garden.Garden.present except [game.present]
-claim never uses game.present except [game.tick]
+claim never uses garden.Garden.present except [game.read_parents]
 
 // Only the clock's tick can get at a mating gene, so no view can read one or grow a dish ahead of
 // time. The specimens on the Results screen have spores of their own.

@@ -159,7 +159,7 @@ fn tick() {
   (unseen_before, strains_before) = (@garden.unseen_count(), @album.strains.size)
   @garden.tick()
   have_met = @garden.unseen_count() > unseen_before
-  for strain in strains_before..@album.strains.size { present(strain) }
+  for strain in strains_before..@album.strains.size { @newcomers.push(strain) }
 
   // A meeting that happens in view is never drawn as unseen, even for a frame.
   if have_met and @is_at_bench { _ = look() }
@@ -168,20 +168,15 @@ fn tick() {
   if is_on_the_hour or have_met or not @garden.is_busy() { _ = try_to_save() }
 }
 
-// Puts a strain in the morning's dialog.
-fn present(strain: Size) {
-  @newcomers.push(strain)
-  @garden.present(strain)
-}
-
-// A spot can come into view by a scroll, a pinch, a resize or a change in the layout, and checking
-// each frame catches them all.
+// A spot or a name can come into view by a scroll, a pinch, a resize or a change in the layout, and
+// checking each frame catches them all.
 task keep_watch {
-  run while @is_at_bench and @garden.unseen_count() > 0
+  run while (@is_at_bench or not @newcomers.is_empty()) and @garden.unseen_count() > 0
 
   loop {
     _ = await Window.next_frame()
-    if @is_at_bench and look() { _ = try_to_save() }
+    has_seen = if @is_at_bench { look() } else { read_parents() }
+    if has_seen { _ = try_to_save() }
   }
 }
 
@@ -211,6 +206,25 @@ fn is_on_screen(place: Size, index: Size) -> Bool {
 
 // The id of the canvas that a dish is drawn on.
 pub fn picture_id(place: Size) -> HtmlName { "dish-{place + 1}" }
+
+// Sees the join of each newcomer whose parents' names are on the screen, and returns whether any
+// was unseen.
+fn read_parents() -> Bool {
+  claim before Garden.present(_, strain) { last are_parents_on_screen(strain) returned true }
+  claim before Garden.present(_, strain) { (old @newcomers).has(strain) }
+
+  unseen_before = @garden.unseen_count()
+  for strain in copy @newcomers {
+    if are_parents_on_screen(strain) { @garden.present(strain) }
+  }
+
+  @garden.unseen_count() < unseen_before
+}
+
+fn are_parents_on_screen(strain: Size) -> Bool { viewport.shows_words(parents_id(strain)) }
+
+// The id of the words on a strain's card that name its parents.
+pub fn parents_id(strain: Size) -> HtmlName { "parents-{strain}" }
 
 pub fn turn_to(chosen: Screen) { @screen = chosen }
 

@@ -2,7 +2,7 @@
 import json
 import math { tau }
 import random
-import test_tabs { BrowserTab, css, open_blank_tab, open_tab, wait }
+import test_tabs { BoundingBox, BrowserTab, css, open_blank_tab, open_tab, wait }
 import ./helpers { known_garden, open_garden, plant, sow, ticket_deals, ticket_garden }
 import ./rules/clock
 import ./rules/garden { Garden }
@@ -375,56 +375,71 @@ test "however the page is sized and scrolled, the results are of just the spots 
   }
 }
 
-test "however the morning's dialog is sized and scrolled, the joins are of the parents it showed" {
-  set_time_limit(120s)
-  var rng = random.new(each(0..6))
+// The window is too low to show a meeting's spot before dawn, or a line of the dialog's cards.
+fn morning_of_seven_joins() -> BrowserTab {
   planted = grown_overnight(known_garden(), [[0, 7, 1, 8], [0, 11, 1, 4], [0, 3]])
   tab = open_blank_tab()
-  tab.resize(320 + rng.below(700), 300 + rng.below(600))
+  tab.resize(390, 140)
   tab.set_frame_rate(5)
   tab.store(:local, "garden", json.encode(planted))
   tab.visit("/")
+  wait(600ms)
+  expect tab.count(css(".strain")) == 7 and saved_garden(tab).results.is_empty()
+  tab
+}
+
+fn is_join_written(tab: BrowserTab, card: Size) -> Bool {
+  played = saved_garden(tab)
+  (one, other) = played.album.strains[3 + card].parents else panic("it isn't a wild strain")
+  played.results.any(seen => seen.is_between(one, other))
+}
+
+fn lines_of_parents(tab: BrowserTab) -> List<BoundingBox> {
+  tab.bounding_boxes(css(".strain p", showing: "×"))
+}
+
+test "however the morning's dialog is sized and scrolled, the joins are of the parents it showed" {
+  set_time_limit(120s)
+  var rng = random.new(each(0..6))
+  tab = morning_of_seven_joins()
   var shown = Set<Size>(), glimpsed = Set<Size>()
   for move in 0..9 {
-    wait(600ms)
-    played = saved_garden(tab)
-    cards = tab.bounding_box(css(".newcomers"))
-    for index, line in tab.bounding_boxes(css(".strain p", showing: "×")) {
-      if cards.y <= line.y and line.y + line.height <= cards.y + cards.height { shown.add(index) }
-
-      // The words don't quite fill their line, so they can be whole when it isn't.
-      if cards.y <= line.y + 4.0 and line.y + line.height - 4.0 <= cards.y + cards.height {
-        glimpsed.add(index)
-      }
-
-      (one, other) = played.album.strains[3 + index].parents else panic("it isn't a wild strain")
-      is_written = played.results.any(seen => seen.is_between(one, other))
-      expect if is_written { glimpsed.has(index) } else { not shown.has(index) }
-    }
-
-    if move % 3 == 2 {
+    if move % 3 == 0 {
       tab.resize(320 + rng.below(700), 300 + rng.below(600))
     } else {
       tab.scroll_by(css(".newcomers"), 0.0, rng.float() * 900.0 - 300.0)
     }
+
+    wait(400ms)
+    cards = tab.bounding_box(css(".newcomers"))
+    for card, line in lines_of_parents(tab) {
+      overhang = max(cards.y - line.y, line.y + line.height - cards.y - cards.height)
+      if overhang <= 0.0 { shown.add(card) }
+
+      // The words don't quite fill their line, so they can be whole when it isn't.
+      if overhang <= 4.0 { glimpsed.add(card) }
+      expect if is_join_written(tab, card) { glimpsed.has(card) } else { not shown.has(card) }
+    }
   }
+
+  expect not shown.is_empty()
 }
 
 test "a line of parents that's cut off by the dialog's edge isn't seen, from either side" {
   set_time_limit(120s)
-  tab = morning_of_two_joins()
-  tab.resize(390, 400)
+  tab = morning_of_seven_joins()
+  tab.resize(390, 844)
   cards = tab.bounding_box(css(".newcomers"))
   for edge in [cards.y + cards.height, cards.y] {
-    line = tab.bounding_box(css(".strain:last-child p", showing: "×"))
+    line = lines_of_parents(tab)[2]
     tab.scroll_by(css(".newcomers"), 0.0, (line.y + line.height / 2.0 - edge).round())
     wait(400ms)
-    expect saved_garden(tab).results.size == 1
+    expect not is_join_written(tab, 2)
   }
 
   tab.scroll_by(css(".newcomers"), 0.0, -12.0)
   wait(400ms)
-  expect saved_garden(tab).results.size == 2
+  expect is_join_written(tab, 2)
 }
 
 test "a dish's button shows its meeting wherever that is, even in a small window" {

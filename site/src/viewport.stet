@@ -5,8 +5,19 @@ import browser
 pub fn shows(id: Str, across: F64, down: F64) -> Bool {
   element = document.get_element_by_id(id) else return false
   box = element.get_bounding_client_rect()
-  (x, y) = (box.x + across * box.width, box.y + down * box.height)
+  is_shown_at(element, box.x + across * box.width, box.y + down * box.height)
+}
 
+// Whether all of an inline element's words are on the screen, on however many lines.
+pub fn shows_words(id: Str) -> Bool {
+  element = document.get_element_by_id(id) else return false
+  lines = element.get_client_rects()
+  not lines.is_empty()
+    and lines.all(line => is_shown_at(element, line.left + 1.0, line.top + 1.0)
+      and is_shown_at(element, line.right - 1.0, line.bottom - 1.0))
+}
+
+fn is_shown_at(element: Element, x: F64, y: F64) -> Bool {
   // The browser finds no element at a point that's scrolled out of the window, or out of a box.
   Window.is_visible() and is_in_zoom(x, y) and document.elements_from_point(x, y).has(element)
 }

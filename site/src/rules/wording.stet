@@ -1,5 +1,5 @@
 // What the page says about dishes and results.
-import ./album { Album, Strain, spore_keeps_secret }
+import ./album { Album, spore_keeps_secret }
 import ./dish { Dish }
 import ./genes { Reaction }
 import ./goals { Wanted }
@@ -103,11 +103,6 @@ pub fn looks(wanted: Wanted) -> Text {
   [wanted.pigment.map(it => Text(it.name)), wanted.drip.map(it => Text(it.name))]
     .filter_map(it => it)
     .join(" ")
-}
-
-pub fn origin(strain: Strain, album: Album) -> Text {
-  (one, other) = strain.parents else return "Found growing wild"
-  "{album.spore_name(one)} × {album.spore_name(other)}, day {strain.day}"
 }
 
 // A dish's description would be the same if its spores had other mating genes.

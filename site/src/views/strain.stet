@@ -23,7 +23,16 @@ pub view StrainCard(id: Size, has_focus: Bool = false) {
     <h3>{strain.name}</h3>
     <p class="ink">{ink.title()}</p>
     <p>{wording.recipe(ink)}</p>
-    <p>{wording.origin(strain, game.album)}</p>
+    <p>
+      if strain.parents is some((one, other)) {
+        <span id={game.parents_id(id)}>
+          "{game.album.spore_name(one)} × {game.album.spore_name(other)}"
+        </span>
+        ", day {strain.day}"
+      } else {
+        "Found growing wild"
+      }
+    </p>
     for letter in letters.all.filter(letter => letter.answer(game.album) == id) {
       <p class="thanks"><Icon name={icons.mail_check}/>" {letter.sender} is delighted"</p>
     }
