@@ -52,6 +52,45 @@ test "a tab that slept through another's play doesn't save over it" {
   expect tab.is_visible("Agatha, Verdigris Thistledown")
 }
 
+const not_done = "Another tab has played on, so that wasn't done. Here is its garden."
+
+fn saved_text(tab: BrowserTab) -> Text {
+  tab.stored(:local, "garden") else panic("it was stored before the visit")
+}
+
+// Another window's clock runs on for an hour from this save, and knows of no later one.
+fn run_other_clock(tab: BrowserTab, from: Str) {
+  var theirs = json.decode<Garden>(from)
+  for _ in 0..clock.ticks_per_hour { theirs.tick() }
+  tab.store(:local, "garden", json.encode(theirs))
+}
+
+test "a window says so if another's clock saves over its press" {
+  var planted = known_garden()
+  plant(edit planted, "Barn 4", "Stable 4")
+  tab = open_garden(planted)
+  helpers.sow(tab, 2, ["Barn 2"])
+  run_other_clock(tab, json.encode(planted))
+  expect tab.texts(css(".condition"))[1] == "Bare straw" and tab.is_visible(not_done)
+}
+
+test "once both windows are paused, they show the same dishes" {
+  set_time_limit(120s)
+  var planted = known_garden()
+  plant(edit planted, "Barn 4", "Stable 4")
+  tab = open_garden(planted)
+  other = open_tab("/")
+  other.set_frame_rate(5)
+  for window in [tab, other] {
+    wait(800ms)
+    window.click("Pause")
+  }
+
+  expect clock_face(tab) == clock_face(other)
+  expect tab.bounding_boxes(css(".water"))[0] == other.bounding_boxes(css(".water"))[0]
+  expect helpers.pixels(tab, "#dish-1") == helpers.pixels(other, "#dish-1")
+}
+
 type Deed = sow | mist | clear | take_spores | rename | set_goal | start_over | let_time_pass
 
 fn carry_out(deed: Deed, tab: BrowserTab) {
@@ -94,8 +133,7 @@ test "a tab saves only over the garden that it knows, and otherwise takes up the
   carry_out(deed, tab)
   expect (tab.stored(:local, "garden") == json.encode(played)) == is_behind
   expect (clock_face(tab) == "Day 2, 06:00") == is_behind
-  expect tab.is_visible("Another tab has played on, so that wasn't done. Here is its garden.")
-    == (is_behind and deed != :let_time_pass)
+  expect tab.is_visible(not_done) == (is_behind and deed != :let_time_pass)
 }
 
 test "whatever is done on a first visit, a reload shows the same bench" {
