@@ -1,4 +1,5 @@
 import json
+import random
 import test_tabs { BrowserTab, css, open_tab, wait }
 import ./helpers { clock_face, cross, first_condition, known_garden, open_garden, plant }
 import ./rules/genes { Deal, Gene, Genome }
@@ -134,6 +135,50 @@ test "a tab saves only over the garden that it knows, and otherwise takes up the
   expect (tab.stored(:local, "garden") == json.encode(played)) == is_behind
   expect (clock_face(tab) == "Day 2, 06:00") == is_behind
   expect tab.is_visible(not_done) == (is_behind and deed != :let_time_pass)
+}
+
+test "whatever is done, it outlasts another window's clock exactly if nothing is said" {
+  set_time_limit(120s)
+  (deed, has_heard) = (Deed.all[each(0..Deed.all.size)], each(false, true))
+  var planted = known_garden()
+  plant(edit planted, "Barn 4", "Stable 4")
+  planted.tick()
+  tab = open_garden(planted)
+
+  // An earlier press, which the other window did hear of, mustn't pass for this one.
+  tab.click("Take 4 more from Hedge")
+  before = saved_text(tab)
+  carry_out(deed, tab)
+  run_other_clock(tab, if has_heard { saved_text(tab) } else { before })
+  expect tab.is_visible(not_done) == (not has_heard and deed != :let_time_pass)
+}
+
+test "however far behind another window's save is, the player is told how much was undone" {
+  set_time_limit(120s)
+  var rng = random.new(each(0..3))
+  tab = open_garden(known_garden())
+  other = open_tab("/")
+  var saves: List<Text> = [saved_text(tab)]
+  for _ in 0..4 {
+    for _ in 0..1 + rng.below(3) {
+      window = [tab, other][rng.below(2)]
+      window.click("Album")
+      window.click(css("#chart-{1 + rng.below(10)}-{1 + saves.size % 10}"))
+      saves.push(saved_text(tab))
+    }
+
+    undone = rng.below(min(saves.size, 4))
+    saves.truncate(saves.size - undone)
+    run_other_clock(tab, saves[saves.size - 1])
+    expect tab.texts(css(".toast")).map(toast => toast.cut('.').0) == match undone {
+      0 => []
+      1 => ["Another tab has played on, so that wasn't done"]
+      2 => ["Another tab has played on, so that wasn't done, nor the change before it"]
+      else => ["Another tab has played on, so that wasn't done, nor the 2 changes before it"]
+    }
+
+    wait(6s)
+  }
 }
 
 test "whatever is done on a first visit, a reload shows the same bench" {
