@@ -8,6 +8,7 @@ It's written in Stet, whose pages are experimental. It has been tried only in Ch
     stet run --watch    # serves it at http://127.0.0.1:8080, and needs Node 22.15 or later
     stet test           # the page tests need Chromium
     stet prove
+    stet build && SITE=site/tmp/site site/slow/two_windows.mjs    # too slow for the gate
 
 ## How to play
 
@@ -28,10 +29,25 @@ Nine letters ask for particular inks, and the matchmaker plans toward any that y
 rename strains, and save the album as a picture. Time passes only while the bench is open and
 something is happening, and the game is kept in the browser.
 
-Two strains can't have names that differ only in case, spacing or characters that don't show. Tabs
-share one garden: a tab that has fallen behind takes up the newer one, and says that the click which
-found that out wasn't carried out. If a saved garden can't be read, the page says so and starts a
-new one, and the first change moves the old text to the storage key `garden.unread`.
+Two strains can't have names that differ only in case, spacing or characters that don't show. If a
+saved garden can't be read, the page says so and starts a new one, and the first change moves the old
+text to the storage key `garden.unread`.
+
+## Two windows
+
+Tabs and windows share one garden. Each runs its own clock, and saves at every press, on the hour and
+when it's paused. A tab that has fallen behind takes up the newer garden, and says that the click
+which found that out wasn't carried out.
+
+This must always hold: **another window's clock never undoes what you did without your being told.**
+A browser has no lock on its storage, so a window can save just before it hears of another's press.
+The garden therefore counts each window's changes. A window that's handed one with some missing takes
+it up, and says how many weren't done. Of two presses in two windows at the same instant, one stays
+done, and the other's window says that it wasn't.
+
+**The limit.** A window that's closed within a moment of a press is no longer there to say that it
+was undone. A meeting that was just seen can go back to unseen in the same way, without a word, and
+is seen again if it's still on the screen.
 
 ## The matchmaker
 
@@ -119,8 +135,10 @@ are 30 in each of its hours.
 
 **The proofs don't cover saving.** Where they say that a strain, a result, a dish or the goal is
 kept, that's while you play one garden in one tab. Starting over replaces the garden. That it
-survives a reload, or play in another tab, is only tested, and two windows that both run the clock
-can lose a click (see REVIEWS.md).
+survives a reload, or play in another tab, is only tested. It's proved that a tab shows a message
+whenever it takes up a garden that lacks a change which it had counted, and that neither the clock
+nor a look alters the count. That every press is counted, and that a tab hears of another's save, is
+only tested.
 
 **Two colonies fruit together only when both mating genes differ.** Proved:
 

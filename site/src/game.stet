@@ -1,4 +1,5 @@
 // The page's state, and everything that the player can do to it.
+import page
 import storage
 import widgets/dialog
 import widgets/toasts
@@ -33,6 +34,9 @@ live saved = storage.slot("garden", nothing_saved, on.outside_change: follow_oth
 pub var garden = @saved.found else new_garden()
 pub var screen = Screen.bench
 pub var pace = Pace.steady
+
+// The name that this window's changes are counted under.
+var author = page.uuid()
 
 // The spore that's in the player's hand.
 pub var picked: Size? = none
@@ -70,11 +74,27 @@ fn try_to_save() -> Bool {
   true
 }
 
-// Saves what the player has just done.
+// Saves what the player has just done. It's counted first, so that they're told if another tab's
+// garden takes its place, now or later.
 fn save() {
-  if not try_to_save() {
-    toasts.show("Another tab has played on, so that wasn't done. Here is its garden.")
+  @garden.count_change(@author)
+  _ = try_to_save()
+}
+
+// A press that was refused has changed nothing, but it may have gone by a garden that's out of
+// date.
+fn check_refusal() {
+  if not try_to_save() { report_undone(1) }
+}
+
+fn report_undone(changes: Int) {
+  more = match changes {
+    1 => ""
+    2 => ", nor the change before it"
+    else => ", nor the {changes - 1} changes before it"
   }
+
+  toasts.show("Another tab has played on, so that wasn't done{more}. Here is its garden.")
 }
 
 task greet_visitor {
@@ -88,7 +108,18 @@ task greet_visitor {
 }
 
 fn follow_other_tab() {
+  // No change of the player's is dropped without a word.
+  claim if (old @garden).changes.missing_from(@garden.changes) > 0 { toasts.show called }
+
   theirs = @saved.found else return
+  undone = @garden.changes.missing_from(theirs.changes)
+  if undone > 0 {
+    report_undone(undone)
+
+    // Otherwise the next change would get a lost one's number.
+    @author = page.uuid()
+  }
+
   if theirs.album.grew_from(@album) { @garden = theirs } else { replace_garden(theirs) }
 }
 
@@ -134,12 +165,21 @@ fn random_split() -> Split {
 live is_at_bench = @screen == :bench and not clear.running and @newcomers.is_empty()
 live is_running = @is_at_bench and @pace != :paused and @garden.is_busy()
 
+// A window that has been held up gets a frame before it hears what others saved meanwhile. This
+// lets it hear first, so that it doesn't save over them.
+fn next_frame() -> F64 {
+  asked_at = Clock.monotonic()
+  now = await Window.next_frame()
+  if Clock.monotonic() - asked_at > 250ms { await sleep(1ms) }
+  now
+}
+
 task keep_time {
   run while @is_running
 
   var last_frame = await Window.next_frame(), ticks_due = 0.0
   loop {
-    now = await Window.next_frame()
+    now = await next_frame()
 
     // A hidden tab gets no frames, and the bench doesn't catch up on what nobody was watching.
     seconds = min(now - last_frame, 250.0) / 1000.0
@@ -174,7 +214,7 @@ task keep_watch {
   run while (@is_at_bench or not @newcomers.is_empty()) and @garden.unseen_count() > 0
 
   loop {
-    _ = await Window.next_frame()
+    _ = await next_frame()
     has_seen = if @is_at_bench { look() } else { read_parents() }
     if has_seen { _ = try_to_save() }
   }
@@ -228,7 +268,11 @@ pub fn parents_id(strain: Size) -> HtmlName { "parents-{strain}" }
 
 pub fn turn_to(chosen: Screen) { @screen = chosen }
 
-pub fn set_pace(chosen: Pace) { @pace = chosen }
+pub fn set_pace(chosen: Pace) {
+  // Other windows have heard only of the last full hour.
+  if chosen == :paused and @is_running { _ = try_to_save() }
+  @pace = chosen
+}
 
 pub fn pick(spore: Size) { @picked = spore }
 
@@ -245,15 +289,24 @@ pub fn sow(place: Size, at: Point? = none) {
   }
 
   spot = at else @garden.dishes[place].good_spot()
-  @garden.sow(place, spore, spot) catch refusal { toasts.show(refusal.message) }
+  @garden.sow(place, spore, spot) catch refusal {
+    toasts.show(refusal.message)
+    return check_refusal()
+  }
+
   save()
 }
 
 // Returns the dish that they went in, if one was free.
 pub fn sow_pair(one: Size, other: Size) -> Size? {
   place = @garden.sow_pair(one, other)
-  if place is none { toasts.show("No dish is free.") }
-  save()
+  if place is none {
+    toasts.show("No dish is free.")
+    check_refusal()
+  } else {
+    save()
+  }
+
   place
 }
 
@@ -297,7 +350,7 @@ pub fn greet_morning() { @newcomers = [] }
 // Returns why the name was refused, if it was.
 pub fn rename(strain: Size, name: Str) -> Text? {
   objection = @garden.rename(strain, name)
-  save()
+  if objection is none { save() } else { check_refusal() }
   objection
 }
 
@@ -306,7 +359,9 @@ pub action start_over() {
 
   detail = "The album, the notebook and the dishes will all be emptied."
   if await dialog.confirm("Start over?", detail, accept: "Throw it all out", is_destructive: true) {
-    replace_garden(new_garden())
+    var fresh = new_garden()
+    fresh.succeed(@garden)
+    replace_garden(fresh)
     @screen = :bench
     save()
   }

@@ -8,6 +8,7 @@ import ./genes { Deal }
 import ./geometry { Point }
 import ./goals { Goal }
 import ./notebook { Guess, Notebook, Result }
+import ./tally { Tally }
 
 pub const dish_count = 3
 
@@ -17,6 +18,7 @@ pub type Garden {
   pub readonly results: List<Result> = [],
   pub readonly time: Size = clock.start,
   pub readonly goal: Goal? = none,
+  pub readonly changes: Tally = Tally(),
 }
   claim @dishes.size == dish_count
   // What each dish shows is what its spores' genes call for, and so is each result in the notebook.
@@ -43,6 +45,8 @@ pub type Garden {
   claim every method except [tick] { @album.strains.size == old @album.strains.size }
   // The goal stays until the player changes it, even once it's reached.
   claim every method except [set_goal] { @goal == old @goal }
+  // Neither time nor a look can pass for a change of the player's, or hide one.
+  claim every method except [count_change, succeed] { identical(@changes, old @changes) }
 
 pub Garden is Json
 
@@ -52,6 +56,12 @@ pub fn Garden.new() -> Garden {
 
   Garden { album: Album(), dishes: List.filled(dish_count, Dish()) }
 }
+
+// The player has just changed the garden, in this author's window.
+pub fn Garden.count_change(edit self, author: Str) { @changes.add(author) }
+
+// Starting over is one more change, and not the loss of those before it.
+pub fn Garden.succeed(edit self, earlier: Garden) { @changes = earlier.changes }
 
 pub fn Garden.take_spores(edit self, strain: Size, deal: Deal) {
   claim @album.sets == old @album.sets + [(old @album).set_dealt(strain, deal)]
