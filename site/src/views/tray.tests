@@ -1,5 +1,5 @@
-import test_tabs { css }
-import ../helpers { cross, known_garden, open_garden }
+import test_tabs { BrowserTab, css, role, wait }
+import ../helpers { cross, known_garden, open_garden, ticket_garden }
 
 with test_tabs
 
@@ -24,6 +24,29 @@ test "new spores show first in the tray, even if it was narrowed" {
   expect tab.count(css(".spore")) == 16
 }
 
+fn open_tray(sets: Size) -> BrowserTab {
+  var garden = ticket_garden()
+  for set in 3..sets { garden.take_spores(set % 3, helpers.known_deal) }
+  open_garden(garden)
+}
+
+// Clicks wherever the pointer is, without moving it.
+fn click_again(tab: BrowserTab) {
+  tab.pointer_down()
+  tab.pointer_up()
+  wait(700ms)
+}
+
+test "pressing +4 three times on one spot takes all three sets from one strain" {
+  tab = open_tray(3)
+  if each(false, true) { tab.type("Pigment", "madder") }
+  tab.hover("Take 4 more from Hedge")
+  for _ in 0..3 { click_again(tab) }
+  for number in 5..=16 { expect tab.is_visible(role(:button, "Hedge {number}")) }
+  tab.reload()
+  expect tab.count(css(".spore")) == 24
+}
+
 test "more spores from one strain mix its genes in every way, and are kept after a reload" {
   tab = open_garden(known_garden())
   tab.click("Album")
@@ -36,7 +59,7 @@ test "more spores from one strain mix its genes in every way, and are kept after
     == Set<Text>.of(["soot runs", "soot feather", "woad runs", "woad feather"])
 }
 
-fn bottom(tab: test_tabs.BrowserTab, selector: Str) -> F64 {
+fn bottom(tab: BrowserTab, selector: Str) -> F64 {
   box = tab.bounding_box(css(selector))
   box.y + box.height
 }
