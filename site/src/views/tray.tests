@@ -1,5 +1,9 @@
+import json
+import random
 import test_tabs { BrowserTab, css, role, wait }
 import ../helpers { cross, known_garden, open_garden, ticket_garden }
+import ../rules/album { Album }
+import ../rules/garden { Garden }
 
 with test_tabs
 
@@ -45,6 +49,54 @@ test "pressing +4 three times on one spot takes all three sets from one strain" 
   for number in 5..=16 { expect tab.is_visible(role(:button, "Hedge {number}")) }
   tab.reload()
   expect tab.count(css(".spore")) == 24
+}
+
+fn saved_album(tab: BrowserTab) -> Album {
+  json.decode<Garden>(tab.stored(:local, "garden") else panic("it was stored at first")).album
+}
+
+// Scrolls the tray and then the page, to leave this at the very top or foot of each if they can.
+fn scroll_to_edge(tab: BrowserTab, selector: Str, window_height: F64, is_top: Bool) {
+  tab.hover(css(selector))
+  (box, list) = (tab.bounding_box(css(selector)), tab.bounding_box(css(".tray ul")))
+  down = if is_top { box.y - list.y } else { box.y + box.height - list.y - list.height }
+  tab.scroll_by(css(selector), 0.0, down.trunc())
+  moved = tab.bounding_box(css(selector))
+  rest = if is_top { moved.y } else { moved.y + moved.height - window_height }
+  tab.scroll_by(css(".tray h2"), 0.0, rest.trunc())
+}
+
+test "wherever a +4 is, it stays under the pointer, and each new four are in sight" {
+  set_time_limit(240s)
+  (width, height) = each((1280, 800), (390, 844))
+  sets: Size = each(3, 6, 20)
+  var rng = random.new(width + sets)
+  for (pigment, drip) in [("", ""), ("madder", ""), ("soot", "runs"), ("", "")] {
+    tab = open_tray(sets)
+    tab.resize(width, height)
+    if pigment != "" { tab.type("Pigment", pigment) }
+    if drip != "" { tab.type("Drip", drip) }
+    card = ".tray li:nth-child({1 + rng.below(tab.count(css(".tray li")))})"
+    strain = tab.texts(css("{card} h3"))[0].cut(' ').0
+    scroll_to_edge(tab, "{card} .more", F64(height), is_top: rng.chance(0.3))
+    tab.hover(css("{card} .more"))
+    spot = tab.bounding_box(css("{card} .more"))
+    for count in 1..=3 {
+      click_again(tab)
+      album = saved_album(tab)
+      expect album.set_count() == sets + count
+      expect tab.bounding_boxes(role(:button, "Take 4 more from {strain}")).has(spot)
+      list = tab.bounding_box(css(".tray ul"))
+      for spore in album.spore_count() - 4..album.spore_count() {
+        expect album.spore_name(spore).starts_with(strain)
+        box = tab.bounding_box(role(:button, album.spore_name(spore)))
+        expect max(list.y, 0.0) <= box.y + 1.0
+        expect box.y + box.height - 1.0 <= min(list.y + list.height, F64(height))
+      }
+    }
+
+    tab.close()
+  }
 }
 
 test "more spores from one strain mix its genes in every way, and are kept after a reload" {
