@@ -33,6 +33,18 @@ Two strains can't have names that differ only in case, spacing or characters tha
 saved garden can't be read, the page says so and starts a new one, and the first change moves the old
 text to the storage key `garden.unread`.
 
+## The tray
+
+The newest set comes first, except that **+4 puts its new set in the place of the one that you
+pressed,** which moves along. So that spot is still a +4 for the same strain, with the new four
+beside it. The tray keeps its scroll and its search, and shows the new set even if none of the four
+has the looks that you searched for. It goes back to newest first when you change the search, leave
+the bench or reload. Spores from the plan, the morning's dialog or another tab do that too, and also
+clear the search and scroll to the top. A spore's name and number never depend on the order.
+
+**The limit.** The plan is above the tray, so if new spores make it grow or shrink, the whole tray
+may move.
+
 ## Two windows
 
 Tabs and windows share one garden. Each runs its own clock, and saves at every press, on the hour and

@@ -25,6 +25,11 @@ h2 { font-size: 1.15rem; }
 
 .desk { display: grid; grid-template-columns: minmax(0, 1fr) 23rem; gap: 1.25rem; margin-top: 0.75rem; align-items: start; }
 
+/* Otherwise a set that brings the page a scrollbar would move +4 sideways. A phone's takes no room. */
+@media (min-width: 30rem) {
+  html { scrollbar-gutter: stable; }
+}
+
 @media (max-width: 50rem) {
   main { padding-inline: 0.6rem; }
   .masthead { justify-content: space-between; column-gap: 0.5rem; }

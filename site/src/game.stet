@@ -75,10 +75,10 @@ fn try_to_save() -> Bool {
 }
 
 // Saves what the player has just done. It's counted first, so that they're told if another tab's
-// garden takes its place, now or later.
-fn save() {
+// garden takes its place, now or later. This returns false if one already has.
+fn save() -> ignorable Bool {
   @garden.count_change(@author)
-  _ = try_to_save()
+  try_to_save()
 }
 
 // A press that was refused has changed nothing, but it may have gone by a garden that's out of
@@ -340,7 +340,8 @@ pub action clear(place: Size) {
   save()
 }
 
-pub fn take_spores(strain: Size) {
+// Returns false if it wasn't done, because another tab had played on.
+pub fn take_spores(strain: Size) -> ignorable Bool {
   deal_spores(edit @garden, strain)
   save()
 }

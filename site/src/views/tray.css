@@ -12,20 +12,22 @@ ul {
   max-height: max(14.5rem, 100dvh - 36rem);
   min-height: 100%;
   overflow-y: auto;
+  scrollbar-gutter: stable;
   margin: 0;
   padding: 0;
   list-style: none;
 }
 
 ul:empty { display: none; }
-li { padding: 0.45rem 0.5rem; border: 1px solid var(--rule); border-radius: 8px; background: var(--sheet); }
-header { display: flex; align-items: center; justify-content: space-between; margin: 0 0 0.2rem 0.25rem; }
-.more { flex: none; width: auto; padding: 0 0.45rem; border: 1px solid var(--rule); border-radius: 1rem; font-size: 0.9rem; }
+li { display: grid; grid-template-columns: minmax(0, 1fr) auto; gap: 0.2rem; padding: 0.45rem 0.5rem; border: 1px solid var(--rule); border-radius: 8px; background: var(--sheet); }
+
+/* This is level with the four spores, so that they're in sight whenever it is. */
+.more { width: auto; height: 100%; padding: 0 0.3rem; border: 1px solid var(--rule); border-radius: 6px; font-size: 0.9rem; }
 .more:hover { background: #f3dfa6; }
-h3 { margin: 0; overflow: hidden; font-size: 1rem; white-space: nowrap; text-overflow: ellipsis; }
+h3 { grid-column: 1 / -1; margin: 0 0 0 0.25rem; overflow: hidden; font-size: 1rem; white-space: nowrap; text-overflow: ellipsis; }
 h3 small { font-weight: 400; font-style: italic; color: var(--faded); }
 
-.sisters { display: grid; grid-template-columns: repeat(4, 1fr); gap: 2px; }
+.sisters { display: grid; grid-template-columns: repeat(4, minmax(0, 1fr)); gap: 2px; }
 
 .spore {
   position: relative;
@@ -39,7 +41,7 @@ h3 small { font-weight: 400; font-style: italic; color: var(--faded); }
 
 .spore:hover { background: #0000000d; }
 .spore[aria-pressed="true"] { background: #f3dfa6; box-shadow: inset 0 0 0 2px var(--ink); }
-.spore b { position: absolute; top: 0.1rem; left: 0.3rem; font-size: 0.8rem; }
+.spore b { position: absolute; top: 0; left: 0.15rem; font-size: 0.8rem; paint-order: stroke; -webkit-text-stroke: 3px var(--sheet); }
 .spore small { width: min-content; font-size: 0.8rem; line-height: 1.05; text-align: center; color: var(--faded); }
 .verdict { position: absolute; top: 1.35rem; left: calc(50% + 0.3rem); display: flex; border-radius: 50%; box-shadow: 0 0 0 2px var(--sheet); }
 .verdict:empty { display: none; }

@@ -4,18 +4,40 @@ import ../rules/goals { Wanted }
 import ./spore { Spore }
 import ./verdicts { VerdictMark }
 
-// Every spore, in its set of sisters, with the newest set first.
+// Every spore, in its set of sisters, with the newest set first until a +4 is pressed.
 pub view Tray() {
   var wanted = Wanted {}
-  live shown = List
+  live found = List
     .filled_by(game.album.set_count(), set => Size(set))
     .filter(set => [0, 1, 2, 3].any(place => @wanted.matches(game.album.looks_of(4 * set + place))))
 
-  // Neither a search nor the list's scrolling should hide a new set, so both start afresh.
+  // The sets as the last +4 left them, and how many the +4 buttons have taken.
+  var rearranged: List<Size>? = none
+  var taken_here = 0
+  live shown = @rearranged else @found.reversed()
+  live from_elsewhere = game.album.set_count() - @taken_here
+
+  // The new set takes the place of the one that was pressed, so that spot keeps its strain.
+  fn take_more(place: Size) {
+    var sets = copy @shown
+    if not game.take_spores(game.album.source_of(4 * sets[place])) { return }
+    sets.insert(place, game.album.set_count() - 1)
+    @rearranged = sets
+    @taken_here += 1
+  }
+
+  // Neither a search nor the list's scrolling should hide a set from elsewhere, so both start
+  // afresh.
   task show_new_set {
-    restart on game.album.set_count()
+    restart on @from_elsewhere
 
     @wanted = Wanted {}
+  }
+
+  task put_newest_first {
+    restart on @wanted, @from_elsewhere
+
+    @rearranged = none
   }
 
   <section class="tray" aria-label="Spore tray" tabindex="-1">
@@ -30,8 +52,11 @@ pub view Tray() {
         for drip in Drip.all { <option value={drip.name}>{drip.name}</option> }
       </select>
     </div>
-    <ul key={game.album.set_count()}>
-      for set in @shown.reversed() { <Sisters set={set} wanted={@wanted}/> }
+    // A card belongs to its place and not its set, so that the focus stays on the spot too.
+    <ul key={@from_elsewhere}>
+      for place, set in @shown key place {
+        <Sisters set={set} wanted={@wanted} on.more={take_more(place)}/>
+      }
     </ul>
     if @shown.is_empty() {
       <p>
@@ -42,24 +67,17 @@ pub view Tray() {
   </section>
 }
 
-view Sisters(set: Size, wanted: Wanted) {
-  source = game.album.source_of(4 * set)
-  strain = game.album.strains[source]
+view Sisters(set: Size, wanted: Wanted, on.more) {
+  strain = game.album.strains[game.album.source_of(4 * set)]
 
   <li>
-    <header>
-      <h3>"{strain.name} " <small>{strain.ink().title()}</small></h3>
-      <button
-        class="plain more"
-        aria-label="Take 4 more from {strain.name}"
-        on.click={game.take_spores(source)}
-      >
-        "+4"
-      </button>
-    </header>
+    <h3>"{strain.name} " <small>{strain.ink().title()}</small></h3>
     <div class="sisters">
       for spore in 4 * set..4 * set + 4 { <SporeButton spore={spore} wanted={wanted}/> }
     </div>
+    <button class="plain more" aria-label="Take 4 more from {strain.name}" on.click={on.more()}>
+      "+4"
+    </button>
   </li>
 }
 

@@ -4,6 +4,7 @@ import test_tabs { BrowserTab, css, role, wait }
 import ../helpers { cross, known_garden, open_garden, ticket_garden }
 import ../rules/album { Album }
 import ../rules/garden { Garden }
+import ../rules/goals { Goal }
 
 with test_tabs
 
@@ -20,12 +21,45 @@ test "the tray can be narrowed to the sets that have a spore with certain looks"
   expect tab.count(css(".spore:not(.unwanted)")) == 12
 }
 
-test "new spores show first in the tray, even if it was narrowed" {
-  tab = open_garden(known_garden())
-  tab.type("Pigment", "woad")
-  tab.click("Take 4 more from Barn")
+fn first_spores(tab: BrowserTab) -> List<Text> {
+  names = tab.texts(css(".tray h3")).map(title => Text(title.cut(' ').0))
+  numbers = tab.texts(css(".spore:first-child b"))
+  List.filled_by(names.size, place => "{names[place]} {numbers[place]}")
+}
+
+test "new spores from elsewhere show first in the tray, even if it was narrowed or rearranged" {
+  var garden = known_garden()
+  garden.set_goal(Goal { shade: :cobalt, pattern: :downpour })
+  tab = open_garden(garden)
+  tab.type("Pigment", "ochre")
+  tab.click("Take 4 more from Stable")
+  tab.click("Take four spores from Barn")
   expect tab.texts(css(".tray li:first-child b")) == ["5", "6", "7", "8"]
-  expect tab.count(css(".spore")) == 16
+  expect first_spores(tab) == ["Barn 5", "Stable 5", "Stable 1", "Hedge 1", "Barn 1"]
+}
+
+test "a +4's set takes its place and its focus, until the search changes" {
+  tab = open_garden(known_garden())
+  tab.press_in("Take 4 more from Hedge", "enter")
+  tab.press("enter")
+  expect first_spores(tab) == ["Stable 1", "Hedge 9", "Hedge 5", "Hedge 1", "Barn 1"]
+  expect tab.is_focused(css(".tray li:nth-child(2) .more"))
+  tab.type("Pigment", "soot")
+  expect first_spores(tab) == ["Hedge 9", "Hedge 5", "Stable 1", "Hedge 1", "Barn 1"]
+}
+
+test "a +4 that another tab undoes, at once or later, leaves the tray as that tab has it" {
+  var theirs = known_garden()
+  tab = open_garden(theirs)
+  theirs.take_spores(2, helpers.known_deal)
+  is_at_once = each(true, false)
+  if is_at_once {
+    tab.store(:local, "garden", json.encode(theirs), is_heard: false)
+  }
+
+  tab.click("Take 4 more from Barn")
+  if not is_at_once { tab.store(:local, "garden", json.encode(theirs)) }
+  expect first_spores(tab) == ["Stable 5", "Stable 1", "Hedge 1", "Barn 1"]
 }
 
 fn open_tray(sets: Size) -> BrowserTab {
