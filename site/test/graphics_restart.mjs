@@ -36,14 +36,23 @@ async function expectPictures(window, wanted) {
   assert.deepEqual(wrong, []);
 }
 
+// From now on, any canvas that's wiped says so, even if it isn't in the page. The browser may keep
+// some canvases off the GPU, where they aren't wiped, and `spared` says which.
+const watchCanvases = (window, spared) =>
+  window.run((spared) => {
+    globalThis.getContext ??= HTMLCanvasElement.prototype.getContext;
+    HTMLCanvasElement.prototype.getContext = function (kind) {
+      this.oncontextlost = () => (globalThis.wasWiped = true);
+      const willReadFrequently = spared == (this.isConnected ? "shown" : "unshown");
+      return globalThis.getContext.call(this, kind, { willReadFrequently });
+    };
+  }, spared);
+
 async function expectToOutlastRestart(browser, window) {
   await sleep(500);
   const before = await pictures(window);
   assert.ok(before.every(({ colors }) => colors.some((color) => color > 0)));
-  await window.run(() => {
-    globalThis.wasWiped = false;
-    document.addEventListener("contextlost", () => (globalThis.wasWiped = true), true);
-  });
+  await window.run(() => (globalThis.wasWiped = false));
   await browser.send("Browser.crashGpuProcess");
   await window.until(() => globalThis.wasWiped);
   await expectPictures(window, before);
@@ -59,19 +68,36 @@ function growingPair() {
 }
 
 await withBrowser(softwareGpu, async (browser) => {
-  const window = await browser.open(growingPair());
-  await window.press("Pause");
-  await expectToOutlastRestart(browser, window);
+  for (const spared of ["none", "shown", "unshown"]) {
+    const window = await browser.open(growingPair());
+    await window.press("Pause");
+    await watchCanvases(window, spared);
+    for (const screen of ["Results", "Bench"]) await window.press(screen);
+    await expectToOutlastRestart(browser, window);
 
-  // The threads grow on into just the picture that a reload paints from scratch, seam and all.
-  await window.press("Mist dish 1");
+    // The threads grow on into just the picture that's painted from scratch, seam and all.
+    for (const label of ["Mist dish 1", "Fast"]) await window.press(label);
+    await window.until(() => document.querySelector("#dish-1").ariaLabel.includes("joined"));
+    await sleep(300);
+    await window.press("Pause");
+    await sleep(500);
+    const grown = await pictures(window);
+    for (const screen of ["Results", "Bench"]) await window.press(screen);
+    await expectPictures(window, grown);
+    await window.close();
+  }
+
+  // Every canvas comes back, in the morning's dialog, on the other screens and in a closeup.
+  const window = await browser.open(growingPair());
+  await watchCanvases(window, "none");
   await window.press("Fast");
-  await window.until(() => document.querySelector("#dish-1").ariaLabel.includes("joined"));
-  await sleep(300);
-  await window.press("Pause");
-  await sleep(500);
-  const grown = await pictures(window);
-  await window.press("Results");
-  await window.press("Bench");
-  await expectPictures(window, grown);
+  await window.until(() => {
+    document.querySelector(".thirsty .mist")?.click();
+    return document.querySelector(".morning") != null;
+  });
+  const stops = [[], ["Back to the bench", "Album", "Agatha, Cobalt Willow"], ["Close", "Results"]];
+  for (const labels of stops) {
+    for (const label of labels) await window.press(label);
+    await expectToOutlastRestart(browser, window);
+  }
 });
