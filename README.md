@@ -45,6 +45,12 @@ clear the search and scroll to the top. A spore's name and number never depend o
 **The limit.** The plan is above the tray, so if new spores make it grow or shrink, the whole tray
 may move.
 
+## The pictures
+
+If the browser restarts its graphics, every picture comes back by itself, paused or not. A dish's
+threads are grown again up to where they were, as they are after a reload, so single threads can take
+another course if its spores were sown at different times.
+
 ## Two windows
 
 Tabs and windows share one garden. Each runs its own clock, and saves at every press, on the hour and

@@ -13,8 +13,10 @@ pub fn shows_words(id: Str) -> Bool {
   element = document.get_element_by_id(id) else return false
   lines = element.get_client_rects()
   not lines.is_empty()
-    and lines.all(line => is_shown_at(element, line.left + 1.0, line.top + 1.0)
-      and is_shown_at(element, line.right - 1.0, line.bottom - 1.0))
+    and lines.all(
+      line => is_shown_at(element, line.left + 1.0, line.top + 1.0)
+        and is_shown_at(element, line.right - 1.0, line.bottom - 1.0)
+    )
 }
 
 fn is_shown_at(element: Element, x: F64, y: F64) -> Bool {

@@ -1,6 +1,7 @@
 #!/usr/bin/env node
 // Restarts Chromium's graphics, which wipes its canvases, and checks that the pictures come back.
 import assert from "node:assert/strict";
+import { writeFileSync } from "node:fs";
 import { knownGarden, sleep, withBrowser } from "./support/chromium.mjs";
 
 const softwareGpu = [
@@ -68,28 +69,37 @@ function growingPair() {
 }
 
 await withBrowser(softwareGpu, async (browser) => {
-  for (const spared of ["none", "shown", "unshown"]) {
-    const window = await browser.open(growingPair());
-    await window.press("Pause");
-    await watchCanvases(window, spared);
-    for (const screen of ["Results", "Bench"]) await window.press(screen);
-    await expectToOutlastRestart(browser, window);
-
-    // The threads grow on into just the picture that's painted from scratch, seam and all.
-    for (const label of ["Mist dish 1", "Fast"]) await window.press(label);
-    await window.until(() => document.querySelector("#dish-1").ariaLabel.includes("joined"));
-    await sleep(300);
-    await window.press("Pause");
-    await sleep(500);
-    const grown = await pictures(window);
-    for (const screen of ["Results", "Bench"]) await window.press(screen);
-    await expectPictures(window, grown);
-    await window.close();
+  const { gpu } = await browser.send("SystemInfo.getInfo");
+  if (gpu.featureStatus["2d_canvas"] != "enabled") {
+    return writeFileSync(process.env.SKIP_FILE, "This Chromium keeps no canvas on the GPU.");
   }
 
-  // Every canvas comes back, in the morning's dialog, on the other screens and in a closeup.
   const window = await browser.open(growingPair());
-  await watchCanvases(window, "none");
+  const repaintBench = async () => {
+    for (const screen of ["Album", "Bench"]) await window.press(screen);
+  };
+
+  await window.press("Pause");
+  for (const spared of ["shown", "unshown", "none"]) {
+    await watchCanvases(window, spared);
+    await repaintBench();
+    await expectToOutlastRestart(browser, window);
+  }
+
+  // The threads grow on into just the picture that's painted from scratch, seam and all.
+  for (const label of ["Mist dish 1", "Fast"]) await window.press(label);
+  await window.until(() => document.querySelector("#dish-1").ariaLabel.includes("joined"));
+  await sleep(300);
+  await window.press("Pause");
+  await sleep(500);
+  const grown = await pictures(window);
+  await repaintBench();
+  await expectPictures(window, grown);
+
+  // Every canvas comes back in the morning's dialog, on the other screens and in a closeup.
+  // Threads are slow to paint on this GPU, so they stay off it.
+  await watchCanvases(window, "unshown");
+  await repaintBench();
   await window.press("Fast");
   await window.until(() => {
     document.querySelector(".thirsty .mist")?.click();

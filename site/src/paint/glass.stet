@@ -41,7 +41,7 @@ pub fn paint(canvas: HTMLCanvasElement, edit mat: Mat, dish: Dish, album: Album,
 
   paint_base(pen)
   pen.draw_image(
-    mat.picture(),
+    mat.canvas,
     center.x - radius,
     center.y - radius * squash,
     2.0 * radius,

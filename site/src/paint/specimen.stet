@@ -12,7 +12,7 @@ pub fn paint(canvas: HTMLCanvasElement, reaction: Reaction) {
   pen = brush.start(canvas, 110.0) else return
   var mat = threads.bare_straw(Int(reaction)) else return
   mat.catch_up(grow(reaction), [Color(0xcfe0ff), Color(0xffdcdc)])
-  pen.draw_image(mat.picture(), -45, -72.5, 200, 200)
+  pen.draw_image(mat.canvas, -45, -72.5, 200, 200)
 }
 
 fn grow(reaction: Reaction) -> Dish {

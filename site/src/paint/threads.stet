@@ -20,6 +20,7 @@ const seam_delay = 10
 type Tip { at: Point, veer: F64, forks_at: F64, is_cord: Bool }
 
 pub type Mat {
+  pub readonly canvas: HTMLCanvasElement,
   pen: Pen,
   rng: Rng,
   age: Int = 0,
@@ -37,10 +38,8 @@ pub fn bare_straw(seed: Int) -> Mat? {
   pen.clip()
   var rng = random.new(seed)
   strew(pen, edit rng)
-  Mat { pen, rng }
+  Mat { canvas, pen, rng }
 }
-
-pub fn Mat.picture(self) -> HTMLCanvasElement { @pen.canvas }
 
 // Whether this shows the dish as it is or once was, and not one that has been cleared since.
 pub fn Mat.can_grow_into(self, dish: Dish) -> Bool {

@@ -1,3 +1,4 @@
+import browser
 import icons { Icon }
 import ../game { Pace }
 import ../paint/glass
@@ -108,8 +109,19 @@ view Place(place: Size) {
 
 view DishPicture(place: Size) {
   var mat: Mat? = none
+  var wipes = 0
   live dish = game.garden.dishes[place]
   live darkness = sky.darkness(clock.hour(game.garden.time))
+
+  // The browser can wipe the mat's canvas with or without the picture's. It's then grown afresh.
+  task replace_wiped_mat {
+    restart on @mat?.canvas
+
+    canvas = @mat?.canvas else return
+    _ = await canvas.next_contextrestored()
+    @mat = none
+    @wipes += 1
+  }
 
   <Picture
     id={game.picture_id(place)}
@@ -117,7 +129,7 @@ view DishPicture(place: Size) {
     width="784"
     height="700"
     aria-label={wording.describe(@dish, game.album)}
-    subject={(@dish, game.album, @darkness)}
+    subject={(@dish, game.album, @darkness, @wipes)}
     on.paint={
       if not (@mat?.can_grow_into(@dish) else false) { @mat = threads.bare_straw(place) }
       if edit @mat is some(mat) { glass.paint(value, edit mat, @dish, game.album, @darkness) }
