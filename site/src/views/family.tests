@@ -1,6 +1,7 @@
 import json
-import test_tabs { BrowserTab, css, role, wait }
+import test_tabs { BoundingBox, BrowserTab, css, role, wait }
 import ../helpers { clock_face, cross, is_near, known_garden, open_garden, sow }
+import ../rules/genes
 
 with test_tabs
 
@@ -115,4 +116,97 @@ test "the album survives another tab's starting over while a strain is traced" {
   tab.store(:local, "garden", json.encode(known_garden()))
   wait(1s)
   expect tab.is_visible(role(:img, "Portraits of 3 strains"))
+}
+
+// Opens an album of this many strains, on a touch screen of this size.
+fn open_album_of(strains: Size, width: Int, height: Int) -> BrowserTab {
+  var garden = known_garden()
+  for strain in 0..3 { garden.take_spores(strain, helpers.known_deal) }
+  for one in 0..24 {
+    for other in 0..one {
+      album = copy garden.album
+      if album.strains.size < strains and genes.can_fruit(album.genome(one), album.genome(other)) {
+        cross(edit garden, album.spore_name(one), album.spore_name(other))
+      }
+    }
+  }
+
+  tab = test_tabs.open_blank_tab()
+  tab.add_touch_screen()
+  tab.resize(width, height)
+  tab.store(:local, "garden", json.encode(garden))
+  tab.visit("/")
+  tab.click("Album")
+  expect tab.count(css(".page button")) == strains
+  tab
+}
+
+// Whether the point this far down the middle of a box is in the album's frame, and in the window.
+fn is_in_sight(tab: BrowserTab, box: BoundingBox, down: F64, window_height: Int) -> Bool {
+  frame = tab.bounding_box(css(".tree"))
+  (x, y) = (box.x + box.width / 2.0, box.y + down * box.height)
+  frame.x <= x <= frame.x + frame.width
+    and max(frame.y, 0.0) <= y <= min(frame.y + frame.height, F64(window_height))
+}
+
+// Moves a finger between two points of the window.
+fn slide(tab: BrowserTab, from: (F64, F64), to: (F64, F64), finger: Int = 1) {
+  page = tab.bounding_box(css("html"))
+  tab.finger_down(css("html"), from.0 - page.x, from.1 - page.y, finger: finger)
+  tab.finger_move(css("html"), to.0 - page.x, to.1 - page.y, finger: finger)
+}
+
+fn swipe(tab: BrowserTab, from: (F64, F64), across: F64, down: F64) {
+  slide(tab, from, (from.0 + across, from.1 + down))
+  tab.finger_up()
+}
+
+fn pinch(tab: BrowserTab, y: F64, scale: F64) {
+  tab.finger_down(css("html"), 100.0, y - tab.bounding_box(css("html")).y)
+  slide(tab, (140.0, y), (100.0 + 40.0 * scale, y), finger: 2)
+  for finger in [1, 2] { tab.finger_up(finger: finger) }
+  expect (zoom_of(tab) - scale).abs() < 0.1
+}
+
+fn zoom_of(tab: BrowserTab) -> F64 {
+  tab.bounding_box(css(".page")).width / tab.bounding_box(css(".zoomable-frame")).width
+}
+
+test "in a zoomed album, swipes reach the last row's names and the zoom buttons, and come back" {
+  set_time_limit(120s)
+  tab = open_album_of(40, 390, 844)
+  tab.scroll_by(css("html"), 0.0, 130.0)
+  pinch(tab, 400.0, 3.0)
+  var shown = (false, false)
+  for _ in 0..10 {
+    swipe(tab, (200.0, 500.0), 0.0, -300.0)
+    names = tab.bounding_boxes(css(".page button")).max_by(card => card.y.to_int_clamped())
+    if names is some(card) and card.y + card.height < 844.0 { shown.0 = true }
+    if is_in_sight(tab, tab.bounding_box("Zoom out"), 1.0, 844) { shown.1 = true }
+    if shown == (true, true) { break }
+  }
+
+  expect shown == (true, true)
+  for _ in 0..14 { swipe(tab, (200.0, 200.0), 0.0, 300.0) }
+  expect 0.0 < tab.bounding_box("Hedge, Oxblood Drizzle").y < 400.0
+  expect (zoom_of(tab) - 3.0).abs() < 0.1
+}
+
+// Tabs through every portrait and back, from the album's frame.
+fn expect_focus_to_show(tab: BrowserTab, strains: Size, window_height: Int) {
+  zoom = zoom_of(tab)
+  for key in List.filled(strains, "tab") + List.filled(strains - 1, "shift+tab") {
+    tab.press(key)
+    expect is_in_sight(tab, tab.bounding_box(css(".page button:focus")), 0.5, window_height)
+    expect (zoom_of(tab) - zoom).abs() < 0.001
+  }
+}
+
+test "in a zoomed album, the portrait that has the focus is in sight" {
+  set_time_limit(120s)
+  strains: Size = each(3, 14)
+  tab = open_album_of(strains, 1280, 800)
+  for _ in 0..2 { tab.press_in(css(".zoomable-frame"), "+") }
+  expect zoom_of(tab) > 2.0
+  expect_focus_to_show(tab, strains, 800)
 }
