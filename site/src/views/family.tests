@@ -1,4 +1,5 @@
 import json
+import random
 import test_tabs { BoundingBox, BrowserTab, css, role, wait }
 import ../helpers { clock_face, cross, is_near, known_garden, open_garden, sow }
 import ../rules/genes
@@ -209,4 +210,41 @@ test "in a zoomed album, the portrait that has the focus is in sight" {
   for _ in 0..2 { tab.press_in(css(".zoomable-frame"), "+") }
   expect zoom_of(tab) > 2.0
   expect_focus_to_show(tab, strains, 800)
+}
+
+// Swipes toward a target as a player would, first up or down and then sideways, until the point
+// this far down it is in sight.
+fn swipe_to(tab: BrowserTab, target: Str, down: F64, window_height: Int) {
+  for _ in 0..60 {
+    (box, frame) = (tab.bounding_box(target), tab.bounding_box(css(".tree")))
+    if is_in_sight(tab, box, down, window_height) { return }
+    (top, foot) = (max(frame.y, 0.0), min(frame.y + frame.height, F64(window_height)))
+    (x, y) = (frame.x + frame.width / 2.0, (top + foot) / 2.0)
+    (target_y, reach) = (box.y + down * box.height, (foot - top) / 2.0 - 5.0)
+    if top <= target_y <= foot {
+      swipe(tab, (x, y), (x - box.x - box.width / 2.0).clamp(-150.0, 150.0), 0.0)
+    } else {
+      swipe(tab, (x, y), 0.0, if target_y < top { reach } else { -reach })
+    }
+  }
+
+  expect is_in_sight(tab, tab.bounding_box(target), down, window_height)
+}
+
+test "at any zoom and scroll, swipes reach any name and the buttons, and Tab shows any portrait" {
+  set_time_limit(240s)
+  (strains, width, height) = each((40, 390, 844), (14, 740, 360), (3, 320, 480), (23, 768, 1024))
+  var rng = random.new(strains)
+  tab = open_album_of(strains, width, height)
+  tab.scroll_by(css("html"), 0.0, 130.0 + 100.0 * rng.float())
+  pinch(tab, 60.0, 1.5 + 2.5 * rng.float())
+  for number in [strains, 1, 1 + rng.below(strains)] {
+    for down in [0.5, 0.97] {
+      swipe_to(tab, css(".page button:nth-of-type({number})"), down, height)
+    }
+  }
+
+  swipe_to(tab, css(".zoomable-buttons button:first-child"), 1.0, height)
+  for _ in 0..1 + rng.below(6) { tab.press_in(css(".zoomable-frame"), "+") }
+  expect_focus_to_show(tab, strains, height)
 }
