@@ -47,6 +47,11 @@ may move.
 
 ## The pictures
 
+In a zoomed album, a swipe moves the picture. One that starts with the picture already at its top or
+its foot scrolls the page instead, so swipes reach every portrait, its name and the zoom buttons. That
+takes `touch-action: pan-up` and `pan-down`, which Safari and Firefox may lack. A portrait that takes
+the keyboard's focus comes into view, at the same zoom.
+
 If the browser restarts its graphics, every picture comes back by itself, paused or not. A dish's
 threads are grown again up to where they were, as they are after a reload, so single threads can take
 another course if its spores were sown at different times.

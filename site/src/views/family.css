@@ -1,4 +1,13 @@
 .tree { border: 1px solid var(--rule); border-radius: 4px 12px 12px 4px; box-shadow: 3px 3px 0 var(--rule); }
+
+/* A zoomed album takes every swipe, except one that it has no more room for, which scrolls the page. */
+.tree.at-top :global(.zoomable-frame) { touch-action: pan-up; }
+.tree.at-foot :global(.zoomable-frame) { touch-action: pan-down; }
+.tree.at-top.at-foot :global(.zoomable-frame) { touch-action: pan-x pan-y; }
+
+/* The window is scrolled to where the focused card is, so that mustn't still be gliding. */
+.tree :global(.zoomable-picture:has(:focus-visible)) { transition: none; }
+
 .page { position: relative; width: 100%; }
 .page :global(canvas) { display: block; width: 100%; height: auto; }
 .cards { position: absolute; inset: 0; }

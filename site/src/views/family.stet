@@ -1,7 +1,7 @@
 // The album's screen.
 import browser
 import icons { Icon }
-import extra/zoomable { Zoomable }
+import extra/zoomable { Zoom, Zoomable }
 import widgets/dialog
 import widgets/toasts
 import ../game
@@ -35,11 +35,42 @@ pub view AlbumScreen() {
 view FamilyTree() {
   var traced: Size? = none
   var opened: Size? = none
+  var zoom = Zoom()
   live page = layout.arrange(game.album)
   live width = (page_width * tree.sharpness(@page)).to_int_clamped()
   live height = (@page.height * tree.sharpness(@page)).to_int_clamped()
 
-  <Zoomable class="tree" label="Family album">
+  // The frame shows this share of the page on each side of its middle.
+  live reach = 0.5 / @zoom.scale
+
+  // Pans no further than it takes to show a card, and scrolls the window to it.
+  action bring_into_view(id: Size) {
+    restart if running
+
+    card = @page.places[id]
+    @zoom = Zoom(
+      @zoom.scale,
+      nearest_middle(@zoom.x, @reach, card.x / page_width, card_width / 2.0 / page_width),
+      nearest_middle(
+        @zoom.y,
+        @reach,
+        (card.y + card_height / 2.0) / @page.height,
+        card_height / 2.0 / @page.height,
+      ),
+    )
+    await next_draw()
+    button = document.active_element else return
+    fits = button.get_bounding_client_rect().height <= F64(Window.size().1)
+    button.scroll_into_view(block: if fits { :nearest } else { :center })
+  }
+
+  <Zoomable
+    class="tree"
+    class.at-top={@zoom.y - @reach < 0.0001}
+    class.at-foot={@zoom.y + @reach > 0.9999}
+    label="Family album"
+    zoom={edit @zoom}
+  >
     <div class="page">
       <Picture
         id="lines"
@@ -69,7 +100,12 @@ view FamilyTree() {
           style.height="{100.0 * card_height / @page.height}%"
           on.pointerenter={@traced = id}
           on.pointerleave={@traced = none}
-          on.focus={@traced = id}
+          on.focus={
+            @traced = id
+
+            // A card that's being clicked has to stay under the pointer.
+            if document.query_selector(":focus-visible") is not none { bring_into_view(id) }
+          }
           on.blur={@traced = none}
           on.click={@opened = id}
         ></button>
@@ -79,6 +115,13 @@ view FamilyTree() {
   if @opened is some(id) and id < game.album.strains.size {
     <Closeup id={id} on.close={@opened = none}/>
   }
+}
+
+// The nearest middle for the frame at which it holds a card, or is centered on one that's too
+// large.
+fn nearest_middle(middle: F64, reach: F64, card_middle: F64, card_reach: F64) -> F64 {
+  slack = max(reach - card_reach, 0.0)
+  middle.clamp(card_middle - slack, card_middle + slack)
 }
 
 view Closeup(id: Size, on.close) {
