@@ -19,8 +19,8 @@ It's written in Stet, whose pages are experimental. It has been tried only in Ch
    build a wall (same B) or mingle (both the same).
 4. The notebook marks the sure and the hopeless partners of the spore in your hand. Choose a name
    there to see the results that it went by. It reasons only from those and from how four sisters
-   split a gene, and not from shared parents or descent, so it leaves open some pairings that a
-   patient player could settle.
+   split a gene, and not from shared parents or descent. Even those two facts can settle a pairing
+   that it leaves open.
 5. Caps dissolve overnight, and at dawn each new strain goes into the **Album**. Its shade blends its
    parents' pigments, and its pattern shows both of their drips. Take four spores from it, and go on.
    Each generation has a heading there, and may take several rows.
@@ -29,9 +29,13 @@ Nine letters ask for particular inks, and the matchmaker plans toward any that y
 rename strains, and save the album as a picture. Time passes only while the bench is open and
 something is happening, and the game is kept in the browser.
 
-Two strains can't have names that differ only in case, spacing or characters that don't show. If a
-saved garden can't be read, the page says so and starts a new one, and the first change moves the old
-text to the storage key `garden.unread`.
+Two strains can't have names that differ only in case, spacing or the usual characters that don't
+show. A few that can be pasted in, such as U+2800 and U+202E, get past that. If a saved garden can't
+be read, the page says so and starts a new one, and the first change moves the old text to the storage
+key `garden.unread`.
+
+REVIEWS.md has other known faults. Of its points, only these have been mended: the unseen join, the
+lost click, +4, the blank pictures and the zoomed album.
 
 ## The tray
 
@@ -105,15 +109,18 @@ tray lacks. **Other ties go by the order of the recipe,** such as "woad + madder
 **A pair's button** sows both in the first bare dish. With none bare, it clears the first *finished*
 dish without asking, and sows them there. It brings that dish into view, and leaves it dry. The spore
 in your hand stays there. With no dish bare or finished, it says that no dish is free, and changes
-nothing. A pair shows its ink and names each dish that it already shares, and can still be sown.
+nothing. A pair shows its ink and names each dish that it already shares, and can still be sown. Each
+press counts, so a double click can take two dishes.
 
 A dish is finished when it has nothing more to give. Its caption then says "Its ink is in the album",
 "Those that met only touched" or "No room for a partner". **A dish with an unseen meeting isn't
 finished, whatever its caption says.** It still has that result to give, and to call it free would
-tell you that the pair hadn't joined.
+tell you that the pair hadn't joined. "No room for a partner" can come a little early, while a click
+at the far rim would still sow one.
 
 Whenever the plan lists pairs, it says once where the next would go: "Next pair: dish 2", "Next pair:
-dish 2, which will be cleared" or "No dish is free".
+dish 2, which will be cleared" or "No dish is free". On a phone, that line may scroll away. The guide
+doesn't go by the plan, and may say "Clear a dish" when a pair's button would do that for you.
 
 These must always hold:
 
@@ -124,7 +131,7 @@ These must always hold:
 - Until the goal is reached, there's a step that can bring it nearer.
 - A pair's button never throws out a cap, ink that hasn't reached the album, an unseen meeting, or
   colonies that are still going to meet.
-- It changes one dish at most, and that's the one that the plan named.
+- A press changes one dish at most, and that's the one that the plan named.
 
 ## What counts as seen
 
@@ -282,9 +289,11 @@ result. Nothing checks that you really saw its results. The proofs say nothing o
 or of the JavaScript that Stet generates, and those in game.stet rest on Stet's experimental model of
 a page. The rules' tests also run as JavaScript, under `stet test --scripts`.
 
-Everything else is only tested: inks, names, letters, the controls, and what's written and drawn, for
-which the tests read back text and sample pixels. The sky, the shapes of the drips, most of the
-threads, the words of the album's headings and the saved picture were checked only by eye.
+Everything else is only tested: inks, names, letters, the controls, the tray's order, the album's
+zoom, and what's written and drawn, for which the tests read back text and sample pixels. Two scripts
+drive a real Chromium: one restarts its graphics, and the slow one plays in two windows. The sky, the
+shapes of the drips, most of the threads, the words of the album's headings and the saved picture
+were checked only by eye.
 
 ## Stet's parts
 
