@@ -42,9 +42,9 @@ lost click, +4, the blank pictures and the zoomed album.
 The newest set comes first, except that **+4 puts its new set in the place of the one that you
 pressed,** which moves along. So that spot is still a +4 for the same strain, with the new four
 beside it. The tray keeps its scroll and its search, and shows the new set even if none of the four
-has the looks that you searched for. It goes back to newest first when you change the search, leave
-the bench or reload. Spores from the plan, the morning's dialog or another tab do that too, and also
-clear the search and scroll to the top. A spore's name and number never depend on the order.
+has the looks that you searched for. The order is kept with the garden. Spores from anywhere else
+clear the search and scroll the tray to its top. A spore's name and number never depend on the
+order.
 
 **The limit.** The plan is above the tray, so if new spores make it grow or shrink, the whole tray
 may move.
@@ -289,11 +289,11 @@ result. Nothing checks that you really saw its results. The proofs say nothing o
 or of the JavaScript that Stet generates, and those in game.stet rest on Stet's experimental model of
 a page. The rules' tests also run as JavaScript, under `stet test --scripts`.
 
-Everything else is only tested: inks, names, letters, the controls, the tray's order, the album's
-zoom, and what's written and drawn, for which the tests read back text and sample pixels. Two scripts
-drive a real Chromium: one restarts its graphics, and the slow one plays in two windows. The sky, the
-shapes of the drips, most of the threads, the words of the album's headings and the saved picture
-were checked only by eye.
+Everything else is only tested: inks, names, letters, the controls, the tray's order (though it's
+proved to have every set once), the album's zoom, and what's written and drawn, for which the tests
+read back text and sample pixels. Two scripts drive a real Chromium: one restarts its graphics, and
+the slow one plays in two windows. The sky, the shapes of the drips, most of the threads, the words
+of the album's headings and the saved picture were checked only by eye.
 
 ## Stet's parts
 

@@ -52,7 +52,9 @@ pub var replacements = 0
 pub live album = @garden.album
 pub live results = @garden.results
 pub live goal = @garden.goal
+live displaced = @garden.displaced
 
+pub live tray = garden.tray_order(@album.set_count(), @displaced)
 pub live notebook = Notebook(@album.set_count(), @results)
 pub live plan = @goal.map(goal => Stock(@album).plan(@notebook, goal))
 
@@ -340,9 +342,16 @@ pub action clear(place: Size) {
   save()
 }
 
-// Returns false if it wasn't done, because another tab had played on.
-pub fn take_spores(strain: Size) -> ignorable Bool {
+pub fn take_spores(strain: Size) {
   deal_spores(edit @garden, strain)
+  save()
+}
+
+// Takes another set from this one's strain, and gives it this one's place in the tray. Returns
+// false if that wasn't done, because another tab had played on.
+pub fn take_more(set: Size) -> Bool {
+  deal_spores(edit @garden, @album.source_of(4 * set))
+  @garden.displace(set)
   save()
 }
 

@@ -18,6 +18,8 @@ pub type Garden {
   pub readonly results: List<Result> = [],
   pub readonly time: Size = clock.start,
   pub readonly goal: Goal? = none,
+  // For each set that a +4 took, the set whose place in the tray it was given.
+  pub readonly displaced: Map<Size, Size> = Map(),
   pub readonly changes: Tally = Tally(),
 }
   claim @dishes.size == dish_count
@@ -67,6 +69,27 @@ pub fn Garden.take_spores(edit self, strain: Size, deal: Deal) {
   claim @album.sets == old @album.sets + [(old @album).set_dealt(strain, deal)]
 
   @album.take_spores(strain, deal)
+}
+
+// Gives the newest set another's place in the tray.
+pub fn Garden.displace(edit self, set: Size) {
+  require set < @album.set_count()
+
+  @displaced[@album.set_count() - 1] = set
+}
+
+// The tray's sets. Each went in first, or else just before the one that it displaced.
+pub fn tray_order(set_count: Size, displaced: Map<Size, Size>) -> List<Size> {
+  // Every set is there, and just once.
+  claim result.size == set_count and every set in 0..set_count { result.has(set) }
+
+  var order = List<Size>()
+  for set in 0..set_count {
+    place = if displaced.get(set) is some(other) { order.find(other) else 0 } else { 0 }
+    order.insert(place, set)
+  }
+
+  order
 }
 
 pub fn Garden.rename(edit self, strain: Size, name: Str) -> Text? { @album.rename(strain, name) }

@@ -4,26 +4,17 @@ import ../rules/goals { Wanted }
 import ./spore { Spore }
 import ./verdicts { VerdictMark }
 
-// Every spore, in its set of sisters, with the newest set first until a +4 is pressed.
+// Every spore, in its set of sisters.
 pub view Tray() {
   var wanted = Wanted {}
-  live found = List
-    .filled_by(game.album.set_count(), set => Size(set))
-    .filter(set => [0, 1, 2, 3].any(place => @wanted.matches(game.album.looks_of(4 * set + place))))
 
-  // The sets as the last +4 left them, and how many the +4 buttons have taken.
-  var rearranged: List<Size>? = none
-  var taken_here = 0
-  live shown = @rearranged else @found.reversed()
-  live from_elsewhere = game.album.set_count() - @taken_here
+  // The sets that +4 has taken here, each with the search that it shows in whatever its looks.
+  var taken = Map<Size, Wanted>()
+  live from_elsewhere = game.album.set_count() - @taken.size
+  live shown = game.tray.filter(set => @taken.get(set) == @wanted or has_match(set, @wanted))
 
-  // The new set takes the place of the one that was pressed, so that spot keeps its strain.
-  fn take_more(place: Size) {
-    var sets = copy @shown
-    if not game.take_spores(game.album.source_of(4 * sets[place])) { return }
-    sets.insert(place, game.album.set_count() - 1)
-    @rearranged = sets
-    @taken_here += 1
+  fn take_more(set: Size) {
+    if game.take_more(set) { @taken[game.album.set_count() - 1] = @wanted }
   }
 
   // Neither a search nor the list's scrolling should hide a set from elsewhere, so both start
@@ -32,12 +23,6 @@ pub view Tray() {
     restart on @from_elsewhere
 
     @wanted = Wanted {}
-  }
-
-  task put_newest_first {
-    restart on @wanted, @from_elsewhere
-
-    @rearranged = none
   }
 
   <section class="tray" aria-label="Spore tray" tabindex="-1">
@@ -55,7 +40,7 @@ pub view Tray() {
     // A card belongs to its place and not its set, so that the focus stays on the spot too.
     <ul key={@from_elsewhere}>
       for place, set in @shown key place {
-        <Sisters set={set} wanted={@wanted} on.more={take_more(place)}/>
+        <Sisters set={set} wanted={@wanted} on.more={take_more(set)}/>
       }
     </ul>
     if @shown.is_empty() {
@@ -65,6 +50,10 @@ pub view Tray() {
       </p>
     }
   </section>
+}
+
+fn has_match(set: Size, wanted: Wanted) -> Bool {
+  [0, 1, 2, 3].any(place => wanted.matches(game.album.looks_of(4 * set + place)))
 }
 
 view Sisters(set: Size, wanted: Wanted, on.more) {

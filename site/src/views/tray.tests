@@ -27,7 +27,7 @@ fn first_spores(tab: BrowserTab) -> List<Text> {
   List.filled_by(names.size, place => "{names[place]} {numbers[place]}")
 }
 
-test "new spores from elsewhere show first in the tray, even if it was narrowed or rearranged" {
+test "new spores from elsewhere show first in the tray, even if it was narrowed" {
   var garden = known_garden()
   garden.set_goal(Goal { shade: :cobalt, pattern: :downpour })
   tab = open_garden(garden)
@@ -38,14 +38,27 @@ test "new spores from elsewhere show first in the tray, even if it was narrowed 
   expect first_spores(tab) == ["Barn 5", "Stable 5", "Stable 1", "Hedge 1", "Barn 1"]
 }
 
-test "a +4's set takes its place and its focus, until the search changes" {
+test "a +4's set takes its place and its focus, and keeps that place" {
   tab = open_garden(known_garden())
   tab.press_in("Take 4 more from Hedge", "enter")
   tab.press("enter")
   expect first_spores(tab) == ["Stable 1", "Hedge 9", "Hedge 5", "Hedge 1", "Barn 1"]
   expect tab.is_focused(css(".tray li:nth-child(2) .more"))
   tab.type("Pigment", "soot")
-  expect first_spores(tab) == ["Hedge 9", "Hedge 5", "Stable 1", "Hedge 1", "Barn 1"]
+  expect first_spores(tab) == ["Stable 1", "Hedge 9", "Hedge 5", "Hedge 1", "Barn 1"]
+  tab.reload()
+  expect first_spores(tab) == ["Stable 1", "Hedge 9", "Hedge 5", "Hedge 1", "Barn 1"]
+}
+
+test "a +4's set shows in its own search even with no match, but not in another" {
+  tab = open_tray(3)
+  tab.type("Pigment", "woad")
+  tab.type("Drip", "runs")
+  for _ in 0..20 { tab.click(css(".tray li:first-child .more")) }
+  expect tab.count(css(".tray li")) == 21
+  expect tab.count(css(".tray li:has(.spore:not(.unwanted))")) < 21
+  tab.type("Pigment", "madder")
+  expect first_spores(tab) == ["Hedge 1"]
 }
 
 test "a +4 that another tab undoes, at once or later, leaves the tray as that tab has it" {
