@@ -1,7 +1,9 @@
 import json
 import random
 import test_tabs { BrowserTab, css, open_tab, wait }
-import ./helpers { clock_face, cross, first_condition, known_garden, open_garden, plant }
+import ./helpers {
+  clock_face, cross, first_condition, known_garden, open_garden, plant, saved_garden,
+}
 import ./rules/genes { Deal, Gene, Genome }
 
 with test_tabs
@@ -55,13 +57,8 @@ test "a tab that slept through another's play doesn't save over it" {
 
 const not_done = "Another tab has played on, so that wasn't done. Here is its garden."
 
-fn saved_text(tab: BrowserTab) -> Text {
-  tab.stored(:local, "garden") else panic("it was stored before the visit")
-}
-
-// Another window's clock runs on for an hour from this save, and knows of no later one.
-fn run_other_clock(tab: BrowserTab, from: Str) {
-  var theirs = json.decode<Garden>(from)
+// Another window's clock runs on for an hour from this garden, and knows of no later save.
+fn run_other_clock(tab: BrowserTab, take theirs: Garden) {
   for _ in 0..clock.ticks_per_hour { theirs.tick() }
   tab.store(:local, "garden", json.encode(theirs))
 }
@@ -71,7 +68,7 @@ test "a window says so if another's clock saves over its press" {
   plant(edit planted, "Barn 4", "Stable 4")
   tab = open_garden(planted)
   helpers.sow(tab, 2, ["Barn 2"])
-  run_other_clock(tab, json.encode(planted))
+  run_other_clock(tab, planted)
   expect tab.texts(css(".condition"))[1] == "Bare straw" and tab.is_visible(not_done)
 }
 
@@ -147,9 +144,9 @@ test "whatever is done, it outlasts another window's clock exactly if nothing is
 
   // An earlier press, which the other window did hear of, mustn't pass for this one.
   tab.click("Take 4 more from Hedge")
-  before = saved_text(tab)
+  before = saved_garden(tab)
   carry_out(deed, tab)
-  run_other_clock(tab, if has_heard { saved_text(tab) } else { before })
+  run_other_clock(tab, if has_heard { saved_garden(tab) } else { before })
   expect tab.is_visible(not_done) == (not has_heard and deed != :let_time_pass)
 }
 
@@ -158,13 +155,13 @@ test "however far behind another window's save is, the player is told how much w
   var rng = random.new(each(0..3))
   tab = open_garden(known_garden())
   other = open_tab("/")
-  var saves: List<Text> = [saved_text(tab)]
+  var saves: List<Garden> = [saved_garden(tab)]
   for _ in 0..4 {
     for _ in 0..1 + rng.below(3) {
       window = [tab, other][rng.below(2)]
       window.click("Album")
       window.click(css("#chart-{1 + rng.below(10)}-{1 + saves.size % 10}"))
-      saves.push(saved_text(tab))
+      saves.push(saved_garden(tab))
     }
 
     undone = rng.below(min(saves.size, 4))
@@ -272,9 +269,7 @@ test "a saved garden is opened, or else left alone with a warning, and then set 
     whole.replace("woad", "indigo"),
     whole.replace(`"mating_a":3`, `"mating_a":1`),
   )
-  tab = test_tabs.open_blank_tab()
-  tab.store(:local, "garden", text)
-  tab.visit("/")
+  tab = helpers.open_saved(text)
   wait(1m)
   expect tab.is_visible(unread_warning) == (text != whole)
   expect tab.stored(:local, "garden") == text

@@ -81,12 +81,32 @@ pub fn cross(edit garden: Garden, one: Str, other: Str) {
   garden.clear(0)
 }
 
-pub fn open_garden(garden: Garden) -> BrowserTab {
+// A window's width and height.
+pub const desktop = (1280, 800)
+pub const phone = (390, 844)
+
+// Opens the page as it would be for a player who had saved this garden.
+pub fn open_garden(
+  garden: Garden,
+  size: (Int, Int) = desktop,
+  has_touch: Bool = false,
+) -> BrowserTab {
+  open_saved(json.encode(garden), size: size, has_touch: has_touch)
+}
+
+// The same for any saved text, such as an older page's or a spoiled one.
+pub fn open_saved(text: Str, size: (Int, Int) = desktop, has_touch: Bool = false) -> BrowserTab {
   tab = open_blank_tab()
+  if has_touch { tab.add_touch_screen() }
+  tab.resize(size.0, size.1)
   tab.set_frame_rate(5)
-  tab.store(:local, "garden", json.encode(garden))
+  tab.store(:local, "garden", text)
   tab.visit("/")
   tab
+}
+
+pub fn saved_garden(tab: BrowserTab) -> Garden {
+  json.decode<Garden>(tab.stored(:local, "garden") else panic("it's saved on the first visit"))
 }
 
 pub fn sow(tab: BrowserTab, dish: Int, spores: [Text]) {

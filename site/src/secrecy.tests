@@ -163,10 +163,7 @@ test "a dish with an unseen meeting isn't free, whatever came of it, until it's 
   garden.mist(2)
   while garden.is_busy() { garden.tick() }
   garden.set_goal(Goal { shade: :verdigris })
-  tab = test_tabs.open_blank_tab()
-  tab.resize(390, 844)
-  tab.store(:local, "garden", json.encode(garden))
-  tab.visit("/")
+  tab = open_garden(garden, size: helpers.phone)
   expect tab.texts(css(".condition"))[2] == caption
   expect tab.texts(css(".plan .next")) == ["No dish is free"]
   tab.click("Sow Barn 1 × Stable 1")

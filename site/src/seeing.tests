@@ -1,9 +1,10 @@
 // Which meetings count as seen, in windows that don't show the whole bench.
-import json
 import math { tau }
 import random
-import test_tabs { BoundingBox, BrowserTab, css, open_blank_tab, open_tab, wait }
-import ./helpers { known_garden, open_garden, plant, sow, ticket_deals, ticket_garden }
+import test_tabs { BoundingBox, BrowserTab, css, open_tab, wait }
+import ./helpers {
+  known_garden, open_garden, phone, plant, saved_garden, sow, ticket_deals, ticket_garden,
+}
 import ./rules/clock
 import ./rules/garden { Garden }
 import ./rules/genes { Deal }
@@ -11,19 +12,10 @@ import ./rules/geometry { Point }
 
 with test_tabs
 
-fn open_on_phone(saved: Str) -> BrowserTab {
-  tab = open_blank_tab()
-  tab.resize(390, 844)
-  tab.set_frame_rate(5)
-  tab.store(:local, "garden", saved)
-  tab.visit("/")
-  tab
-}
-
 // Barn 1 has the same A as Barn 2 and the same B as Barn 3, and it matches Barn 4. Hedge's spores
 // are alike in that.
 fn sown_out_of_sight(pairs: [(Int, Text, Text)]) -> BrowserTab {
-  tab = open_on_phone(json.encode(known_garden()))
+  tab = open_garden(known_garden(), size: phone)
   tab.click("Pause")
   for (dish, one, other) in pairs {
     sow(tab, dish, [one, other])
@@ -152,7 +144,7 @@ fn grown_overnight(take planted: Garden, dishes: [List<Size>]) -> Garden {
 fn morning_of_two_joins() -> BrowserTab {
   barn = Deal { ..ticket_deals[0], mating_a: :outer }
   planted = ticket_garden([barn, ticket_deals[1], ticket_deals[2]])
-  tab = open_on_phone(json.encode(grown_overnight(planted, [[], [0, 1], [0, 2]])))
+  tab = open_garden(grown_overnight(planted, [[], [0, 1], [0, 2]]), size: phone)
   wait(1s)
   expect tab.texts(css(".strain .ink")) == ["Cobalt Willow", "Midnight Lace"]
   tab
@@ -260,7 +252,7 @@ const old_save = `{"album":{"strains":[{"name":"Barn","couple":{`
   + `"time":510}`
 
 test "a garden that was saved before meetings could be unseen opens with its results" {
-  tab = open_on_phone(old_save)
+  tab = helpers.open_saved(old_save, size: phone)
   expect offers(tab).is_empty() and results(tab) == [same_a]
 }
 
@@ -297,7 +289,7 @@ test "a spot isn't seen from another screen, in a hidden tab or behind a dialog"
   plant(edit planted, "Hedge 1", "Hedge 4")
   plant(edit planted, "Barn 1", "Barn 2", place: 2)
   while clock.describe(planted.time) != "Day 2, 05:00" { planted.tick() }
-  tab = open_on_phone(json.encode(planted))
+  tab = open_garden(planted, size: phone)
   if cover != :morning { tab.click("Pause") }
   wait(2s)
   match cover {
@@ -334,10 +326,6 @@ fn scattered_pairs(edit rng: random.Rng) -> Garden {
 
   for _ in 0..98 { planted.tick() }
   planted
-}
-
-fn saved_garden(tab: BrowserTab) -> Garden {
-  json.decode<Garden>(tab.stored(:local, "garden") else panic("it was stored before the visit"))
 }
 
 // The middle of the straw is at 112, 118 in a picture that's 224 wide.
@@ -378,11 +366,7 @@ test "however the page is sized and scrolled, the results are of just the spots 
 // The window is too low to show a meeting's spot before dawn, or a line of the dialog's cards.
 fn morning_of_seven_joins() -> BrowserTab {
   planted = grown_overnight(known_garden(), [[0, 7, 1, 8], [0, 11, 1, 4], [0, 3]])
-  tab = open_blank_tab()
-  tab.resize(390, 140)
-  tab.set_frame_rate(5)
-  tab.store(:local, "garden", json.encode(planted))
-  tab.visit("/")
+  tab = open_garden(planted, size: (390, 140))
   wait(600ms)
   expect tab.count(css(".strain")) == 7 and saved_garden(tab).results.is_empty()
   tab
@@ -459,7 +443,7 @@ test "a spot that a pinch has pushed off the screen isn't seen" {
   set_time_limit(120s)
   var planted = known_garden()
   plant(edit planted, "Barn 1", "Barn 2")
-  tab = open_on_phone(json.encode(planted))
+  tab = open_garden(planted, size: phone)
   tab.finger_down(css(".tray"), 170.0, 150.0)
   tab.finger_down(css(".tray"), 200.0, 150.0, finger: 2)
   tab.finger_move(css(".tray"), 360.0, 150.0, finger: 2)

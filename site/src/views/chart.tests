@@ -1,4 +1,3 @@
-import json
 import test_tabs { BrowserTab, css, open_tab, wait }
 import ../helpers { cross, is_near, open_garden, ticket_garden }
 
@@ -72,11 +71,7 @@ test "the keys reach inks, shades and patterns, and the chart is one stop for Ta
 
 test "the chart fits a phone, and a finger can choose from it" {
   set_time_limit(120s)
-  tab = test_tabs.open_blank_tab()
-  tab.add_touch_screen()
-  tab.resize(360, 740)
-  tab.store(:local, "garden", json.encode(ticket_garden()))
-  tab.visit("/")
+  tab = open_garden(ticket_garden(), size: (360, 740), has_touch: true)
   tab.click("Album")
   expect not tab.overflows_horizontally(css("html, .chart, .chart table"))
   expect tab.bounding_boxes(css(".chart button")).all(box => min(box.width, box.height) >= 24.0)

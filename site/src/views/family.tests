@@ -132,11 +132,7 @@ fn open_album_of(strains: Size, width: Int, height: Int) -> BrowserTab {
     }
   }
 
-  tab = test_tabs.open_blank_tab()
-  tab.add_touch_screen()
-  tab.resize(width, height)
-  tab.store(:local, "garden", json.encode(garden))
-  tab.visit("/")
+  tab = open_garden(garden, size: (width, height), has_touch: true)
   tab.click("Album")
   expect tab.count(css(".page button")) == strains
   tab

@@ -1,6 +1,6 @@
 import json
 import test_tabs { BrowserTab, becomes_true, css, open_tab, wait }
-import ../helpers { cross, open_garden, sow, ticket_deals, ticket_garden }
+import ../helpers { cross, open_garden, saved_garden, sow, ticket_deals, ticket_garden }
 import ../rules/garden { Garden }
 import ../rules/letters
 
@@ -14,7 +14,6 @@ fn choose(tab: BrowserTab, control: Str) {
 
 fn open_plan(control: Str, garden: Garden = ticket_garden()) -> BrowserTab {
   tab = open_garden(garden)
-  tab.resize(1280, 800)
   tab.click("Fast")
   choose(tab, control)
   tab
@@ -204,10 +203,6 @@ test "a garden of 400 spores gets its plan, and the plan follows the clock" {
 const none_free: List<Text> = ["No dish is free"]
 
 fn will_clear(dish: Int) -> List<Text> { ["Next pair: dish {dish}, which will be cleared"] }
-
-fn saved_garden(tab: BrowserTab) -> Garden {
-  json.decode<Garden>(tab.stored(:local, "garden") else panic("it's saved on the first visit"))
-}
 
 fn expect_refusal(tab: BrowserTab, pair: Str) {
   (before, saved) = (straw(tab), saved_garden(tab))

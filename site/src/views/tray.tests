@@ -1,9 +1,7 @@
 import json
 import random
 import test_tabs { BrowserTab, css, role, wait }
-import ../helpers { cross, known_garden, open_garden, ticket_garden }
-import ../rules/album { Album }
-import ../rules/garden { Garden }
+import ../helpers { cross, known_garden, open_garden, saved_garden, ticket_garden }
 import ../rules/goals { Goal }
 
 with test_tabs
@@ -98,10 +96,6 @@ test "pressing +4 three times on one spot takes all three sets from one strain" 
   expect tab.count(css(".spore")) == 24
 }
 
-fn saved_album(tab: BrowserTab) -> Album {
-  json.decode<Garden>(tab.stored(:local, "garden") else panic("it was stored at first")).album
-}
-
 // Scrolls the tray and then the page, to leave this at the very top or foot of each if they can.
 fn scroll_to_edge(tab: BrowserTab, selector: Str, window_height: F64, is_top: Bool) {
   tab.hover(css(selector))
@@ -130,7 +124,7 @@ test "wherever a +4 is, it stays under the pointer, and each new four are in sig
     spot = tab.bounding_box(css("{card} .more"))
     for count in 1..=3 {
       click_again(tab)
-      album = saved_album(tab)
+      album = saved_garden(tab).album
       expect album.set_count() == sets + count
       expect tab.bounding_boxes(role(:button, "Take 4 more from {strain}")).has(spot)
       list = tab.bounding_box(css(".tray ul"))
