@@ -4,7 +4,7 @@
 //
 //     stet build && SITE=site/tmp/site site/slow/two_windows.mjs
 import assert from "node:assert/strict";
-import { knownGarden, sleep, withBrowser } from "../test/support/chromium.mjs";
+import { twoMatchGarden, sleep, withBrowser } from "../test/support/chromium.mjs";
 
 const isSown = (window) =>
   window.run(() => document.querySelector("#dish-2").ariaLabel != "Bare straw");
@@ -31,7 +31,7 @@ async function toggle(window) {
 }
 
 await withBrowser([], async ({ open }) => {
-  const [one, other] = [await open(knownGarden()), await open()];
+  const [one, other] = [await open(twoMatchGarden()), await open()];
   for (const label of ["Barn 1", "Sow in dish 1", "Barn 2", "Fast"]) await one.press(label);
   await other.press("Fast");
 

@@ -2,7 +2,7 @@ import json
 import random
 import test_tabs { BrowserTab, css, open_tab, wait }
 import ./helpers {
-  clock_face, cross, first_condition, known_garden, open_garden, plant, saved_garden,
+  clock_face, cross, dealt_garden, first_condition, known_garden, open_garden, plant, saved_garden,
 }
 import ./rules/genes { Deal, Gene, Genome }
 
@@ -216,9 +216,8 @@ test "a tab keeps its garden if the saved one is erased or spoiled behind its ba
 }
 
 // It has one strain of its own, and two colonies that have met in the first dish.
-fn garden_dealt(deal: Deal, parents: (Text, Text)) -> Garden {
-  var planted = Garden()
-  for strain in 0..3 { planted.take_spores(strain, deal) }
+fn played_garden(deal: Deal, parents: (Text, Text)) -> Garden {
+  var planted = dealt_garden([deal; 3])
   cross(edit planted, parents.0, parents.1)
   plant(edit planted, "Barn 4", "Hedge 4")
   while planted.dishes[0].moisture > 0 { planted.tick() }
@@ -233,12 +232,12 @@ fn sights(tab: BrowserTab, shown: Screen) -> List<Text> {
 test "after another tab starts over, a tab shows just what a reload would" {
   set_time_limit(120s)
   (shown, control) = each((Screen.bench, "Barn 4"), (Screen.album, "Agatha, Verdigris Thistledown"))
-  tab = open_garden(garden_dealt(helpers.known_deal, ("Barn 4", "Stable 4")))
+  tab = open_garden(played_garden(helpers.known_deal, ("Barn 4", "Stable 4")))
   tab.click("Pause")
   tab.click(shown.label)
   tab.click(control)
   deal = Deal { mating_a: :front, mating_b: :odd, pigment: :back, drip: :even }
-  tab.store(:local, "garden", json.encode(garden_dealt(deal, ("Barn 2", "Hedge 3"))))
+  tab.store(:local, "garden", json.encode(played_garden(deal, ("Barn 2", "Hedge 3"))))
   wait(1s)
   followed = sights(tab, shown)
 
@@ -325,11 +324,7 @@ test "a yes clears a dish exactly if it still has the colonies that were asked a
     :other_dish_sown => plant(edit planted, "Barn 1", "Barn 2", place: 1)
     :added_to => planted.sow(0, 0, planted.dishes[0].good_spot())
     :started_over => {
-      planted = Garden()
-      for strain in 0..3 {
-        planted.take_spores(strain, Deal { ..helpers.known_deal, drip: :back })
-      }
-
+      planted = dealt_garden([Deal { ..helpers.known_deal, drip: :back }; 3])
       plant(edit planted, "Barn 4", "Stable 4")
     }
   }

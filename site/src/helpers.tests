@@ -1,11 +1,19 @@
 import json
 import random
 import test_tabs { BrowserTab, TestColor, css, open_blank_tab }
+import ./rules/clock
 import ./rules/garden { Garden }
 import ./rules/genes { Deal, Drip, Pigment, Split }
 import ./rules/geometry { Point }
 import ./rules/goals { Goal }
 import ./rules/inks { Ink, Pattern, Shade }
+
+// A new garden in which Barn, Hedge and Stable, in that order, have had these deals.
+pub fn dealt_garden(deals: [Deal]) -> Garden {
+  var garden = Garden()
+  for strain, deal in deals { garden.take_spores(strain, deal) }
+  garden
+}
 
 // A garden whose spores are known:
 //
@@ -13,27 +21,20 @@ import ./rules/inks { Ink, Pattern, Shade }
 //   Barn     A1 B1          A1 B2          A2 B1, woad feather     A2 B2, woad feather
 //   Hedge    A1 B1          A1 B3          A2 B1, madder beads     A2 B3, madder beads
 //   Stable   A1 B1          A1 B3          A3 B1, ochre spatter    A3 B3, ochre spatter
-pub fn known_garden() -> Garden {
-  var garden = Garden()
-  for strain in 0..3 { garden.take_spores(strain, known_deal) }
-  garden
-}
+pub fn known_garden() -> Garden { dealt_garden([known_deal; 3]) }
 
 pub const known_deal = Deal { mating_a: :front, mating_b: :even, pigment: :front, drip: :front }
 
-// The garden of the matchmaker's cases. The numbers are genes A and B.
+// A garden in which no two sisters look alike, for tests that go by looks. The numbers are genes A
+// and B.
 //
 //            1                   2                 3                  4
 //   Barn     woad feather 1 1    woad runs 2 2     soot feather 1 2   soot runs 2 1
 //   Hedge    madder beads 1 1    madder runs 1 3   soot beads 2 1     soot runs 2 3
 //   Stable   ochre spatter 1 1   ochre runs 3 3    soot spatter 1 3   soot runs 3 1
-pub fn ticket_garden(deals: [Deal] = ticket_deals) -> Garden {
-  var garden = Garden()
-  for strain, deal in deals { garden.take_spores(strain, deal) }
-  garden
-}
+pub fn varied_garden() -> Garden { dealt_garden(varied_deals) }
 
-pub const ticket_deals = [
+pub const varied_deals = [
   Deal { mating_a: :even, mating_b: :outer, pigment: :back, drip: :odd },
   Deal { mating_a: :front, mating_b: :even, pigment: :back, drip: :odd },
   Deal { mating_a: :even, mating_b: :outer, pigment: :back, drip: :odd },
@@ -80,6 +81,31 @@ pub fn cross(edit garden: Garden, one: Str, other: Str) {
   while garden.is_busy() { watch(edit garden) }
   garden.clear(0)
 }
+
+pub fn time_at(day: Size, hour: Size) -> Size {
+  (day - 1) * clock.ticks_per_day + hour * clock.ticks_per_hour
+}
+
+// A page that opens at this time goes straight into its first morning.
+pub const before_dawn: Size = time_at(2, 6) - 1
+
+// Sows these spores a dish at a time, where the Sow button would, and keeps them damp and
+// unwatched.
+pub fn grown(dishes: [List<Size>], until: Size, take garden: Garden = known_garden()) -> Garden {
+  for place, spores in dishes {
+    for spore in spores { garden.sow(place, spore, garden.dishes[place].good_spot()) }
+  }
+
+  while garden.time < until {
+    for place in 0..dishes.size { garden.mist(place) }
+    garden.tick()
+  }
+
+  garden
+}
+
+// Grown overnight in the known garden, these dishes raise seven strains.
+pub const seven_joins: List<List<Size>> = [[0, 7, 1, 8], [0, 11, 1, 4], [0, 3]]
 
 // A window's width and height.
 pub const desktop = (1280, 800)
@@ -184,7 +210,7 @@ fn find_spore(edit garden: Garden, looks: Looks, edit rng: random.Rng) -> Size {
 
 // A garden of 400 spores, most of them soot, in which this many pairs have been seen to meet.
 pub fn large_garden(meetings: Int) -> Garden {
-  var garden = ticket_garden(), rng = random.new(1)
+  var garden = varied_garden(), rng = random.new(1)
   cross(edit garden, "Barn 3", "Barn 4")
   while garden.album.spore_count() < 400 { garden.take_spores(3, random_deal(edit rng)) }
   while garden.results.size < meetings {

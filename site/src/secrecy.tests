@@ -3,7 +3,7 @@
 import json
 import test_tabs { BrowserTab, css, wait }
 import uuid
-import ./helpers { cross, known_deal, open_garden, pixels, plant, sow, ticket_deals, ticket_garden }
+import ./helpers { cross, known_deal, open_garden, pixels, plant, sow, varied_deals, dealt_garden }
 import ./rules/garden { Garden }
 import ./rules/genes { Deal, Split }
 import ./rules/goals { Goal }
@@ -22,8 +22,7 @@ const other_deals = [
 // Two pairings have been tried, which come out the same in both gardens. Three that don't are a
 // tick from meeting.
 fn about_to_meet(deals: [Deal]) -> Garden {
-  var planted = Garden()
-  for strain in 0..3 { planted.take_spores(strain, deals[strain]) }
+  var planted = dealt_garden(deals[..3])
   cross(edit planted, "Barn 4", "Stable 4")
   cross(edit planted, "Barn 1", "Barn 2")
   planted.take_spores(3, deals[3])
@@ -118,7 +117,7 @@ fn plan_markup(tab: BrowserTab) -> Text {
 
 // The one pair for Crimson meets in dish 3, while a phone is showing dish 1.
 fn meet_unseen(deals: [Deal], sight: Str) -> BrowserTab {
-  tab = open_garden(ticket_garden(deals))
+  tab = open_garden(dealt_garden(deals))
   tab.resize(390, 844)
   for control in ["Album", "Crimson", "Bench", "Pause"] { tab.click(control) }
   expect tab.texts(css(".plan h3, .plan .ink")) == ["Hedge 1 × Hedge 2", "Crimson Drizzle"]
@@ -135,11 +134,11 @@ fn meet_unseen(deals: [Deal], sight: Str) -> BrowserTab {
 
 test "the plan knows nothing of a meeting until it's seen" {
   set_time_limit(120s)
-  swapped = [ticket_deals[0], Deal { ..ticket_deals[1], mating_a: :outer }, ticket_deals[2]]
+  swapped = [varied_deals[0], Deal { ..varied_deals[1], mating_a: :outer }, varied_deals[2]]
   twin = meet_unseen(swapped, "joined")
   theirs = plan_markup(twin)
   twin.close()
-  tab = meet_unseen(ticket_deals, "thinned out")
+  tab = meet_unseen(varied_deals, "thinned out")
   expect plan_markup(tab) == theirs
 
   tab.click("Look in dish 3")
@@ -157,8 +156,8 @@ test "a dish with an unseen meeting isn't free, whatever came of it, until it's 
     (Split.front, "Those that met only touched"),
     (Split.outer, "Dry. Mist it to make it grow"),
   )
-  deals = [ticket_deals[0], Deal { ..ticket_deals[1], mating_a: gene_a }, ticket_deals[2]]
-  var garden = ticket_garden(deals)
+  deals = [varied_deals[0], Deal { ..varied_deals[1], mating_a: gene_a }, varied_deals[2]]
+  var garden = dealt_garden(deals)
   for _ in 0..3 { _ = garden.sow_pair(4, 5) }
   garden.mist(2)
   while garden.is_busy() { garden.tick() }
@@ -178,7 +177,7 @@ test "a dish with an unseen meeting isn't free, whatever came of it, until it's 
 
 // The chart has a tab of its own, since a change of screens is slow.
 fn plans_and_charts(deals: [Deal]) -> List<Text> {
-  bench = open_garden(ticket_garden(deals))
+  bench = open_garden(dealt_garden(deals))
   album = test_tabs.open_tab("/")
   album.click("Album")
   var sights = List<Text>()
@@ -196,8 +195,8 @@ fn plans_and_charts(deals: [Deal]) -> List<Text> {
 
 test "for each of the 120 goals, the plan and the chart are the same with other mating genes" {
   set_time_limit(360s)
-  ours = plans_and_charts(ticket_deals)
+  ours = plans_and_charts(varied_deals)
   expect Set.of(ours).size == 120
   expect ours
-    == plans_and_charts(ticket_deals.map(it => Deal { ..it, mating_a: :inner, mating_b: :back }))
+    == plans_and_charts(varied_deals.map(it => Deal { ..it, mating_a: :inner, mating_b: :back }))
 }

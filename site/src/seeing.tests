@@ -3,7 +3,8 @@ import math { tau }
 import random
 import test_tabs { BoundingBox, BrowserTab, css, open_tab, wait }
 import ./helpers {
-  known_garden, open_garden, phone, plant, saved_garden, sow, ticket_deals, ticket_garden,
+  before_dawn, grown, known_garden, open_garden, phone, plant, saved_garden, sow, varied_deals,
+  dealt_garden,
 }
 import ./rules/clock
 import ./rules/garden { Garden }
@@ -125,26 +126,12 @@ test "the morning's dialog shows a join that was off the screen, and nothing els
   expect offers(tab) == ["Look in dish 2"]
 }
 
-// Sows these spores a dish at a time, and keeps them damp and unwatched until a tick before dawn.
-fn grown_overnight(take planted: Garden, dishes: [List<Size>]) -> Garden {
-  for place, spores in dishes {
-    for spore in spores { planted.sow(place, spore, planted.dishes[place].good_spot()) }
-  }
-
-  while not clock.is_dawn(planted.time + 1) {
-    for place in 0..3 { planted.mist(place) }
-    planted.tick()
-  }
-
-  planted
-}
-
 // Barn 1 has joined Barn 2 in dish 2 and Barn 3 in dish 3, so it can't fruit with Barn 4. The
 // dialog has room for only the first strain's parents.
 fn morning_of_two_joins() -> BrowserTab {
-  barn = Deal { ..ticket_deals[0], mating_a: :outer }
-  planted = ticket_garden([barn, ticket_deals[1], ticket_deals[2]])
-  tab = open_garden(grown_overnight(planted, [[], [0, 1], [0, 2]]), size: phone)
+  barn = Deal { ..varied_deals[0], mating_a: :outer }
+  planted = dealt_garden([barn, varied_deals[1], varied_deals[2]])
+  tab = open_garden(grown([[], [0, 1], [0, 2]], before_dawn, garden: planted), size: phone)
   wait(1s)
   expect tab.texts(css(".strain .ink")) == ["Cobalt Willow", "Midnight Lace"]
   tab
@@ -234,7 +221,8 @@ test "with every dish in view, a result is written as its meeting happens" {
   expect results(tab).size == 3
 }
 
-// As the last release saved it, less two strains. Barn 1 and Barn 2 have met in dish 3.
+// A save whose meetings have no `is_seen`, cut down to one strain. Barn 1 and Barn 2 have met in
+// dish 3.
 const old_save = `{"album":{"strains":[{"name":"Barn","couple":{`
   + `"first":{"mating_a":1,"mating_b":1,"pigment":"soot","drip":"runs"},`
   + `"second":{"mating_a":2,"mating_b":2,"pigment":"woad","drip":"feather"}},`
@@ -365,8 +353,7 @@ test "however the page is sized and scrolled, the results are of just the spots 
 
 // The window is too low to show a meeting's spot before dawn, or a line of the dialog's cards.
 fn morning_of_seven_joins() -> BrowserTab {
-  planted = grown_overnight(known_garden(), [[0, 7, 1, 8], [0, 11, 1, 4], [0, 3]])
-  tab = open_garden(planted, size: (390, 140))
+  tab = open_garden(grown(helpers.seven_joins, before_dawn), size: (390, 140))
   wait(600ms)
   expect tab.count(css(".strain")) == 7 and saved_garden(tab).results.is_empty()
   tab

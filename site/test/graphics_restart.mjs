@@ -2,7 +2,7 @@
 // Restarts Chromium's graphics, which wipes its canvases, and checks that the pictures come back.
 import assert from "node:assert/strict";
 import { writeFileSync } from "node:fs";
-import { knownGarden, sleep, withBrowser } from "./support/chromium.mjs";
+import { twoMatchGarden, sleep, withBrowser } from "./support/chromium.mjs";
 
 const softwareGpu = [
   "--use-angle=swiftshader",
@@ -65,7 +65,7 @@ function growingPair() {
     { spore: 0, at: { x: -14, y: 40 }, sown_at: 0 },
     { spore: 1, at: { x: 14, y: -40 }, sown_at: 0 },
   ];
-  return { ...knownGarden(), dishes: [{ colonies, age: 90 }, {}, {}] };
+  return { ...twoMatchGarden(), dishes: [{ colonies, age: 90 }, {}, {}] };
 }
 
 await withBrowser(softwareGpu, async (browser) => {

@@ -1,16 +1,10 @@
 import random
-import ../helpers { known_garden, watch }
+import ../helpers { known_deal, known_garden, plant, watch }
 import ./wording
 
-// Each set's first spore is A1 B1, and its last has both of the strain's other versions.
-const deal = Deal { mating_a: :front, mating_b: :even, pigment: :front, drip: :front }
-
 fn with_pair(one: Size, other: Size) -> Garden {
-  var garden = Garden()
-  for strain in 0..3 { garden.take_spores(strain, deal) }
-  garden.sow(0, one, Point(-20.0, 0.0))
-  garden.sow(0, other, Point(20.0, 0.0))
-  garden.mist(0)
+  var garden = known_garden()
+  plant(edit garden, garden.album.spore_name(one), garden.album.spore_name(other))
   garden
 }
 
@@ -59,8 +53,8 @@ test "a result is written once, and is dated the day that it's seen" {
 
 test "presenting a strain shows its parents' join in every dish, and no other meeting" {
   var garden = with_pair(3, 11)
-  helpers.plant(edit garden, "Stable 4", "Barn 4", place: 1)
-  helpers.plant(edit garden, "Barn 4", "Hedge 4", place: 2)
+  plant(edit garden, "Stable 4", "Barn 4", place: 1)
+  plant(edit garden, "Barn 4", "Hedge 4", place: 2)
   settle_unwatched(edit garden)
   garden.present(3)
   expect garden.results == [Result { one: 3, other: 11, reaction: :joined, day: 2 }]
@@ -75,7 +69,7 @@ test "a result outlasts its dish, and only seeing a meeting adds another" {
   garden.sow(0, 0, Point(-20.0, 0.0))
   garden.sow(0, 2, Point(20.0, 0.0))
   garden.mist(0)
-  garden.take_spores(0, deal)
+  garden.take_spores(0, known_deal)
   expect garden.rename(0, "Hayloft") is none
   expect garden.results == [first]
   settle(edit garden)
@@ -140,7 +134,7 @@ test "a pair goes in the first bare dish, just as two presses of Sow would put i
 
 test "with no dish bare, a pair goes in the first finished one, just as Clear and Sow would put it" {
   var garden = with_pair(3, 11)
-  helpers.plant(edit garden, "Barn 1", "Barn 2", place: 1)
+  plant(edit garden, "Barn 1", "Barn 2", place: 1)
   for _ in 0..200 { watch(edit garden) }
   expect garden.vacancy() == Vacancy { place: 2, needs_clearing: false }
   expect garden.sow_pair(4, 5) == 2
@@ -159,7 +153,7 @@ test "with no dish bare, a pair goes in the first finished one, just as Clear an
   expect garden.sow_pair(0, 1) == 0 and garden.sow_pair(0, 1) == 2
 }
 
-// A slow model, written from the ticket's words. It goes by the captions.
+// A slow model, written from the rules in README.md. It goes by the captions.
 fn model_vacancy(garden: Garden) -> Vacancy? {
   captions = garden.dishes.map(dish => Text(wording.condition(dish).caption))
   if captions.find("Bare straw") is some(place) { return Vacancy { place, needs_clearing: false } }

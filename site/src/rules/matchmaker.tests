@@ -1,5 +1,5 @@
 import random
-import ../helpers { cross, every_goal, random_deal, ticket_garden, watch }
+import ../helpers { cross, every_goal, random_deal, dealt_garden, varied_garden, watch }
 import ./genes { Deal, Split }
 import ./letters
 import ./wording
@@ -32,13 +32,13 @@ fn lines(goal: Goal, garden: Garden) -> List<Text> {
 }
 
 test "five pairs at most are shown, by the older spore and then the other, with the total" {
-  expect lines(Goal { shade: :lampblack }, ticket_garden())
+  expect lines(Goal { shade: :lampblack }, varied_garden())
     == ["Barn 4", "Hedge 3", "Hedge 4", "Stable 3", "Stable 4"].map(other => "Barn 3 × {other}")
       + ["of 15"]
 }
 
 test "a pair that's ruled out goes, and a sure one comes first" {
-  var garden = ticket_garden()
+  var garden = varied_garden()
   cross(edit garden, "Barn 1", "Stable 1")
   cross(edit garden, "Barn 1", "Barn 2")
   expect lines(Goal { shade: :verdigris }, garden)
@@ -46,10 +46,10 @@ test "a pair that's ruled out goes, and a sure one comes first" {
 }
 
 test "both ways to split an ink count" {
-  expect lines(Goal { shade: :sepia, pattern: :willow }, ticket_garden()) == ["Barn 3 × Stable 2"]
-  var garden = ticket_garden()
+  expect lines(Goal { shade: :sepia, pattern: :willow }, varied_garden()) == ["Barn 3 × Stable 2"]
+  var garden = varied_garden()
   cross(edit garden, "Barn 1", "Stable 2")
-  garden.take_spores(3, helpers.ticket_deals[0])
+  garden.take_spores(3, helpers.varied_deals[0])
   expect lines(Goal { shade: :sepia, pattern: :willow }, garden) == [
     "Barn 3 × Stable 2",
     "Barn 3 × Agatha 1",
@@ -60,7 +60,7 @@ test "both ways to split an ink count" {
 }
 
 test "a goal is reached by the earliest strain that meets it" {
-  var garden = ticket_garden()
+  var garden = varied_garden()
   cross(edit garden, "Barn 1", "Stable 2")
   cross(edit garden, "Barn 2", "Stable 1")
   expect lines(Goal { pattern: :willow }, garden) == ["reached by Barn"]
@@ -70,12 +70,12 @@ test "a goal is reached by the earliest strain that meets it" {
 
 test "with no pair left, spores are taken for the split that's shed, and its scarcer half" {
   goal = Goal { shade: :damson, pattern: :catkins }
-  var garden = ticket_garden()
+  var garden = varied_garden()
   expect lines(goal, garden) == ["Barn 1 × Hedge 1"]
   cross(edit garden, "Barn 1", "Hedge 1")
   expect lines(goal, garden) == ["Barn for woad feather, 1"]
 
-  garden.take_spores(0, helpers.ticket_deals[0])
+  garden.take_spores(0, helpers.varied_deals[0])
   cross(edit garden, "Barn 5", "Hedge 1")
   expect lines(goal, garden) == ["Hedge for madder beads, 1"]
 }
@@ -83,7 +83,7 @@ test "with no pair left, spores are taken for the split that's shed, and its sca
 test "after the one pair for Crimson fails, a new set from Hedge gives five, whatever the deal" (
   deal: Deal,
 ) {
-  var garden = ticket_garden()
+  var garden = varied_garden()
   cross(edit garden, "Hedge 1", "Hedge 2")
   expect lines(Goal { shade: :crimson }, garden) == ["Hedge for madder, 2"]
   garden.take_spores(1, deal)
@@ -93,7 +93,7 @@ test "after the one pair for Crimson fails, a new set from Hedge gives five, wha
 
 test "spores are taken from the strain that sheds the half most often, and no spore pairs with itself" {
   goal = Goal { shade: :cobalt, pattern: :lace }
-  var garden = ticket_garden()
+  var garden = varied_garden()
   cross(edit garden, "Barn 1", "Stable 2")
   expect lines(goal, garden) == ["Barn for woad feather, 1"]
   cross(edit garden, "Barn 1", "Barn 2")
@@ -102,7 +102,7 @@ test "spores are taken from the strain that sheds the half most often, and no sp
 
 test "a half that no strain sheds is bred first, and is named once" {
   goal = Goal { shade: :gold, pattern: :lace }
-  var garden = ticket_garden()
+  var garden = varied_garden()
   expect lines(goal, garden) == [
     "breed ochre feather",
     "Barn 1 × Stable 1",
@@ -132,13 +132,13 @@ test "an edited save whose album has lost a pigment gets no step toward it" {
 test "the plan is the same for every goal, however the mating genes were dealt" (
   splits: [(Split, Split); 3],
 ) {
-  twin = ticket_garden([0, 1, 2].map(set => Deal {
-    ..helpers.ticket_deals[set],
+  twin = dealt_garden([0, 1, 2].map(set => Deal {
+    ..helpers.varied_deals[set],
     mating_a: splits[set].0,
     mating_b: splits[set].1,
   }))
 
-  ours = ticket_garden()
+  ours = varied_garden()
   for goal in every_goal() { expect plan_for(goal, twin) == plan_for(goal, ours) }
 }
 
@@ -184,7 +184,7 @@ test "following the plan from a new garden reaches every goal, and sows no pair 
 
 test "following the plan for one goal after another fills the chart" {
   set_time_limit(120s)
-  var garden = ticket_garden(), rng = random.new(1)
+  var garden = varied_garden(), rng = random.new(1)
   for goal in every_goal() { follow(goal, edit garden, edit rng) }
   expect Set.of(garden.album.inks()).size == 100
 }
@@ -200,7 +200,7 @@ test "following the plan for each letter in turn answers all seven that ask for 
   expect letters.unanswered(garden.album).all(letter => letter.wish is :generation(_))
 }
 
-// A slow model, written from the ticket's words. A half is a list of words, such as ["woad",
+// A slow model, written from the rules in README.md. A half is a list of words, such as ["woad",
 // "runs"].
 type Words = List<Text>
 

@@ -1,8 +1,8 @@
 import json
 import test_tabs { BrowserTab, TestColor, css, wait }
-import ../helpers { clock_face, first_condition, is_near, known_garden, open_garden, plant }
-import ../rules/clock
-import ../rules/garden { Garden }
+import ../helpers {
+  clock_face, first_condition, grown, is_near, known_garden, open_garden, plant, time_at,
+}
 import ../rules/geometry { Point }
 
 with test_tabs
@@ -66,18 +66,6 @@ test "colonies that share gene B are drawn with a wall, until the dish is cleare
   expect seam[..4].map(y => pixel(tab, 112.0, y)) == straw[..4]
 }
 
-// Sows these spores where the Sow button would, and keeps them damp until the hour.
-fn four_grown(spores: [Size], hour: Str) -> Garden {
-  var planted = known_garden()
-  for spore in spores { planted.sow(0, spore, planted.dishes[0].good_spot()) }
-  while clock.describe(planted.time) != hour {
-    planted.mist(0)
-    planted.tick()
-  }
-
-  planted
-}
-
 // Whether a meeting's label shows its own paper all along the foot of its words.
 fn is_label_clear(tab: BrowserTab, at: Point) -> Bool {
   [-11.0, -5.5, 0.0, 5.5, 11.0].all(across => {
@@ -88,7 +76,7 @@ fn is_label_clear(tab: BrowserTab, at: Point) -> Bool {
 
 test "a cap doesn't hide what the colonies behind it did" {
   set_time_limit(120s)
-  planted = four_grown([0, 1, 2, 3], "Day 1, 20:00")
+  planted = grown([[0, 1, 2, 3]], time_at(1, 20))
   behind = planted.dishes[0].meeting_of(1, 3) else panic("they're side by side")
   expect is_label_clear(open_garden(planted), behind.at)
 }
@@ -96,8 +84,8 @@ test "a cap doesn't hide what the colonies behind it did" {
 // Between them, these orders raise a cap at each of the five places where colonies meet.
 test "every label can be read, wherever the caps stand and whether they're ripe or ink" {
   set_time_limit(120s)
-  planted =
-    four_grown(each([0, 3, 1, 2], [0, 1, 3, 2], [0, 1, 2, 3]), each("Day 1, 20:00", "Day 2, 03:00"))
+  spores: List<Size> = each([0, 3, 1, 2], [0, 1, 3, 2], [0, 1, 2, 3])
+  planted = grown([spores], each(time_at(1, 20), time_at(2, 3)))
   tab = open_garden(planted)
   touches = planted.dishes[0].meetings.filter(meeting => meeting.cap is none)
   expect touches.size >= 3 and touches.all(meeting => is_label_clear(tab, meeting.at))
@@ -122,10 +110,10 @@ fn is_alike(one: [TestColor], other: [TestColor]) -> Bool {
 // Hedge 4 is sown second, and matches the other three.
 test "caps don't hide the name of the colony behind them" {
   set_time_limit(120s)
-  bare = open_garden(four_grown([0, 7, 1, 8], "Day 1, 08:00"))
+  bare = open_garden(grown([[0, 7, 1, 8]], time_at(1, 8)))
   as_sown = lettering(bare, Point(14.0, -40.0))
   bare.close()
-  tab = open_garden(four_grown([0, 7, 1, 8], "Day 1, 20:00"))
+  tab = open_garden(grown([[0, 7, 1, 8]], time_at(1, 20)))
   expect is_alike(lettering(tab, Point(14.0, -40.0)), as_sown)
 }
 
@@ -133,24 +121,24 @@ test "caps don't hide the name of the colony behind them" {
 test "every name reads as it did when it was sown, at every stage of the caps" {
   set_time_limit(120s)
   spores: List<Size> = each([0, 7, 1, 8], [7, 0, 1, 8])
-  sown = four_grown(spores, "Day 1, 08:00")
+  sown = grown([spores], time_at(1, 8))
   bare = open_garden(sown)
   as_sown = sown.dishes[0].colonies.map(colony => lettering(bare, colony.at))
   bare.close()
 
-  grown = four_grown(spores, each("Day 1, 16:00", "Day 1, 20:00", "Day 1, 23:00", "Day 2, 06:00"))
-  tab = open_garden(grown)
-  for index, colony in grown.dishes[0].colonies {
+  later = grown([spores], each(time_at(1, 16), time_at(1, 20), time_at(1, 23), time_at(2, 6)))
+  tab = open_garden(later)
+  for index, colony in later.dishes[0].colonies {
     expect is_alike(lettering(tab, colony.at), as_sown[index])
   }
 
-  touches = grown.dishes[0].meetings.filter(meeting => meeting.cap is none)
+  touches = later.dishes[0].meetings.filter(meeting => meeting.cap is none)
   expect touches.size == 2 and touches.all(meeting => is_label_clear(tab, meeting.at))
 }
 
 // The second and third colonies mingle, at a spot that the start of the second's name reaches.
-fn open_long_names(hour: Str) -> BrowserTab {
-  var planted = four_grown([3, 0, 4, 1], hour)
+fn open_long_names(time: Size) -> BrowserTab {
+  var planted = grown([[3, 0, 4, 1]], time)
   expect planted.rename(0, "Hayloft Window") is none
   open_garden(planted)
 }
@@ -158,10 +146,10 @@ fn open_long_names(hour: Str) -> BrowserTab {
 test "a label makes way for a long name" {
   set_time_limit(120s)
   start_of_name = Point(-6.0, -40.0)
-  bare = open_long_names("Day 1, 08:00")
+  bare = open_long_names(time_at(1, 8))
   as_sown = lettering(bare, start_of_name)
   bare.close()
-  tab = open_long_names("Day 1, 20:00")
+  tab = open_long_names(time_at(1, 20))
   expect is_alike(lettering(tab, start_of_name), as_sown)
   expect is_label_clear(tab, Point(-28.0, -41.15))
 }

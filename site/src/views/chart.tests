@@ -1,10 +1,10 @@
 import test_tabs { BrowserTab, css, open_tab, wait }
-import ../helpers { cross, is_near, open_garden, ticket_garden }
+import ../helpers { cross, is_near, open_garden, varied_garden }
 
 with test_tabs
 
 fn open_chart() -> BrowserTab {
-  tab = open_garden(ticket_garden())
+  tab = open_garden(varied_garden())
   tab.click("Album")
   tab
 }
@@ -32,7 +32,7 @@ fn streak(tab: BrowserTab, ink: Str, across: F64) -> List<test_tabs.TestColor> {
 }
 
 test "an ink is counted once, and is drawn in its shade with both of its drips" {
-  var garden = ticket_garden()
+  var garden = varied_garden()
   cross(edit garden, "Barn 1", "Barn 2")
   cross(edit garden, "Barn 1", "Stable 2")
   cross(edit garden, "Barn 2", "Stable 1")
@@ -71,7 +71,7 @@ test "the keys reach inks, shades and patterns, and the chart is one stop for Ta
 
 test "the chart fits a phone, and a finger can choose from it" {
   set_time_limit(120s)
-  tab = open_garden(ticket_garden(), size: (360, 740), has_touch: true)
+  tab = open_garden(varied_garden(), size: (360, 740), has_touch: true)
   tab.click("Album")
   expect not tab.overflows_horizontally(css("html, .chart, .chart table"))
   expect tab.bounding_boxes(css(".chart button")).all(box => min(box.width, box.height) >= 24.0)

@@ -1,6 +1,6 @@
 import json
 import test_tabs { BrowserTab, becomes_true, css, open_tab, wait }
-import ../helpers { cross, open_garden, saved_garden, sow, ticket_deals, ticket_garden }
+import ../helpers { cross, open_garden, saved_garden, sow, varied_deals, varied_garden }
 import ../rules/garden { Garden }
 import ../rules/letters
 
@@ -12,7 +12,7 @@ fn choose(tab: BrowserTab, control: Str) {
   tab.click("See the plan")
 }
 
-fn open_plan(control: Str, garden: Garden = ticket_garden()) -> BrowserTab {
+fn open_plan(control: Str, garden: Garden = varied_garden()) -> BrowserTab {
   tab = open_garden(garden)
   tab.click("Fast")
   choose(tab, control)
@@ -141,7 +141,7 @@ fn shows_dishes_and_plan(tab: BrowserTab) -> Bool {
 
 test "the next pair's dish is named even if only the second step lists pairs" {
   var garden = Garden()
-  for strain in [1, 2] { garden.take_spores(strain, ticket_deals[strain]) }
+  for strain in [1, 2] { garden.take_spores(strain, varied_deals[strain]) }
   tab = open_plan("Verdigris Pearls", garden: garden)
   expect advice(tab).map(it => it.contains("Take spores")) == [true, false]
   expect next(tab) == ["Next pair: dish 1"]
@@ -170,7 +170,7 @@ test "a pair's button needs a free dish, and a pair can be sown again" {
 
 test "on a phone, a letter's button brings the plan into view, and a pair's button its dish" {
   set_time_limit(120s)
-  var garden = ticket_garden()
+  var garden = varied_garden()
   cross(edit garden, "Barn 1", "Barn 2")
   for _ in 0..2 { _ = garden.sow_pair(2, 3) }
   tab = open_garden(garden)
@@ -312,7 +312,7 @@ test "a dry dish with half-grown caps isn't free, though one of its pairs only t
 
 // Each dish has a pair that has been seen to mingle.
 fn three_finished() -> Garden {
-  var garden = ticket_garden()
+  var garden = varied_garden()
   for place in 0..3 {
     helpers.plant(edit garden, "Barn 1", "Stable 1", place: place)
   }

@@ -1,5 +1,5 @@
 import test_tabs { css, wait }
-import ../helpers { cross, finished_garden, is_near, known_garden, open_garden, ticket_garden }
+import ../helpers { cross, finished_garden, is_near, known_garden, open_garden, varied_garden }
 
 with test_tabs
 
@@ -41,7 +41,7 @@ test "a finished album can be saved as a picture, and then started over" {
 
 test "each open letter that asks for looks has a button that makes them the goal" {
   set_time_limit(120s)
-  tab = open_garden(ticket_garden())
+  tab = open_garden(varied_garden())
   expect tab.has_text(css(".letter"), "Aunt Maud") and tab.count(css(".letter button")) == 0
   tab.click("Album")
   for row, goal in [
@@ -58,7 +58,7 @@ test "each open letter that asks for looks has a button that makes them the goal
 }
 
 test "the bench's letter has its button too, an answered one has none, and the museum's moves on" {
-  var garden = ticket_garden()
+  var garden = varied_garden()
   cross(edit garden, "Barn 3", "Barn 4")
   cross(edit garden, "Barn 1", "Stable 2")
   tab = open_garden(garden)

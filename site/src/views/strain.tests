@@ -1,6 +1,5 @@
 import test_tabs { BrowserTab, css, role, wait }
-import ../helpers { cross, first_condition, known_garden, open_garden, plant }
-import ../rules/clock
+import ../helpers { cross, first_condition, known_garden, open_garden, plant, seven_joins }
 
 with test_tabs
 
@@ -45,24 +44,12 @@ test "pairing the same two spores again makes no new strain" {
   expect first_condition(tab) == "Its ink is in the album"
 }
 
-// Opens the morning's dialog on the joins of these spores, which are sown a dish at a time.
+// Opens the morning's dialog on the joins in these dishes.
 fn open_morning(dishes: [List<Size>]) -> BrowserTab {
-  var garden = known_garden()
-  for place, spores in dishes {
-    for spore in spores { garden.sow(place, spore, garden.dishes[place].good_spot()) }
-  }
-
-  while clock.describe(garden.time + 1) != "Day 2, 06:00" {
-    for place in 0..3 { garden.mist(place) }
-    garden.tick()
-  }
-
-  tab = open_garden(garden)
+  tab = open_garden(helpers.grown(dishes, helpers.before_dawn))
   wait(1s)
   tab
 }
-
-const seven_joins: List<List<Size>> = [[0, 7, 1, 8], [0, 11, 1, 4], [0, 3]]
 
 test "with seven new strains, the way back to the bench isn't on a portrait" {
   set_time_limit(120s)

@@ -1,7 +1,7 @@
 import json
 import random
 import test_tabs { BrowserTab, css, role, wait }
-import ../helpers { cross, known_garden, open_garden, saved_garden, ticket_garden }
+import ../helpers { cross, known_garden, open_garden, saved_garden, varied_garden }
 import ../rules/goals { Goal }
 
 with test_tabs
@@ -74,7 +74,7 @@ test "a +4 that another tab undoes, at once or later, leaves the tray as that ta
 }
 
 fn open_tray(sets: Size) -> BrowserTab {
-  var garden = ticket_garden()
+  var garden = varied_garden()
   for set in 3..sets { garden.take_spores(set % 3, helpers.known_deal) }
   open_garden(garden)
 }

@@ -11,7 +11,7 @@ import { setTimeout as sleep } from "node:timers/promises";
 export { sleep };
 
 // Each wild strain has one set of spores. Barn 1 matches Barn 2 and Barn 3.
-export function knownGarden() {
+export function twoMatchGarden() {
   const spore = (mating_a, mating_b, pigment, drip) => ({ mating_a, mating_b, pigment, drip });
   const wild = [
     ["Barn", 2, 2, "woad", "feather"],
