@@ -57,6 +57,20 @@ test "a tab that slept through another's play doesn't save over it" {
 
 const not_done = "Another tab has played on, so that wasn't done. Here is its garden."
 
+test "a refused press in a tab that has fallen behind gets both messages, and saves nothing" {
+  tab = open_garden(helpers.varied_garden())
+  helpers.sow(tab, 1, ["Barn 1"])
+  var theirs = saved_garden(tab)
+  theirs.sow(0, 4, theirs.dishes[0].good_spot())
+  tab.store(:local, "garden", json.encode(theirs), is_heard: false)
+  tab.click("Sow in dish 1")
+  expect tab.is_visible("That spore is already in this dish. Pick another to be its partner.")
+  expect tab.is_visible(not_done)
+  expect tab.attribute(css("#dish-1"), "aria-label") == "Straw sown with Barn 1, Hedge 1"
+  expect tab.attribute("Barn 1", "aria-pressed") == "true"
+  expect tab.stored(:local, "garden") == json.encode(theirs)
+}
+
 // Another window's clock runs on for an hour from this garden, and knows of no later save.
 fn run_other_clock(tab: BrowserTab, take theirs: Garden) {
   for _ in 0..clock.ticks_per_hour { theirs.tick() }

@@ -1,6 +1,6 @@
 import json
 import random
-import test_tabs { BrowserTab, TestColor, css, open_blank_tab }
+import test_tabs { BrowserTab, TestColor, css, open_blank_tab, wait }
 import ./rules/clock
 import ./rules/garden { Garden }
 import ./rules/genes { Deal, Drip, Pigment, Split }
@@ -140,6 +140,19 @@ pub fn sow(tab: BrowserTab, dish: Int, spores: [Text]) {
     tab.click(spore)
     tab.click("Sow in dish {dish}")
   }
+}
+
+// Mists the first dish whenever it's dry, until the morning's dialog opens.
+pub fn tend_until_morning(tab: BrowserTab) {
+  while not tab.is_visible("Back to the bench") {
+    if first_condition(tab).starts_with("Dry") { tab.click("Mist dish 1") }
+    wait(400ms)
+  }
+}
+
+// Encoding a picture takes real time, however much passes on the page's clock.
+pub fn wait_for_downloads(tab: BrowserTab, count: Int) {
+  while tab.downloads().size < count { wait(1ms) }
 }
 
 pub fn first_condition(tab: BrowserTab) -> Text { tab.texts(css(".condition"))[0] }

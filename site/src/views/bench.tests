@@ -181,6 +181,23 @@ test "the clock waits while the player decides whether to clear a dish" {
   expect clock_face(tab) == "Day 1, 13:00"
 }
 
+test "with no room in any dish, the guide asks for one to be cleared, and then goes by the hand" {
+  set_time_limit(120s)
+  tab = open_garden(helpers.varied_garden())
+  tab.click("Fast")
+  for dish in 1..=3 { helpers.sow(tab, dish, ["Barn 4"]) }
+  while tab.texts(css(".condition")).any(caption => caption != "No room for a partner") {
+    for dish in 1..=3 { tab.click("Mist dish {dish}") }
+    wait(3s)
+  }
+
+  expect tab.texts(css(".guide")) == ["Clear a dish to make room for another pair."]
+  tab.click("Clear dish 1")
+  expect tab.texts(css(".guide")) == ["Barn 4 has left no room for a partner. Clear dish 2."]
+  tab.click("Barn 1")
+  expect tab.texts(css(".guide")) == ["Choose a place on the straw for Barn 1."]
+}
+
 test "random clicks break nothing" {
   set_time_limit(120s)
   var planted = known_garden()

@@ -2,6 +2,7 @@ import json
 import random
 import test_tabs { BoundingBox, BrowserTab, css, role, wait }
 import ../helpers { clock_face, cross, is_near, known_garden, open_garden, sow }
+import ../rules/garden { Garden }
 import ../rules/genes
 
 with test_tabs
@@ -119,8 +120,8 @@ test "the album survives another tab's starting over while a strain is traced" {
   expect tab.is_visible(role(:img, "Portraits of 3 strains"))
 }
 
-// Opens an album of this many strains, on a touch screen of this size.
-fn open_album_of(strains: Size, width: Int, height: Int) -> BrowserTab {
+// Its album has this many strains, and all but the wild ones are of the first generation.
+fn garden_of(strains: Size) -> Garden {
   var garden = known_garden()
   for strain in 0..3 { garden.take_spores(strain, helpers.known_deal) }
   for one in 0..24 {
@@ -132,7 +133,11 @@ fn open_album_of(strains: Size, width: Int, height: Int) -> BrowserTab {
     }
   }
 
-  tab = open_garden(garden, size: (width, height), has_touch: true)
+  garden
+}
+
+fn open_on_touch_screen(strains: Size, size: (Int, Int)) -> BrowserTab {
+  tab = open_garden(garden_of(strains), size: size, has_touch: true)
   tab.click("Album")
   expect tab.count(css(".page button")) == strains
   tab
@@ -169,9 +174,14 @@ fn zoom_of(tab: BrowserTab) -> F64 {
   tab.bounding_box(css(".page")).width / tab.bounding_box(css(".zoomable-frame")).width
 }
 
+fn zoom_in(tab: BrowserTab) {
+  for _ in 0..2 { tab.press_in(css(".zoomable-frame"), "+") }
+  expect zoom_of(tab) > 2.0
+}
+
 test "in a zoomed album, swipes reach the last row's names and the zoom buttons, and come back" {
   set_time_limit(120s)
-  tab = open_album_of(40, 390, 844)
+  tab = open_on_touch_screen(40, helpers.phone)
   tab.scroll_by(css("html"), 0.0, 130.0)
   pinch(tab, 400.0, 3.0)
   var shown = (false, false)
@@ -202,10 +212,48 @@ fn expect_focus_to_show(tab: BrowserTab, strains: Size, window_height: Int) {
 test "in a zoomed album, the portrait that has the focus is in sight" {
   set_time_limit(120s)
   strains: Size = each(3, 14)
-  tab = open_album_of(strains, 1280, 800)
-  for _ in 0..2 { tab.press_in(css(".zoomable-frame"), "+") }
-  expect zoom_of(tab) > 2.0
+  tab = open_on_touch_screen(strains, helpers.desktop)
+  zoom_in(tab)
   expect_focus_to_show(tab, strains, 800)
+}
+
+test "a click on a portrait that the frame cuts off opens it, and doesn't move the album" {
+  tab = open_garden(helpers.varied_garden())
+  tab.click("Album")
+  zoom_in(tab)
+  (frame, barn) = (tab.bounding_box(css(".tree")), tab.bounding_box("Barn, Midnight Willow"))
+  expect barn.y < frame.y
+  tab.point_at("Barn, Midnight Willow", barn.width - 20.0, barn.height - 20.0)
+  tab.pointer_down()
+  wait(400ms)
+  tab.pointer_up()
+  wait(400ms)
+  expect tab.texts(css(".closeup h3")) == ["Barn"]
+  expect tab.bounding_box(css(".page button:first-of-type")) == barn
+}
+
+// Presses the button without moving the focus, and returns the file.
+fn saved_picture(tab: BrowserTab) -> List<u8> {
+  earlier = tab.downloads().size
+  tab.fire_event("Save as a picture", "click")
+  helpers.wait_for_downloads(tab, earlier + 1)
+  tab.downloads()[earlier].body
+}
+
+test "the saved picture is of the whole album, whatever the zoom and the focus" {
+  set_time_limit(120s)
+  (strains, height) = each((3, 1156), (14, 2204))
+  tab = open_garden(garden_of(strains))
+  tab.click("Album")
+  picture = saved_picture(tab)
+
+  // A PNG's header has its width and height here.
+  expect picture.be32(16) == 1800 and picture.be32(20) == u32(height)
+  zoom_in(tab)
+  expect saved_picture(tab) == picture
+
+  tab.focus("Hedge, Oxblood Drizzle")
+  expect saved_picture(tab) == picture and tab.is_focused("Hedge, Oxblood Drizzle")
 }
 
 // Swipes toward a target as a player would, first up or down and then sideways, until the point
@@ -231,7 +279,7 @@ test "at any zoom and scroll, swipes reach any name and the buttons, and Tab sho
   set_time_limit(240s)
   (strains, width, height) = each((40, 390, 844), (14, 740, 360), (3, 320, 480), (23, 768, 1024))
   var rng = random.new(strains)
-  tab = open_album_of(strains, width, height)
+  tab = open_on_touch_screen(strains, (width, height))
   tab.scroll_by(css("html"), 0.0, 130.0 + 100.0 * rng.float())
   pinch(tab, 60.0, 1.5 + 2.5 * rng.float())
   for number in [strains, 1, 1 + rng.below(strains)] {

@@ -1,4 +1,4 @@
-import test_tabs { css, wait }
+import test_tabs { css }
 import ../helpers { cross, finished_garden, is_near, known_garden, open_garden, varied_garden }
 
 with test_tabs
@@ -24,9 +24,7 @@ test "a finished album can be saved as a picture, and then started over" {
   tab.click("Agatha 1")
   tab.click("Album")
   tab.click("Save as a picture")
-
-  // Encoding takes real time, however much passes on the page's clock.
-  while tab.downloads().is_empty() { wait(1ms) }
+  helpers.wait_for_downloads(tab, 1)
   expect tab.downloads().map(file => file.name) == ["ink-cap-album.png"]
 
   tab.click("Start over")

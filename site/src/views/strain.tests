@@ -1,5 +1,7 @@
 import test_tabs { BrowserTab, css, role, wait }
-import ../helpers { cross, first_condition, known_garden, open_garden, plant, seven_joins }
+import ../helpers {
+  cross, first_condition, known_garden, open_garden, plant, seven_joins, sow, tend_until_morning,
+}
 
 with test_tabs
 
@@ -30,6 +32,35 @@ test "a match leaves its ink overnight, and that ink gives the next four spores"
   for word in ["woad", "ochre", "spatter", "feather"] {
     expect traits.count(it => it.contains(word)) == 2
   }
+}
+
+test "a first strain's spores clear the search, and its new name shows everywhere and frees the old" {
+  set_time_limit(120s)
+  tab = open_garden(helpers.varied_garden())
+  tab.click("Fast")
+  sow(tab, 1, ["Barn 1", "Barn 2"])
+  tab.type("Pigment", "madder")
+  expect tab.texts(css(".tray h3")) == ["Hedge Oxblood Drizzle"]
+  tend_until_morning(tab)
+  tab.click("Take four spores from Agatha")
+  tab.press("escape")
+  expect not tab.is_visible(css("dialog")) and tab.value("Pigment") == ""
+  expect tab.texts(css(".tray h3")).map(title => Text(title.cut(' ').0))
+    == ["Agatha", "Stable", "Hedge", "Barn"]
+
+  for control in ["Album", "Cobalt", "Agatha, Cobalt Willow"] { tab.click(control) }
+  tab.type("Name", "Hayloft")
+  for control in ["Rename", "Close"] { tab.click(control) }
+  expect tab.is_visible("Aunt Maud has a bottle of Hayloft.")
+  tab.click("Results")
+  expect tab.texts(css("tbody tr")) == ["1 Barn 1 × Barn 2 joined A and B both differ Hayloft 1"]
+  tab.click("Bench")
+  expect tab.texts(css(".plan p")) == ["Reached by Hayloft, whose ink is Cobalt Willow."]
+
+  tab.click("Clear dish 1")
+  sow(tab, 1, ["Barn 3", "Barn 4"])
+  tend_until_morning(tab)
+  expect tab.texts(css(".strain h3, .strain .ink")) == ["Agatha", "Lampblack Willow"]
 }
 
 test "pairing the same two spores again makes no new strain" {

@@ -1,7 +1,8 @@
 import json
 import random
-import test_tabs { BrowserTab, css, role, wait }
-import ../helpers { cross, known_garden, open_garden, saved_garden, varied_garden }
+import test_tabs { BrowserTab, css, open_tab, role, wait }
+import ../helpers { cross, known_garden, open_garden, open_saved, saved_garden, varied_garden }
+import ../rules/garden { Garden }
 import ../rules/goals { Goal }
 
 with test_tabs
@@ -73,6 +74,39 @@ test "a +4 that another tab undoes, at once or later, leaves the tray as that ta
   expect first_spores(tab) == ["Stable 5", "Stable 1", "Hedge 1", "Barn 1"]
 }
 
+test "starting over in a second window leaves both with a new tray, and says nothing" {
+  set_time_limit(120s)
+  tab = open_garden(varied_garden())
+  for control in ["Take 4 more from Barn", "Album", "Verdigris", "Bench", "Barn 5"] {
+    tab.click(control)
+  }
+
+  expect tab.count(css(".spore[aria-pressed=true], .plan")) == 2
+  other = open_tab("/")
+  for control in ["Album", "Start over", "Throw it all out"] { other.click(control) }
+  for window in [tab, other] {
+    expect first_spores(window) == ["Stable 1", "Hedge 1", "Barn 1"]
+    expect window.count(css(".spore[aria-pressed=true], .plan, .toast")) == 0
+  }
+}
+
+test "a set from another window starts the search and the scroll afresh, but a +4 doesn't" {
+  set_time_limit(120s)
+  tab = open_tray(20)
+  tab.type("Pigment", "soot")
+  tab.click(css(".tray li:last-child .more"))
+  expect tab.value("Pigment") == "soot" and scroll_of_tray(tab) > 0.0
+
+  tab.focus("Pigment")
+  open_tab("/").click(css(".tray li:first-child .more"))
+  expect tab.count(css(".tray li")) == 22 and tab.is_focused("Pigment")
+  expect tab.value("Pigment") == "" and scroll_of_tray(tab) == 0.0
+}
+
+fn scroll_of_tray(tab: BrowserTab) -> F64 {
+  tab.bounding_box(css(".tray ul")).y - tab.bounding_box(css(".tray li:first-child")).y
+}
+
 fn open_tray(sets: Size) -> BrowserTab {
   var garden = varied_garden()
   for set in 3..sets { garden.take_spores(set % 3, helpers.known_deal) }
@@ -94,6 +128,32 @@ test "pressing +4 three times on one spot takes all three sets from one strain" 
   for number in 5..=16 { expect tab.is_visible(role(:button, "Hedge {number}")) }
   tab.reload()
   expect tab.count(css(".spore")) == 24
+}
+
+// What the page saved after the presses in the next test. Players have saves of this form.
+const displaced_sets: Str = embed "golden/displaced_sets.json"
+
+test "a reload keeps the tray's order, and not the screen, the pace or the spore in hand" {
+  set_time_limit(120s)
+  is_played_here = each(true, false)
+  tab = if is_played_here { open_garden(varied_garden()) } else { open_saved(displaced_sets) }
+  if is_played_here {
+    tab.click("Take 4 more from Barn")
+    tab.hover("Take 4 more from Stable")
+    for _ in 0..2 { click_again(tab) }
+    for control in ["Barn 5", "Pause", "Album"] { tab.click(control) }
+    tab.reload()
+  }
+
+  expect tab.texts(css("[aria-selected=true], [aria-pressed=true]")) == ["Bench", "Steady"]
+  expect tab.count(css(".toast")) == 0
+  expect first_spores(tab) == ["Stable 9", "Stable 5", "Stable 1", "Hedge 1", "Barn 5", "Barn 1"]
+  helpers.sow(tab, 1, ["Barn 1"])
+  expect (tab.stored(:local, "garden") else "").contains(`"displaced":[[3,0],[4,2],[5,4]]`)
+}
+
+test "that save is written back just as it was read" {
+  expect json.encode(json.decode<Garden>(displaced_sets)) == displaced_sets.trim()
 }
 
 // Scrolls the tray and then the page, to leave this at the very top or foot of each if they can.
