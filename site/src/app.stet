@@ -20,8 +20,8 @@ import ./views/verdicts { Verdicts }
 claim never uses garden.Garden.tick except [game.tick]
 
 // A meeting is seen only by a look at the screen, at its spot or at the morning's dialog.
-claim never uses garden.Garden.see except [game.look, garden.Garden.present]
-claim never uses garden.Garden.present except [game.read_parents]
+claim never uses garden.Garden.see except [game.look, garden.Garden.see_join]
+claim never uses garden.Garden.see_join except [game.read_parents]
 
 // Only the clock's tick can get at a mating gene, so no view can read one or grow a dish ahead of
 // time. The specimens on the Results screen have spores of their own.

@@ -60,9 +60,10 @@ pub live plan = @goal.map(goal => Stock(@album).plan(@notebook, goal))
 
 type Behind {}
 
-// A tab that was frozen may have missed another's saves, and mustn't write over them. It takes up
-// the newer garden instead, and this returns false.
-fn try_to_save() -> Bool {
+// Saves without counting a change, as suits what the clock or a look has done. A tab that was
+// frozen may have missed another's saves, and mustn't write over them. It takes up the newer garden
+// instead, and this returns false.
+fn save_uncounted() -> Bool {
   (known, ours) = (copy @saved.value, copy @garden)
   @saved.change(newest => {
     if newest != known and newest != nothing_saved { fail Behind {} }
@@ -78,15 +79,15 @@ fn try_to_save() -> Bool {
 
 // Saves what the player has just done. It's counted first, so that they're told if another tab's
 // garden takes its place, now or later. This returns false if one already has.
-fn save() -> ignorable Bool {
+fn count_and_save() -> ignorable Bool {
   @garden.count_change(@author)
-  try_to_save()
+  save_uncounted()
 }
 
-// A press that was refused has changed nothing, but it may have gone by a garden that's out of
-// date.
-fn check_refusal() {
-  if not try_to_save() { report_undone(1) }
+// A press that was refused has no change to count, but it may have gone by a garden that's out of
+// date. Saving is how a tab finds that out.
+fn save_after_refusal() {
+  if not save_uncounted() { report_undone(1) }
 }
 
 fn report_undone(changes: Int) {
@@ -105,7 +106,7 @@ task greet_visitor {
     toasts.show(warning, kind: :warning, duration: 0s)
   } else if @saved.found is none {
     // Otherwise a reload would deal the spores again.
-    _ = try_to_save()
+    _ = save_uncounted()
   }
 }
 
@@ -169,7 +170,7 @@ live is_running = @is_at_bench and @pace != :paused and @garden.is_busy()
 
 // A window that has been held up gets a frame before it hears what others saved meanwhile. This
 // lets it hear first, so that it doesn't save over them.
-fn next_frame() -> F64 {
+fn next_frame_once_caught_up() -> F64 {
   asked_at = Clock.monotonic()
   now = await Window.next_frame()
   if Clock.monotonic() - asked_at > 250ms { await sleep(1ms) }
@@ -179,9 +180,10 @@ fn next_frame() -> F64 {
 task keep_time {
   run while @is_running
 
+  // This frame only starts the stopwatch. Nothing is ticked or saved on it, so it needn't catch up.
   var last_frame = await Window.next_frame(), ticks_due = 0.0
   loop {
-    now = await next_frame()
+    now = await next_frame_once_caught_up()
 
     // A hidden tab gets no frames, and the bench doesn't catch up on what nobody was watching.
     seconds = min(now - last_frame, 250.0) / 1000.0
@@ -207,7 +209,7 @@ fn tick() {
   if have_met and @is_at_bench { _ = look() }
 
   is_on_the_hour = @garden.time % clock.ticks_per_hour == 0
-  if is_on_the_hour or have_met or not @garden.is_busy() { _ = try_to_save() }
+  if is_on_the_hour or have_met or not @garden.is_busy() { _ = save_uncounted() }
 }
 
 // A spot or a name can come into view by a scroll, a pinch, a resize or a change in the layout, and
@@ -216,9 +218,9 @@ task keep_watch {
   run while (@is_at_bench or not @newcomers.is_empty()) and @garden.unseen_count() > 0
 
   loop {
-    _ = await next_frame()
+    _ = await next_frame_once_caught_up()
     has_seen = if @is_at_bench { look() } else { read_parents() }
-    if has_seen { _ = try_to_save() }
+    if has_seen { _ = save_uncounted() }
   }
 }
 
@@ -252,12 +254,12 @@ pub fn picture_id(place: Size) -> HtmlName { "dish-{place + 1}" }
 // Sees the join of each newcomer whose parents' names are on the screen, and returns whether any
 // was unseen.
 fn read_parents() -> Bool {
-  claim before Garden.present(_, strain) { last are_parents_on_screen(strain) returned true }
-  claim before Garden.present(_, strain) { (old @newcomers).has(strain) }
+  claim before Garden.see_join(_, strain) { last are_parents_on_screen(strain) returned true }
+  claim before Garden.see_join(_, strain) { (old @newcomers).has(strain) }
 
   unseen_before = @garden.unseen_count()
   for strain in copy @newcomers {
-    if are_parents_on_screen(strain) { @garden.present(strain) }
+    if are_parents_on_screen(strain) { @garden.see_join(strain) }
   }
 
   @garden.unseen_count() < unseen_before
@@ -272,7 +274,7 @@ pub fn turn_to(chosen: Screen) { @screen = chosen }
 
 pub fn set_pace(chosen: Pace) {
   // Other windows have heard only of the last full hour.
-  if chosen == :paused and @is_running { _ = try_to_save() }
+  if chosen == :paused and @is_running { _ = save_uncounted() }
   @pace = chosen
 }
 
@@ -280,7 +282,7 @@ pub fn pick(spore: Size) { @picked = spore }
 
 pub fn set_goal(chosen: Goal?) {
   @garden.set_goal(chosen)
-  save()
+  count_and_save()
 }
 
 // Sows the spore in hand, in a good spot unless the player has chosen one.
@@ -293,10 +295,10 @@ pub fn sow(place: Size, at: Point? = none) {
   spot = at else @garden.dishes[place].good_spot()
   @garden.sow(place, spore, spot) catch refusal {
     toasts.show(refusal.message)
-    return check_refusal()
+    return save_after_refusal()
   }
 
-  save()
+  count_and_save()
 }
 
 // Returns the dish that they went in, if one was free.
@@ -304,9 +306,9 @@ pub fn sow_pair(one: Size, other: Size) -> Size? {
   place = @garden.sow_pair(one, other)
   if place is none {
     toasts.show("No dish is free.")
-    check_refusal()
+    save_after_refusal()
   } else {
-    save()
+    count_and_save()
   }
 
   place
@@ -314,7 +316,7 @@ pub fn sow_pair(one: Size, other: Size) -> Size? {
 
 pub fn mist(place: Size) {
   @garden.mist(place)
-  save()
+  count_and_save()
 }
 
 pub action clear(place: Size) {
@@ -339,12 +341,12 @@ pub action clear(place: Size) {
   }
 
   @garden.clear(place)
-  save()
+  count_and_save()
 }
 
 pub fn take_spores(strain: Size) {
   deal_spores(edit @garden, strain)
-  save()
+  count_and_save()
 }
 
 // Takes another set from this one's strain, and gives it this one's place in the tray. Returns
@@ -352,7 +354,7 @@ pub fn take_spores(strain: Size) {
 pub fn take_more(set: Size) -> Bool {
   deal_spores(edit @garden, @album.source_of(4 * set))
   @garden.displace(set)
-  save()
+  count_and_save()
 }
 
 pub fn greet_morning() { @newcomers = [] }
@@ -360,7 +362,7 @@ pub fn greet_morning() { @newcomers = [] }
 // Returns why the name was refused, if it was.
 pub fn rename(strain: Size, name: Str) -> Text? {
   objection = @garden.rename(strain, name)
-  if objection is none { save() } else { check_refusal() }
+  if objection is none { count_and_save() } else { save_after_refusal() }
   objection
 }
 
@@ -370,9 +372,9 @@ pub action start_over() {
   detail = "The album, the notebook and the dishes will all be emptied."
   if await dialog.confirm("Start over?", detail, accept: "Throw it all out", is_destructive: true) {
     var fresh = new_garden()
-    fresh.succeed(@garden)
+    fresh.keep_change_counts_of(@garden)
     replace_garden(fresh)
     @screen = :bench
-    save()
+    count_and_save()
   }
 }

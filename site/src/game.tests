@@ -428,11 +428,11 @@ test "no gene's split says anything about another's" {
   for index, gene in Gene.all {
     for earlier in Gene.all[..index] {
       (ours, theirs) = (splits_of(planted, gene), splits_of(planted, earlier))
-      var tally = Map<(List<Int>, List<Int>), Int>()
-      for set, split in ours { tally.get_or_insert((split, theirs[set]), 0) += 1 }
+      var counts = Map<(List<Int>, List<Int>), Int>()
+      for set, split in ours { counts.get_or_insert((split, theirs[set]), 0) += 1 }
 
       // Each of the 36 ways should come up about 100 times, give or take 10.
-      expect tally.size == 36 and tally.all((_, times) => 50 <= times <= 150)
+      expect counts.size == 36 and counts.all((_, times) => 50 <= times <= 150)
     }
   }
 }

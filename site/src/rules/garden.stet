@@ -1,14 +1,15 @@
-// The whole game as one value: the dishes on the bench, the album, the results seen so far and
-// the goal.
+// The whole game as one value, which is what's saved: the dishes on the bench, the album, the
+// results seen so far, the time, the goal, the tray's order and the count of each window's changes.
+// Its rules say which meetings have been seen, and which dish a pair would go in.
 import json { Json }
 import ./album { Album, Strain }
+import ./change_counts { ChangeCounts }
 import ./clock
 import ./dish { Dish, Meeting }
 import ./genes { Deal }
 import ./geometry { Point }
 import ./goals { Goal }
 import ./notebook { Guess, Notebook, Result }
-import ./tally { Tally }
 
 pub const dish_count = 3
 
@@ -20,7 +21,7 @@ pub type Garden {
   pub readonly goal: Goal? = none,
   // For each set that a +4 took, the set whose place in the tray it was given.
   pub readonly displaced: Map<Size, Size> = Map(),
-  pub readonly changes: Tally = Tally(),
+  pub readonly changes: ChangeCounts = ChangeCounts(),
 }
   claim @dishes.size == dish_count
   // What each dish shows is what its spores' genes call for, and so is each result in the notebook.
@@ -37,9 +38,9 @@ pub type Garden {
     @results.size >= old @results.size and @results[..old @results.size] == old @results
   }
   // Only seeing a meeting writes a result. Time doesn't, and nor does anything else.
-  claim every method except [see, present] { @results == old @results }
+  claim every method except [see, see_join] { @results == old @results }
   // Only time makes a meeting, and only clearing its dish takes one away.
-  claim every method except [tick, clear, sow_pair, see, present] {
+  claim every method except [tick, clear, sow_pair, see, see_join] {
     every place, dish in @dishes { identical(dish.meetings, (old @dishes)[place].meetings) }
   }
   claim every method except [take_spores] { @album.sets == old @album.sets }
@@ -48,7 +49,9 @@ pub type Garden {
   // The goal stays until the player changes it, even once it's reached.
   claim every method except [set_goal] { @goal == old @goal }
   // Neither time nor a look can pass for a change of the player's, or hide one.
-  claim every method except [count_change, succeed] { identical(@changes, old @changes) }
+  claim every method except [count_change, keep_change_counts_of] {
+    identical(@changes, old @changes)
+  }
 
 pub Garden is Json
 
@@ -63,7 +66,7 @@ pub fn Garden.new() -> Garden {
 pub fn Garden.count_change(edit self, author: Str) { @changes.add(author) }
 
 // Starting over is one more change, and not the loss of those before it.
-pub fn Garden.succeed(edit self, earlier: Garden) { @changes = earlier.changes }
+pub fn Garden.keep_change_counts_of(edit self, earlier: Garden) { @changes = earlier.changes }
 
 pub fn Garden.take_spores(edit self, strain: Size, deal: Deal) {
   claim @album.sets == old @album.sets + [(old @album).set_dealt(strain, deal)]
@@ -267,7 +270,7 @@ pub fn Garden.see(edit self, place: Size, index: Size) {
 }
 
 // The player has been shown a strain with its parents' names, and so has seen that they joined.
-pub fn Garden.present(edit self, strain: Size) {
+pub fn Garden.see_join(edit self, strain: Size) {
   require strain < @album.strains.size
 
   // Their meetings are now seen, and nothing is learned of any other pair.

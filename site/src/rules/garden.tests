@@ -51,12 +51,12 @@ test "a result is written once, and is dated the day that it's seen" {
   }
 }
 
-test "presenting a strain shows its parents' join in every dish, and no other meeting" {
+test "seeing a strain's join counts for its parents in every dish, and for no other meeting" {
   var garden = with_pair(3, 11)
   plant(edit garden, "Stable 4", "Barn 4", place: 1)
   plant(edit garden, "Barn 4", "Hedge 4", place: 2)
   settle_unwatched(edit garden)
-  garden.present(3)
+  garden.see_join(3)
   expect garden.results == [Result { one: 3, other: 11, reaction: :joined, day: 2 }]
   expect garden.dishes.map(dish => dish.unseen_count()) == [0, 0, 1]
 }

@@ -1,4 +1,5 @@
-// What the page says about dishes and results.
+// The words that several views share: a dish's caption and description, a result, a verdict, an
+// ink's recipe and a spore's looks.
 import ./album { Album, spore_keeps_secret }
 import ./dish { Dish }
 import ./genes { Reaction }

@@ -55,7 +55,7 @@ view Advice(step: Step) {
         <b>"Breed a parent first."</b> " No strain sheds {wording.looks(half)}. "
       }
       match step.action {
-        :sow(listing) => <Tally listing={listing} is_for_parent={step.parent is not none}/>
+        :sow(listing) => <PairTotal listing={listing} is_for_parent={step.parent is not none}/>
         :take_spores(source) => <Hope source={source}/>
       }
     </p>
@@ -68,7 +68,7 @@ view Advice(step: Step) {
   </div>
 }
 
-view Tally(listing: Listing, is_for_parent: Bool) {
+view PairTotal(listing: Listing, is_for_parent: Bool) {
   total = listing.total.with_noun("pair", "pairs")
 
   if is_for_parent {

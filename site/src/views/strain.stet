@@ -55,8 +55,8 @@ pub view Morning() {
     <h2>
       "Good morning. The night left {game.newcomers.size.with_noun("new strain", "new strains")}."
     </h2>
-    // Otherwise the focus would start on this box, once it has enough cards to scroll.
     <div class="newcomers">
+      // The first card takes the focus, or it would start on their box once that can scroll.
       for index, id in game.newcomers key id { <StrainCard id={id} has_focus={index == 0}/> }
     </div>
     <button class="primary" on.click={game.greet_morning()}>"Back to the bench"</button>

@@ -2,15 +2,15 @@
 // over another, so this is how the other finds out.
 import json { Json }
 
-pub type Tally { counts: Map<Text, Size> = Map() }
+pub type ChangeCounts { counts: Map<Text, Size> = Map() }
 
-pub Tally is Json
+pub ChangeCounts is Json
 
-pub fn Tally.new() -> Tally { Tally {} }
+pub fn ChangeCounts.new() -> ChangeCounts { ChangeCounts {} }
 
-fn Tally.of(self, author: Str) -> Size { @counts.get(author) else 0 }
+fn ChangeCounts.of(self, author: Str) -> Size { @counts.get(author) else 0 }
 
-pub fn Tally.add(edit self, author: Str) {
+pub fn ChangeCounts.add(edit self, author: Str) {
   // A garden that was saved without this change is found to lack it.
   claim @missing_from(old self) > 0
   claim (old self).missing_from(self) == 0
@@ -19,7 +19,7 @@ pub fn Tally.add(edit self, author: Str) {
 }
 
 // How many of these changes the other doesn't have.
-pub fn Tally.missing_from(self, other: Tally) -> Int {
+pub fn ChangeCounts.missing_from(self, other: ChangeCounts) -> Int {
   claim result >= 0
   claim (result == 0) == every author, count in @counts { other.of(author) >= count }
 

@@ -1,8 +1,8 @@
 type Author = left | right | third
 
-fn after(take tally: Tally, authors: [Author]) -> Tally {
-  for author in authors { tally.add(author.name) }
-  tally
+fn after(take counts: ChangeCounts, authors: [Author]) -> ChangeCounts {
+  for author in authors { counts.add(author.name) }
+  counts
 }
 
 test "two gardens that parted lack just each other's changes, however many the other made" (
@@ -10,7 +10,7 @@ test "two gardens that parted lack just each other's changes, however many the o
   ours: u8,
   theirs: List<Bool>,
 ) {
-  parting = after(Tally(), shared)
+  parting = after(ChangeCounts(), shared)
   one = after(parting, List.filled(ours, Author.left))
   other = after(parting, theirs.map(it => if it { Author.right } else { :third }))
   expect one.missing_from(other) == ours and other.missing_from(one) == theirs.size
