@@ -5,6 +5,6 @@ limits site
   may connect to self
 
   // A saved garden spells out the genes, so no view may write one or read one.
-  only site/src/game may use json.encode, Storage
+  only site/src/game/game may use json.encode, Storage
 
 ui site/

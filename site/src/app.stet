@@ -2,7 +2,8 @@ import browser
 import widgets/dialog
 import widgets/tabs
 import widgets/toasts
-import ./game { Screen }
+import ./game/dealing
+import ./game/game { Screen }
 import ./paint/specimen
 import ./rules/album
 import ./rules/dish
@@ -36,7 +37,7 @@ claim never uses album.Album.genome except [
 ]
 
 // Every set of spores is dealt at random.
-claim never uses garden.Garden.take_spores except [game.deal_spores]
+claim never uses garden.Garden.take_spores except [dealing.deal_spores]
 
 // A page test can ask only for the attributes that it knows of. secrecy.tests has to compare them
 // all, so it sends this event, and reads the whole markup from outside the body.

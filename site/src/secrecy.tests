@@ -3,7 +3,7 @@
 import json
 import test_tabs { BrowserTab, css, wait }
 import uuid
-import ./helpers { cross, known_deal, open_garden, pixels, plant, sow, varied_deals, dealt_garden }
+import ./helpers { cross, dealt_garden, known_deal, open_garden, pixels, plant, sow, varied_deals }
 import ./rules/garden { Garden }
 import ./rules/genes { Deal, Split }
 import ./rules/goals { Goal }

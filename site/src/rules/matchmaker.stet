@@ -255,7 +255,7 @@ pub proof fn plan_keeps_secret(garden: Garden, twin: Garden, goal: Goal) {
   }
 }
 
-// game.stet does the same, with the notebook that it already has.
+// game/game.stet does the same, with the notebook that it already has.
 fn plan_for(goal: Goal, garden: Garden) -> Plan {
   Stock(garden.album).plan(Notebook(garden.album.set_count(), garden.results), goal)
 }

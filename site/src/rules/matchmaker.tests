@@ -1,5 +1,5 @@
 import random
-import ../helpers { cross, every_goal, random_deal, dealt_garden, varied_garden, watch }
+import ../helpers { cross, dealt_garden, every_goal, random_deal, varied_garden, watch }
 import ./genes { Deal, Split }
 import ./letters
 import ./wording

@@ -1,6 +1,7 @@
 import browser
 import icons { Icon }
-import ../game { Pace }
+import ../element_ids
+import ../game/game { Pace }
 import ../paint/glass
 import ../paint/sky
 import ../paint/threads { Mat }
@@ -47,7 +48,7 @@ pub view Bench() {
 // The focus moves to the dish too, since the button that calls this may go, or be scrolled away.
 pub fn turn_to_dish(place: Size) {
   Window.focus("place-{place + 1}")
-  Window.scroll_into_view(game.picture_id(place))
+  Window.scroll_into_view(element_ids.dish_picture(place))
 }
 
 pub view Timekeeper() {
@@ -124,7 +125,7 @@ view DishPicture(place: Size) {
   }
 
   <Picture
-    id={game.picture_id(place)}
+    id={element_ids.dish_picture(place)}
     class="dish"
     width="784"
     height="700"

@@ -1,6 +1,6 @@
 // Every ink, with a row for each shade and a column for each pattern. The headings are goals too.
 import widgets/list_keys
-import ../game
+import ../game/game
 import ../paint/portrait
 import ../rules/goals { Goal }
 import ../rules/inks { Ink, Pattern, Shade }

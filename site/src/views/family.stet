@@ -4,7 +4,7 @@ import icons { Icon }
 import extra/zoomable { Zoom, Zoomable }
 import widgets/dialog
 import widgets/toasts
-import ../game
+import ../game/game
 import ../paint/layout { card_height, card_width, page_width }
 import ../paint/tree
 import ./chart { Chart, turn_to_chart }

@@ -1,6 +1,6 @@
 // The goal, and the matchmaker's plan for it.
 import icons { Icon }
-import ../game
+import ../game/game
 import ../rules/garden { Vacancy }
 import ../rules/matchmaker { Listing, Pair, Source, Step }
 import ../rules/wording

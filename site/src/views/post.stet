@@ -1,6 +1,6 @@
 // The letters that ask for inks, and the shelf of shades that have been found.
 import icons { Icon }
-import ../game
+import ../game/game
 import ../paint/bottle
 import ../rules/goals { Goal }
 import ../rules/inks { Shade }

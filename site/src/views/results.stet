@@ -1,7 +1,7 @@
 // Everything that the notebook goes by: how to read a meeting, and each one that has been seen.
 import fields
 import extra/data_table { DataTable }
-import ../game
+import ../game/game
 import ../paint/specimen
 import ../rules/genes { Reaction }
 import ../rules/wording

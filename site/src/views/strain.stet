@@ -1,6 +1,7 @@
 import icons { Icon }
 import widgets/dialog
-import ../game
+import ../element_ids
+import ../game/game
 import ../paint/portrait
 import ../rules/letters
 import ../rules/wording
@@ -25,7 +26,7 @@ pub view StrainCard(id: Size, has_focus: Bool = false) {
     <p>{wording.recipe(ink)}</p>
     <p>
       if strain.parents is some((one, other)) {
-        <span id={game.parents_id(id)}>
+        <span id={element_ids.parents_of(id)}>
           "{game.album.spore_name(one)} × {game.album.spore_name(other)}"
         </span>
         ", day {strain.day}"

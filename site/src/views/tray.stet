@@ -1,4 +1,4 @@
-import ../game
+import ../game/game
 import ../rules/genes { Drip, Pigment }
 import ../rules/goals { Wanted }
 import ./spore { Spore }

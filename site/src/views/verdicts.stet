@@ -1,6 +1,6 @@
 // The notebook's page on the spore that's in hand.
 import icons { Icon }
-import ../game
+import ../game/game
 import ../rules/notebook { Verdict }
 import ../rules/wording
 

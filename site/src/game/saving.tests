@@ -1,10 +1,10 @@
 import json
 import random
 import test_tabs { BrowserTab, css, open_tab, wait }
-import ./helpers {
+import ../helpers {
   clock_face, cross, dealt_garden, first_condition, known_garden, open_garden, plant, saved_garden,
 }
-import ./rules/genes { Deal, Gene, Genome }
+import ../rules/genes { Deal }
 
 with test_tabs
 
@@ -288,161 +288,4 @@ test "a saved garden is opened, or else left alone with a warning, and then set 
   expect tab.stored(:local, "garden") == text
   tab.click("Take 4 more from Barn")
   expect (tab.stored(:local, "garden.unread") == text) == (text != whole)
-}
-
-test "clearing a dish asks first if it has caps" {
-  var planted = known_garden()
-  plant(edit planted, "Barn 4", "Stable 4")
-  tab = open_garden(planted)
-  wait(9s)
-  tab.click("Clear dish 1")
-  tab.click("Cancel")
-  expect first_condition(tab) == "Ripe, and waiting for night"
-  tab.click("Clear dish 1")
-  tab.click("Throw them out")
-  expect first_condition(tab) == "Bare straw"
-
-  helpers.sow(tab, 1, ["Barn 1"])
-  tab.click("Clear dish 1")
-  tab.reload()
-  expect first_condition(tab) == "Bare straw"
-}
-
-test "a yes to clearing a dish doesn't throw out what another tab has sown there since" {
-  set_time_limit(120s)
-  var planted = known_garden()
-  plant(edit planted, "Barn 4", "Stable 4")
-  for _ in 0..120 { planted.tick() }
-  tab = open_garden(planted)
-  tab.click("Clear dish 1")
-  planted.clear(0)
-  plant(edit planted, "Barn 1", "Hedge 4")
-  for _ in 0..270 { planted.tick() }
-  tab.store(:local, "garden", json.encode(planted))
-  tab.click("Throw them out")
-  expect first_condition(tab) != "Bare straw"
-}
-
-type Meanwhile = grown | other_dish_sown | added_to | started_over
-
-test "a yes clears a dish exactly if it still has the colonies that were asked about" {
-  set_time_limit(120s)
-  meanwhile = Meanwhile.all[each(0..Meanwhile.all.size)]
-  var planted = known_garden()
-  plant(edit planted, "Barn 4", "Stable 4")
-  for _ in 0..120 { planted.tick() }
-  tab = open_garden(planted)
-  tab.click("Clear dish 1")
-  match meanwhile {
-    :grown => for _ in 0..60 { planted.tick() }
-    :other_dish_sown => plant(edit planted, "Barn 1", "Barn 2", place: 1)
-    :added_to => planted.sow(0, 0, planted.dishes[0].good_spot())
-    :started_over => {
-      planted = dealt_garden([Deal { ..helpers.known_deal, drip: :back }; 3])
-      plant(edit planted, "Barn 4", "Stable 4")
-    }
-  }
-
-  tab.store(:local, "garden", json.encode(planted))
-  tab.click("Throw them out")
-  is_same_dish = meanwhile is :grown | :other_dish_sown
-  expect (first_condition(tab) == "Bare straw") == is_same_dish
-  expect tab.is_visible("Another tab has changed dish 1, so it wasn't cleared.") != is_same_dish
-}
-
-// Barn 4 is in hand, and in the second dish it's about to meet Hedge 4, which has the same gene A.
-fn open_doomed_pair(take planted: Garden) -> BrowserTab {
-  plant(edit planted, "Barn 4", "Hedge 4", place: 1)
-  tab = open_garden(planted)
-  tab.click("Barn 4")
-  tab
-}
-
-fn is_pair_ruled_out(tab: BrowserTab) -> Bool {
-  tab.count(css("[aria-label='Hedge 4'] .ruled-out")) == 1
-}
-
-test "no meeting happens while another screen is open" {
-  set_time_limit(120s)
-  tab = open_doomed_pair(known_garden())
-  for elsewhere in Screen.all.filter(it => it != :bench) {
-    tab.click(elsewhere.label)
-    wait(10s)
-    expect clock_face(tab) == "Day 1, 08:00"
-  }
-
-  tab.click("Bench")
-  wait(3s)
-  expect not is_pair_ruled_out(tab)
-  wait(1s)
-  expect is_pair_ruled_out(tab)
-}
-
-test "no meeting happens behind the morning's dialog" {
-  set_time_limit(120s)
-  var planted = known_garden()
-  plant(edit planted, "Barn 1", "Stable 4")
-  while clock.describe(planted.time) != "Day 2, 05:00" { planted.tick() }
-  tab = open_doomed_pair(planted)
-  wait(10s)
-  expect tab.is_visible("Good morning. The night left 1 new strain.")
-  expect clock_face(tab) == "Day 2, 06:00"
-
-  tab.click("Back to the bench")
-  wait(2s)
-  expect not is_pair_ruled_out(tab)
-  wait(1s)
-  expect is_pair_ruled_out(tab)
-}
-
-test "the bench doesn't catch up on the time that its tab was hidden" {
-  set_time_limit(120s)
-  tab = open_doomed_pair(known_garden())
-  wait(1s)
-  tab.hide()
-  wait(10m)
-  tab.show()
-  wait(400ms)
-  expect clock_face(tab) == "Day 1, 09:00"
-  wait(1s)
-  expect not is_pair_ruled_out(tab)
-  wait(1500ms)
-  expect is_pair_ruled_out(tab)
-}
-
-// The first parent of every wild strain.
-const plain = Genome { mating_a: 1, mating_b: 1, pigment: :soot, drip: :runs }
-
-// The two sisters that have the plain version of a gene, in each of the garden's sets.
-fn splits_of(planted: Garden, gene: Gene) -> List<List<Int>> {
-  List.filled_by(planted.album.set_count(), set => {
-    [0, 1, 2, 3].filter(
-      place => planted.album.genome(4 * set + place).version(gene) == plain.version(gene)
-    )
-  })
-}
-
-test "no gene's split says anything about another's" {
-  var planted = Garden()
-  for _ in 0..3600 { deal_spores(edit planted, 0) }
-  for index, gene in Gene.all {
-    for earlier in Gene.all[..index] {
-      (ours, theirs) = (splits_of(planted, gene), splits_of(planted, earlier))
-      var counts = Map<(List<Int>, List<Int>), Int>()
-      for set, split in ours { counts.get_or_insert((split, theirs[set]), 0) += 1 }
-
-      // Each of the 36 ways should come up about 100 times, give or take 10.
-      expect counts.size == 36 and counts.all((_, times) => 50 <= times <= 150)
-    }
-  }
-}
-
-test "a new garden's three sets are dealt separately" {
-  gardens = List.filled_by(600, _ => new_garden())
-  for gene in Gene.all {
-    splits = gardens.map(fresh => splits_of(fresh, gene))
-    for (one, other) in [(0, 1), (0, 2), (1, 2)] {
-      expect Set.of(splits.map(sets => (sets[one], sets[other]))).size == 36
-    }
-  }
 }

@@ -2,14 +2,11 @@
 import math { tau }
 import random
 import test_tabs { BoundingBox, BrowserTab, css, open_tab, wait }
-import ./helpers {
-  before_dawn, grown, known_garden, open_garden, phone, plant, saved_garden, sow, varied_deals,
-  dealt_garden,
+import ../helpers {
+  before_dawn, dealt_garden, grown, known_garden, open_garden, phone, plant, saved_garden,
+  varied_deals,
 }
-import ./rules/clock
-import ./rules/garden { Garden }
-import ./rules/genes { Deal }
-import ./rules/geometry { Point }
+import ../rules/genes { Deal }
 
 with test_tabs
 
@@ -19,7 +16,7 @@ fn sown_out_of_sight(pairs: [(Int, Text, Text)]) -> BrowserTab {
   tab = open_garden(known_garden(), size: phone)
   tab.click("Pause")
   for (dish, one, other) in pairs {
-    sow(tab, dish, [one, other])
+    helpers.sow(tab, dish, [one, other])
     tab.click("Mist dish {dish}")
   }
 
@@ -41,7 +38,7 @@ fn guide(tab: BrowserTab) -> Text { tab.texts(css(".guide"))[0] }
 fn offers(tab: BrowserTab) -> List<Text> { tab.texts(css(".prompts button")) }
 
 // The rows of the Results screen. The bench then opens at its first dish.
-fn results(tab: BrowserTab) -> List<Text> {
+fn result_rows(tab: BrowserTab) -> List<Text> {
   tab.click("Results")
   rows = tab.texts(css("tbody tr"))
   tab.click("Bench")
@@ -63,7 +60,7 @@ test "the notebook and the guide know nothing of a meeting that was off the scre
     }
 
     expect guide(tab) == "Threads have met in dish 3. Have a look."
-    expect offers(tab) == ["Look in dish 3"] and results(tab).is_empty()
+    expect offers(tab) == ["Look in dish 3"] and result_rows(tab).is_empty()
     tab.reload()
     wait(1s)
   }
@@ -87,11 +84,11 @@ test "a meeting is seen when its dish comes into view, even with the clock pause
 
   wait(400ms)
   expect tab.count(css("[aria-label='Barn 1'] .ruled-out")) == 1 and offers(tab).is_empty()
-  expect results(tab) == [same_a]
+  expect result_rows(tab) == [same_a]
   tab.scroll_by(css(".dishes"), 1000.0, 0.0)
   wait(400ms)
   tab.reload()
-  expect offers(tab).is_empty() and results(tab) == [same_a]
+  expect offers(tab).is_empty() and result_rows(tab) == [same_a]
 }
 
 test "a sliver of a dish's rim shows nothing, and each button looks in its own dish" {
@@ -99,10 +96,10 @@ test "a sliver of a dish's rim shows nothing, and each button looks in its own d
   tab = sown_out_of_sight([(2, "Barn 1", "Barn 2"), (3, "Hedge 1", "Hedge 3")])
   wait(3s)
   expect tab.bounding_box(css("#dish-2")).x < 350.0
-  expect offers(tab) == ["Look in dish 2", "Look in dish 3"] and results(tab).is_empty()
+  expect offers(tab) == ["Look in dish 2", "Look in dish 3"] and result_rows(tab).is_empty()
   tab.click("Look in dish 2")
   wait(400ms)
-  expect offers(tab) == ["Look in dish 3"] and results(tab) == [same_a]
+  expect offers(tab) == ["Look in dish 3"] and result_rows(tab) == [same_a]
 }
 
 test "the morning's dialog shows a join that was off the screen, and nothing else" {
@@ -122,7 +119,7 @@ test "the morning's dialog shows a join that was off the screen, and nothing els
 
   // The result doesn't depend on how the dialog goes away.
   if each(true, false) { tab.click("Back to the bench") } else { tab.reload() }
-  expect results(tab) == ["1 Barn 1 × Barn 4 joined A and B both differ Agatha 2"]
+  expect result_rows(tab) == ["1 Barn 1 × Barn 4 joined A and B both differ Agatha 2"]
   expect offers(tab) == ["Look in dish 2"]
 }
 
@@ -158,14 +155,14 @@ test "a join whose parents were never scrolled to stays unseen, until a look in 
     wait(400ms)
     expect tab.is_visible("Barn 1 × Barn 3, day 2")
     tab.click("Close")
-    expect results(tab) == [first_join] and offers(tab) == ["Look in dish 3"]
+    expect result_rows(tab) == [first_join] and offers(tab) == ["Look in dish 3"]
     expect verdicts_on_barn_1(tab) == (["Barn 2"], [])
     tab.reload()
   }
 
   tab.click("Look in dish 3")
   wait(400ms)
-  expect results(tab) == [second_join, first_join]
+  expect result_rows(tab) == [second_join, first_join]
   expect verdicts_on_barn_1(tab) == (["Barn 2", "Barn 3"], ["Barn 4"])
 }
 
@@ -175,7 +172,7 @@ test "scrolling the morning's dialog to a strain's parents shows their join" {
   tab.scroll_by(css(".newcomers"), 0.0, 1000.0)
   wait(400ms)
   if each(true, false) { tab.click("Back to the bench") } else { tab.reload() }
-  expect offers(tab).is_empty() and results(tab) == [second_join, first_join]
+  expect offers(tab).is_empty() and result_rows(tab) == [second_join, first_join]
   expect verdicts_on_barn_1(tab) == (["Barn 2", "Barn 3"], ["Barn 4"])
 }
 
@@ -186,7 +183,7 @@ test "a strain outlasts its unseen join, and the garden still opens" {
   tab.fire_event(css("[aria-label='Clear dish 3']"), "click")
   tab.reload()
   expect tab.count(css(".toast")) == 0 and tab.texts(css(".condition"))[2] == "Bare straw"
-  expect offers(tab).is_empty() and results(tab) == [first_join]
+  expect offers(tab).is_empty() and result_rows(tab) == [first_join]
   tab.click("Album")
   expect tab.is_visible("Agatha, Cobalt Willow") and tab.is_visible("Barnaby, Midnight Lace")
 }
@@ -199,12 +196,12 @@ test "clearing a dish drops its unseen meeting" {
   wait(3s)
   expect offers(tab) == ["Look in dish 3"]
   tab.press("enter")
-  expect offers(tab).is_empty() and results(tab).is_empty()
+  expect offers(tab).is_empty() and result_rows(tab).is_empty()
 
-  sow(tab, 1, ["Barn 1", "Barn 2"])
+  helpers.sow(tab, 1, ["Barn 1", "Barn 2"])
   tab.click("Mist dish 1")
   wait(3s)
-  expect results(tab) == ["1 Barn 1 × Barn 2 thinned out same A 2"]
+  expect result_rows(tab) == ["1 Barn 1 × Barn 2 thinned out same A 2"]
 }
 
 test "with every dish in view, a result is written as its meeting happens" {
@@ -218,7 +215,7 @@ test "with every dish in view, a result is written as its meeting happens" {
   tab = open_garden(planted)
   tab.click("Barn 1")
   always(() => offers(tab).is_empty(), () => wait(3500ms))
-  expect results(tab).size == 3
+  expect result_rows(tab).size == 3
 }
 
 // A save whose meetings have no `is_seen`, cut down to one strain. Barn 1 and Barn 2 have met in
@@ -241,7 +238,7 @@ const old_save = `{"album":{"strains":[{"name":"Barn","couple":{`
 
 test "a garden that was saved before meetings could be unseen opens with its results" {
   tab = helpers.open_saved(old_save, size: phone)
-  expect offers(tab).is_empty() and results(tab) == [same_a]
+  expect offers(tab).is_empty() and result_rows(tab) == [same_a]
 }
 
 test "a pair that has a result can meet unseen again, and gets no second one" {
@@ -252,7 +249,7 @@ test "a pair that has a result can meet unseen again, and gets no second one" {
   tab.click("Look in dish 3")
   wait(400ms)
   tab.reload()
-  expect offers(tab).is_empty() and results(tab) == [same_a]
+  expect offers(tab).is_empty() and result_rows(tab) == [same_a]
 }
 
 test "a meeting that's seen in one tab is seen in all, while both run the clock" {
@@ -264,7 +261,7 @@ test "a meeting that's seen in one tab is seen in all, while both run the clock"
   wait(4s)
   expect tab.bounding_box(css("#dish-3")).x > 390.0
   for window in [tab, other] {
-    expect offers(window).is_empty() and results(window) == [same_a]
+    expect offers(window).is_empty() and result_rows(window) == [same_a]
   }
 }
 
