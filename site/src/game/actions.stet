@@ -80,12 +80,11 @@ pub fn take_spores(strain: Size) {
   count_and_save()
 }
 
-// Takes another set from this one's strain, and gives it this one's place in the tray. Returns
-// false if that wasn't done, because another tab had played on.
-pub fn take_more(set: Size) -> Bool {
-  deal_spores(edit @garden, @album.source_of(4 * set))
-  @garden.displace(set)
-  count_and_save()
+// Takes another set from this one's strain, and gives it this one's place in the tray. Returns the
+// new set, or none if that wasn't done because another tab had played on.
+pub fn take_more(set: Size) -> Size? {
+  taken = deal_spores(edit @garden, @album.source_of_set(set), in_place_of: set)
+  if count_and_save() { taken } else { none }
 }
 
 pub fn greet_morning() { @newcomers = [] }

@@ -8,10 +8,15 @@ internal fn new_garden() -> Garden {
   fresh
 }
 
-internal fn deal_spores(edit tended: Garden, strain: Size) {
-  claim before Garden.take_spores(_, _, deal) { last random_deal returned deal }
+// Returns the new set.
+internal fn deal_spores(
+  edit garden: Garden,
+  strain: Size,
+  in_place_of: Size? = none,
+) -> ignorable Size {
+  claim before Garden.take_spores(_, _, deal, _) { last random_deal returned deal }
 
-  tended.take_spores(strain, random_deal())
+  garden.take_spores(strain, random_deal(), in_place_of: in_place_of)
 }
 
 fn random_deal() -> Deal {

@@ -9,7 +9,7 @@ import widgets/toasts
 import ../element_ids
 import ../paint/glass
 import ../rules/clock
-import ../rules/garden { Garden }
+import ../rules/garden { Garden, tray_order }
 import ../rules/geometry { Point }
 import ../rules/goals { Goal }
 import ../rules/matchmaker { Stock }
@@ -55,7 +55,7 @@ pub live results = @garden.results
 pub live goal = @garden.goal
 live displaced = @garden.displaced
 
-pub live tray = garden.tray_order(@album.set_count(), @displaced)
+pub live tray = tray_order(@album.set_count(), @displaced)
 pub live notebook = Notebook(@album.set_count(), @results)
 pub live plan = @goal.map(goal => Stock(@album).plan(@notebook, goal))
 

@@ -90,7 +90,12 @@ pub spec fn Album.would_react(self, one: Size, other: Size, reaction: genes.Reac
     )
 }
 
-pub fn Album.source_of(self, spore: Size) -> Size { @sets[spore / 4].strain }
+pub fn spores_in(set: Size) -> [Size; 4] { [4 * set, 4 * set + 1, 4 * set + 2, 4 * set + 3] }
+
+// The strain that a set was taken from.
+pub fn Album.source_of_set(self, set: Size) -> Size { @sets[set].strain }
+
+pub fn Album.source_of(self, spore: Size) -> Size { @source_of_set(spore / 4) }
 
 // Such as "Barn 6", for the second spore of the second set that was taken from Barn.
 pub fn Album.spore_name(self, spore: Size) -> Text {
@@ -147,10 +152,13 @@ pub spec fn Album.set_dealt(self, strain: Size, deal: Deal) -> SporeSet {
   SporeSet { strain, sisters: @strains[strain].couple.shed(deal) }
 }
 
-pub fn Album.take_spores(edit self, strain: Size, deal: Deal) {
+// Returns the new set.
+pub fn Album.take_spores(edit self, strain: Size, deal: Deal) -> ignorable Size {
   claim @sets == old @sets + [(old self).set_dealt(strain, deal)]
+  claim result == old @sets.size
 
   @sets.push(SporeSet { strain, sisters: @strains[strain].couple.shed(deal) })
+  @sets.size - 1
 }
 
 // Enters the strain that two spores have raised. The same two always raise the same strain, so it's

@@ -68,17 +68,20 @@ pub fn Garden.count_change(edit self, author: Str) { @changes.add(author) }
 // Starting over is one more change, and not the loss of those before it.
 pub fn Garden.keep_change_counts_of(edit self, earlier: Garden) { @changes = earlier.changes }
 
-pub fn Garden.take_spores(edit self, strain: Size, deal: Deal) {
+// Returns the new set, which takes another's place in the tray if one is named.
+pub fn Garden.take_spores(
+  edit self,
+  strain: Size,
+  deal: Deal,
+  in_place_of: Size? = none,
+) -> ignorable Size {
+  require in_place_of is none or (in_place_of is some(other) and other < @album.set_count())
   claim @album.sets == old @album.sets + [(old @album).set_dealt(strain, deal)]
+  claim result == old @album.sets.size
 
-  @album.take_spores(strain, deal)
-}
-
-// Gives the newest set another's place in the tray.
-pub fn Garden.displace(edit self, set: Size) {
-  require set < @album.set_count()
-
-  @displaced[@album.set_count() - 1] = set
+  set = @album.take_spores(strain, deal)
+  if in_place_of is some(other) { @displaced[set] = other }
+  set
 }
 
 // The tray's sets. Each went in first, or else just before the one that it displaced.

@@ -1,4 +1,5 @@
 import ../game/game
+import ../rules/album { spores_in }
 import ../rules/genes { Drip, Pigment }
 import ../rules/goals { Wanted }
 import ./spore { Spore }
@@ -10,19 +11,11 @@ pub view Tray() {
 
   // The sets that +4 has taken here, each with the search that it shows in whatever its looks.
   var taken = Map<Size, Wanted>()
-  live from_elsewhere = game.album.set_count() - @taken.size
+  live newest_from_elsewhere = game.tray.filter(set => not @taken.has(set)).max()
   live shown = game.tray.filter(set => @taken.get(set) == @wanted or has_match(set, @wanted))
 
   fn take_more(set: Size) {
-    if game.take_more(set) { @taken[game.album.set_count() - 1] = @wanted }
-  }
-
-  // Neither a search nor the list's scrolling should hide a set from elsewhere, so both start
-  // afresh.
-  task show_new_set {
-    restart on @from_elsewhere
-
-    @wanted = Wanted {}
+    if game.take_more(set) is some(new_set) { @taken[new_set] = @wanted }
   }
 
   <section class="tray" aria-label="Spore tray" tabindex="-1">
@@ -37,8 +30,10 @@ pub view Tray() {
         for drip in Drip.all { <option value={drip.name}>{drip.name}</option> }
       </select>
     </div>
-    // A card belongs to its place and not its set, so that the focus stays on the spot too.
-    <ul key={@from_elsewhere}>
+    // Nothing should hide a set from elsewhere, so each brings a new list, which starts at its top
+    // and with no search.
+    <ul key={@newest_from_elsewhere} on.mount={@wanted = Wanted {}}>
+      // A card belongs to its place and not its set, so that the focus stays on the spot too.
       for place, set in @shown key place {
         <Sisters set={set} wanted={@wanted} on.more={take_more(set)}/>
       }
@@ -53,16 +48,16 @@ pub view Tray() {
 }
 
 fn has_match(set: Size, wanted: Wanted) -> Bool {
-  [0, 1, 2, 3].any(place => wanted.matches(game.album.looks_of(4 * set + place)))
+  spores_in(set).any(spore => wanted.matches(game.album.looks_of(spore)))
 }
 
 view Sisters(set: Size, wanted: Wanted, on.more) {
-  strain = game.album.strains[game.album.source_of(4 * set)]
+  strain = game.album.strains[game.album.source_of_set(set)]
 
   <li>
     <h3>"{strain.name} " <small>{strain.ink().title()}</small></h3>
     <div class="sisters">
-      for spore in 4 * set..4 * set + 4 { <SporeButton spore={spore} wanted={wanted}/> }
+      for spore in spores_in(set) { <SporeButton spore={spore} wanted={wanted}/> }
     </div>
     <button class="plain more" aria-label="Take 4 more from {strain.name}" on.click={on.more()}>
       "+4"
