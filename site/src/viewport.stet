@@ -1,4 +1,4 @@
-// What the browser's window is showing of the page.
+// What the browser's window is showing of the page, and how to make it show the focus.
 import browser
 
 // Whether the point at these shares of an element's width and height is on the screen.
@@ -28,4 +28,12 @@ fn is_shown_at(element: Element, x: F64, y: F64) -> Bool {
 fn is_in_zoom(x: F64, y: F64) -> Bool {
   part = window.visual_viewport else return true
   0.0 <= x - part.offset_left < part.width and 0.0 <= y - part.offset_top < part.height
+}
+
+// Scrolls no further than it takes to show the element that has the focus, or centers on one that's
+// taller than the window.
+pub fn scroll_to_focus() {
+  element = document.active_element else return
+  fits = element.get_bounding_client_rect().height <= F64(Window.size().1)
+  element.scroll_into_view(block: if fits { :nearest } else { :center })
 }

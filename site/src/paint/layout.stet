@@ -42,6 +42,18 @@ pub fn arrange(album: Album) -> Layout {
   Layout { places, generation_tops, height: max(top, top_margin + 2.0 * row_pitch) - 30.0 }
 }
 
+// A part of the page, in shares of the page's width and height.
+pub data Area { left: F64, top: F64, width: F64, height: F64 }
+
+pub fn Layout.card_area(self, strain: Size) -> Area {
+  Area {
+    left: (@places[strain].x - card_width / 2.0) / page_width,
+    top: @places[strain].y / @height,
+    width: card_width / page_width,
+    height: card_height / @height,
+  }
+}
+
 // The way from the foot of a parent's card to the head of its child's. In each row between them it
 // goes through a gap, since a line that went behind a card would seem to belong to it.
 pub fn Layout.route(self, parent: Size, child: Size) -> List<Point> {

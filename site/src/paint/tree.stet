@@ -7,8 +7,12 @@ import ./color { Color }
 import ./layout { Layout, card_height, card_width, page_width }
 import ./portrait
 
-// Canvas pixels for each unit. A long album gets fewer, since browsers refuse a very large canvas.
-pub fn sharpness(page: Layout) -> F64 { min(2.0, 8000.0 / page.height) }
+// The width and height of a canvas for the page, in pixels. A long album gets fewer for each unit,
+// since browsers refuse a very large canvas.
+pub fn canvas_size(page: Layout) -> (Int, Int) {
+  sharpness = min(2.0, 8000.0 / page.height)
+  ((page_width * sharpness).to_int_clamped(), (page.height * sharpness).to_int_clamped())
+}
 
 const page_color = Color(0xf7efdb)
 const margin = 12.0

@@ -5,8 +5,10 @@ import extra/zoomable { Zoom, Zoomable }
 import widgets/dialog
 import widgets/toasts
 import ../game/game
-import ../paint/layout { card_height, card_width, page_width }
+import ../paint/framing
+import ../paint/layout { Area }
 import ../paint/tree
+import ../viewport
 import ./chart { Chart, turn_to_chart }
 import ./picture { Picture }
 import ./post { Letters, Shelf }
@@ -33,95 +35,77 @@ pub view AlbumScreen() {
 }
 
 view FamilyTree() {
-  var traced: Size? = none
   var opened: Size? = none
   var zoom = Zoom()
-  live page = layout.arrange(game.album)
-  live width = (page_width * tree.sharpness(@page)).to_int_clamped()
-  live height = (@page.height * tree.sharpness(@page)).to_int_clamped()
 
-  // The frame shows this share of the page on each side of its middle.
-  live reach = 0.5 / @zoom.scale
-
-  // Pans no further than it takes to show a card, and scrolls the window to it.
-  action bring_into_view(id: Size) {
+  action bring_into_view(card: Area) {
     restart if running
 
-    card = @page.places[id]
-    @zoom = Zoom(
-      @zoom.scale,
-      nearest_middle(@zoom.x, @reach, card.x / page_width, card_width / 2.0 / page_width),
-      nearest_middle(
-        @zoom.y,
-        @reach,
-        (card.y + card_height / 2.0) / @page.height,
-        card_height / 2.0 / @page.height,
-      ),
-    )
+    @zoom = framing.panned_to(@zoom, card)
     await next_draw()
-    button = document.active_element else return
-    fits = button.get_bounding_client_rect().height <= F64(Window.size().1)
-    button.scroll_into_view(block: if fits { :nearest } else { :center })
+    viewport.scroll_to_focus()
   }
 
   <Zoomable
     class="tree"
-    class.at-top={@zoom.y - @reach < 0.0001}
-    class.at-foot={@zoom.y + @reach > 0.9999}
+    class.at-top={framing.is_at_top(@zoom)}
+    class.at-foot={framing.is_at_foot(@zoom)}
     label="Family album"
     zoom={edit @zoom}
   >
-    <div class="page">
-      <Picture
-        id="lines"
-        width={@width}
-        height={@height}
-        aria-label="Lines of descent"
-        subject={(game.album, @traced)}
-        on.paint={tree.paint_lines(value, game.album, @page, @traced)}
-      />
-      <Picture
-        id="cards"
-        class="cards"
-        width={@width}
-        height={@height}
-        aria-label="Portraits of {game.album.strains.size} strains"
-        subject={game.album.strains}
-        on.paint={tree.paint_cards(value, game.album, @page)}
-      />
-      // A clear button lies over each card.
-      for id, strain in game.album.strains key id {
-        <button
-          class="plain"
-          aria-label="{strain.name}, {strain.ink().title()}"
-          style.left="{100.0 * (@page.places[id].x - card_width / 2.0) / page_width}%"
-          style.top="{100.0 * @page.places[id].y / @page.height}%"
-          style.width="{100.0 * card_width / page_width}%"
-          style.height="{100.0 * card_height / @page.height}%"
-          on.pointerenter={@traced = id}
-          on.pointerleave={@traced = none}
-          on.focus={
-            @traced = id
-
-            // A card that's being clicked has to stay under the pointer.
-            if document.query_selector(":focus-visible") is not none { bring_into_view(id) }
-          }
-          on.blur={@traced = none}
-          on.click={@opened = id}
-        ></button>
-      }
-    </div>
+    <Portraits on.open={@opened = value} on.key_focus={bring_into_view(value)}/>
   </Zoomable>
   if @opened is some(id) and id < game.album.strains.size {
     <Closeup id={id} on.close={@opened = none}/>
   }
 }
 
-// The nearest middle for the frame at which it holds a card, or is centered on one that's too
-// large.
-fn nearest_middle(middle: F64, reach: F64, card_middle: F64, card_reach: F64) -> F64 {
-  slack = max(reach - card_reach, 0.0)
-  middle.clamp(card_middle - slack, card_middle + slack)
+// on.key_focus hears of a card that the keyboard has reached. One that's being clicked doesn't
+// count, since it has to stay under the pointer.
+view Portraits(on.open: Size, on.key_focus: Area) {
+  var traced: Size? = none
+  live page = layout.arrange(game.album)
+  live size = tree.canvas_size(@page)
+
+  <div class="page">
+    <Picture
+      id="lines"
+      width={@size.0}
+      height={@size.1}
+      aria-label="Lines of descent"
+      subject={(game.album, @traced)}
+      on.paint={tree.paint_lines(value, game.album, @page, @traced)}
+    />
+    <Picture
+      id="cards"
+      class="cards"
+      width={@size.0}
+      height={@size.1}
+      aria-label="Portraits of {game.album.strains.size} strains"
+      subject={game.album.strains}
+      on.paint={tree.paint_cards(value, game.album, @page)}
+    />
+    // A clear button lies over each card.
+    for id, strain in game.album.strains key id {
+      card = @page.card_area(id)
+      <button
+        class="plain"
+        aria-label="{strain.name}, {strain.ink().title()}"
+        style.left="{100.0 * card.left}%"
+        style.top="{100.0 * card.top}%"
+        style.width="{100.0 * card.width}%"
+        style.height="{100.0 * card.height}%"
+        on.pointerenter={@traced = id}
+        on.pointerleave={@traced = none}
+        on.focus={
+          @traced = id
+          if document.query_selector(":focus-visible") is not none { on.key_focus(card) }
+        }
+        on.blur={@traced = none}
+        on.click={on.open(id)}
+      ></button>
+    }
+  </div>
 }
 
 view Closeup(id: Size, on.close) {
@@ -144,8 +128,9 @@ action save_picture() {
 
   page = layout.arrange(game.album)
   canvas = document.create_element("canvas")
-  canvas.width = page_width * tree.sharpness(page)
-  canvas.height = page.height * tree.sharpness(page)
+  (width, height) = tree.canvas_size(page)
+  canvas.width = width
+  canvas.height = height
   tree.paint_whole(canvas, game.album, page)
   if await canvas.blob("image/png") is some(picture) {
     Files.download(File([picture], "ink-cap-album.png"))

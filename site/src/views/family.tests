@@ -16,7 +16,7 @@ fn open_album() -> BrowserTab {
 }
 
 fn shows(tab: BrowserTab, x: F64, y: F64, hex: Int) -> Bool {
-  scale = tab.bounding_box(css("#cards")).width / page_width
+  scale = tab.bounding_box(css("#cards")).width / layout.page_width
   card = tab.color_at(css("#cards"), x * scale, y * scale)
   is_near(if card.a > 0 { card } else { tab.color_at(css("#lines"), x * scale, y * scale) }, hex)
 }
