@@ -36,7 +36,7 @@ pub fn advice(garden: Garden, picked: Size?) -> Text {
     return "Clear a dish to make room for another pair."
   }
 
-  if picked is some(spore) and not is_on_the_bench(garden, spore) {
+  if picked is some(spore) and not garden.dishes.any(dish => dish.has_spore(spore)) {
     return "Choose a place on the straw for {garden.album.spore_name(spore)}."
   }
 
@@ -57,24 +57,8 @@ fn known_condition(dish: Dish) -> wording.Condition? {
   if dish.unseen_count() == 0 { wording.condition(dish) } else { none }
 }
 
-fn is_on_the_bench(garden: Garden, spore: Size) -> Bool {
-  garden.dishes.any(dish => dish.colonies.any(colony => colony.spore == spore))
-}
-
-// The advice would be the same if every spore had other mating genes.
-pub proof fn advice_keeps_secret(garden: Garden, twin: Garden, picked: Size?) {
-  require garden.album.looks_like(twin.album) and identical(garden.dishes, twin.dishes)
-  require if picked is some(spore) { spore < garden.album.spore_count() }
-  claim advice(garden, picked) == advice(twin, picked)
-
-  prove every spore in 0..garden.album.spore_count() {
-    garden.album.spore_name(spore) == twin.album.spore_name(spore)
-  } by {
-    album.spore_keeps_secret(garden.album, twin.album, spore)
-  }
-}
-
-// It would also be the same however the meetings had gone in a dish that has an unseen one.
+// The advice would be the same if every spore had other mating genes, and however the meetings had
+// gone in a dish that has an unseen one.
 pub proof fn advice_waits_for_a_look(garden: Garden, twin: Garden, picked: Size?) {
   require garden.album.looks_like(twin.album)
   require if picked is some(spore) { spore < garden.album.spore_count() }

@@ -1,15 +1,10 @@
 // Neighbors write to ask for inks. A letter is answered as soon as the album has what it asks for.
 import ./album { Album }
 import ./goals { Goal }
-import ./inks { Ink, Pattern, Shade }
+import ./inks { Shade }
 import ./wording
 
-pub type Wish =
-  | generation(Int)
-  | shade(Shade)
-  | pattern(Pattern)
-  | ink(Shade, Pattern)
-  | every_shade
+pub type Wish = generation(Int) | ink(Goal) | every_shade
 
 pub data Letter { key sender: Text, words: Text, wish: Wish }
 
@@ -22,17 +17,17 @@ pub const all: List<Letter> = [
   Letter {
     sender: "The postmistress",
     words: "All my complaints deserve to be written in green.",
-    wish: :shade(:verdigris),
+    wish: :ink(Goal { shade: :verdigris }),
   },
   Letter {
     sender: "The jeweler",
     words: "Have you anything that drips like a necklace?",
-    wish: :pattern(:pearls),
+    wish: :ink(Goal { pattern: :pearls }),
   },
   Letter {
     sender: "The schoolmaster",
     words: "Forty essays to mark, and not a drop of red left.",
-    wish: :shade(:crimson),
+    wish: :ink(Goal { shade: :crimson }),
   },
   Letter {
     sender: "The herald",
@@ -42,17 +37,17 @@ pub const all: List<Letter> = [
   Letter {
     sender: "The jam maker",
     words: "My labels should look like plums, and like spring.",
-    wish: :ink(:damson, :catkins),
+    wish: :ink(Goal { shade: :damson, pattern: :catkins }),
   },
   Letter {
     sender: "The astronomer",
     words: "For my atlas I need a clear blue, full of stars.",
-    wish: :ink(:cobalt, :starburst),
+    wish: :ink(Goal { shade: :cobalt, pattern: :starburst }),
   },
   Letter {
     sender: "The bride",
     words: "The invitations must be gold, and as fine as my veil.",
-    wish: :ink(:gold, :lace),
+    wish: :ink(Goal { shade: :gold, pattern: :lace }),
   },
   Letter {
     sender: "The museum",
@@ -65,12 +60,7 @@ pub fn Wish.describe(self) -> Text {
   match self {
     :generation(1) => "Any strain of your own"
     :generation(count) => "A strain {count} generations from the wild"
-    :shade(shade) => "{shade.title} ({wording.shade_recipe(shade)})"
-    :pattern(pattern) => "{pattern.title} ({wording.pattern_recipe(pattern)})"
-    :ink(shade, pattern) => {
-      ink = Ink { shade, pattern }
-      "{ink.title()} ({wording.recipe(ink)})"
-    }
+    :ink(goal) => "{goal.title()} ({wording.goal_recipe(goal)})"
     :every_shade => "All ten shades"
   }
 }
@@ -79,10 +69,7 @@ pub fn Wish.describe(self) -> Text {
 pub fn Letter.answer(self, album: Album) -> Size? {
   match @wish {
     :generation(count) => album.strains.find_where(strain => strain.generation >= count)
-    :shade(shade) => first_of(shade, album)
-    :pattern(pattern) => album.strains.find_where(strain => strain.ink().pattern == pattern)
-    :ink(shade, pattern) =>
-      album.strains.find_where(strain => strain.ink() == Ink { shade, pattern })
+    :ink(goal) => first_to_meet(goal, album)
     :every_shade => {
       firsts = Shade.all.filter_map(shade => first_of(shade, album))
       if firsts.size == Shade.all.size { firsts.max() } else { none }
@@ -95,16 +82,16 @@ pub fn Letter.goal(self, album: Album) -> Goal? {
   if @answer(album) is not none { return none }
   match @wish {
     :generation(_) => none
-    :shade(shade) => Goal { shade }
-    :pattern(pattern) => Goal { pattern }
-    :ink(shade, pattern) => Goal { shade, pattern }
+    :ink(goal) => goal
     :every_shade => Goal { shade: try Shade.all.first_where(it => first_of(it, album) is none) }
   }
 }
 
-pub fn first_of(shade: Shade, album: Album) -> Size? {
-  album.strains.find_where(strain => strain.ink().shade == shade)
+fn first_to_meet(goal: Goal, album: Album) -> Size? {
+  album.strains.find_where(strain => goal.is_met_by(strain.ink()))
 }
+
+pub fn first_of(shade: Shade, album: Album) -> Size? { first_to_meet(Goal { shade }, album) }
 
 pub fn unanswered(album: Album) -> List<Letter> {
   all.filter(letter => letter.answer(album) is none)

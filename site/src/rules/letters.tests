@@ -17,3 +17,17 @@ test "every letter can be answered, whatever the luck" {
   expect inks[2].ends_with("Pearls") and inks[3].starts_with("Crimson")
   expect inks[5..8] == ["Damson Catkins", "Cobalt Starburst", "Gold Lace"]
 }
+
+test "each wish is described with the recipe of just the looks that it asks for" {
+  expect all.map(letter => letter.wish.describe()) == [
+    "Any strain of your own",
+    "Verdigris (woad + ochre)",
+    "Pearls (beads + beads)",
+    "Crimson (madder + madder)",
+    "A strain 3 generations from the wild",
+    "Damson Catkins (woad + madder, beads + feather)",
+    "Cobalt Starburst (woad + woad, spatter + spatter)",
+    "Gold Lace (ochre + ochre, feather + feather)",
+    "All ten shades",
+  ]
+}

@@ -1,9 +1,9 @@
-// The words that several views share: a dish's caption and description, a result, a verdict, an
-// ink's recipe and a spore's looks.
+// The words that several views share: a dish's caption and description, a pair, a result, a
+// verdict, an ink's recipe and a spore's looks.
 import ./album { Album, spore_keeps_secret }
 import ./dish { Dish }
 import ./genes { Reaction }
-import ./goals { Wanted }
+import ./goals { Goal, Wanted }
 import ./inks { Ink, Pattern, Shade }
 import ./notebook { Result, Verdict }
 
@@ -77,6 +77,11 @@ pub fn describe(dish: Dish, album: Album) -> Text {
   (["Straw sown with " + names.join(", ")] + sights).join(". ")
 }
 
+// Such as "Barn 1 × Hedge 2".
+pub fn pair(one: Size, other: Size, album: Album) -> Text {
+  "{album.spore_name(one)} × {album.spore_name(other)}"
+}
+
 fn sighting(one: Size, other: Size, reaction: Reaction, album: Album) -> Text {
   "{album.spore_name(one)} and {album.spore_name(other)} {sight(reaction)}"
 }
@@ -93,11 +98,16 @@ pub table conclusion(verdict: Verdict) -> Str {
   :same_both => "have the same A and B"
 }
 
-pub fn recipe(ink: Ink) -> Text { "{shade_recipe(ink.shade)}, {pattern_recipe(ink.pattern)}" }
+pub fn recipe(ink: Ink) -> Text { goal_recipe(Goal { shade: ink.shade, pattern: ink.pattern }) }
+
+// Such as "woad + madder, beads + feather", or just one of those two parts.
+pub fn goal_recipe(goal: Goal) -> Text {
+  [goal.shade.map(shade_recipe), goal.pattern.map(pattern_recipe)].filter_map(it => it).join(", ")
+}
 
 pub fn shade_recipe(shade: Shade) -> Text { "{shade.first.name} + {shade.second.name}" }
 
-pub fn pattern_recipe(pattern: Pattern) -> Text { "{pattern.first.name} + {pattern.second.name}" }
+fn pattern_recipe(pattern: Pattern) -> Text { "{pattern.first.name} + {pattern.second.name}" }
 
 // Such as "ochre feather", or just "ochre".
 pub fn looks(wanted: Wanted) -> Text {

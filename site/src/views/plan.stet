@@ -1,11 +1,11 @@
 // The goal, and the matchmaker's plan for it.
-import icons { Icon }
 import ../game/game
 import ../rules/garden { Vacancy }
 import ../rules/matchmaker { Listing, Pair, Source, Step }
 import ../rules/wording
 import ./bench { turn_to_dish }
 import ./chart { turn_to_chart }
+import ./strain { TakeSpores }
 import ./verdicts { VerdictMark }
 
 pub view Matchmaker() {
@@ -88,13 +88,7 @@ view Taking(strain: Size) {
   name = game.album.strains[strain].name
 
   <div class="row">
-    <button
-      class="small"
-      aria-label="Take four spores from {name}"
-      on.click={game.take_spores(strain)}
-    >
-      <Icon name={icons.pipette}/>"Take four spores"
-    </button>
+    <TakeSpores class="small" strain={strain}/>
     // An unlucky set leaves the advice as it was, so this shows that the press did something.
     <small aria-live="polite">
       "{game.album.spores_taken_from(strain)} from {name} in the tray"
@@ -103,7 +97,7 @@ view Taking(strain: Size) {
 }
 
 view Candidate(pair: Pair) {
-  live names = "{game.album.spore_name(pair.one)} × {game.album.spore_name(pair.other)}"
+  live names = wording.pair(pair.one, pair.other, game.album)
   live places = game.garden.places_of(pair.one, pair.other)
 
   <li>

@@ -70,7 +70,7 @@ fn row_for(index: Size) -> Row {
   Row {
     number: index + 1,
     day: seen.day,
-    pair: "{game.album.spore_name(seen.one)} × {game.album.spore_name(seen.other)}",
+    pair: wording.pair(seen.one, seen.other, game.album),
     sight: wording.sight(seen.reaction),
     meaning: wording.meaning(seen.reaction),
     strain: game.album.child_of(seen.one, seen.other).map(id => game.album.strains[id].name)

@@ -26,9 +26,7 @@ pub view StrainCard(id: Size, has_focus: Bool = false) {
     <p>{wording.recipe(ink)}</p>
     <p>
       if strain.parents is some((one, other)) {
-        <span id={element_ids.parents_of(id)}>
-          "{game.album.spore_name(one)} × {game.album.spore_name(other)}"
-        </span>
+        <span id={element_ids.parents_of(id)}>{wording.pair(one, other, game.album)}</span>
         ", day {strain.day}"
       } else {
         "Found growing wild"
@@ -37,18 +35,21 @@ pub view StrainCard(id: Size, has_focus: Bool = false) {
     for letter in letters.all.filter(letter => letter.answer(game.album) == id) {
       <p class="thanks"><Icon name={icons.mail_check}/>" {letter.sender} is delighted"</p>
     }
-    <button
-      autofocus={has_focus}
-      aria-label="Take four spores from {strain.name}"
-      on.click={game.take_spores(id)}
-    >
-      <Icon name={icons.pipette}/>
-      "Take four spores"
-    </button>
+    <TakeSpores strain={id} autofocus={has_focus}/>
     <p aria-live="polite">
       if spores == 0 { "None in the tray yet" } else { "{spores} in the tray" }
     </p>
   </article>
+}
+
+pub view TakeSpores(strain: Size, ...button) {
+  <button
+    aria-label="Take four spores from {game.album.strains[strain].name}"
+    on.click={game.take_spores(strain)}
+    ...
+  >
+    <Icon name={icons.pipette}/>"Take four spores"
+  </button>
 }
 
 pub view Morning() {
