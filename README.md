@@ -1,104 +1,130 @@
 # Ink Cap Matchmaking
 
-A small breeding game on a 2D canvas. Pair mushroom spores on dishes of straw, raise ink caps where
-their threads join, and fill a family album with portraits in the ink that they leave.
+This is a small breeding game for the browser. You pair mushroom spores on dishes of straw, raise
+ink caps where their threads join, and fill a family album with portraits in the ink that they
+leave. Every spore shows a pigment and a drip, which are its *looks*, and hides two mating genes, A
+and B. The puzzle is to work out which pairs can fruit, and to breed the inks that nine neighbors
+write to ask for.
 
-It's written in Stet, whose pages are experimental. It has been tried only in Chromium.
+A new player needs only the next section. The rest is for looking things up.
 
-    stet run --watch    # serves it at http://127.0.0.1:8080, and needs Node 22.15 or later
-    stet test           # the page tests need Chromium
-    stet prove
-    stet build && SITE=site/tmp/site site/slow/two_windows.mjs    # too slow for the gate
+## Raising a first strain
 
-## How to play
+You need Stet, and Node 22.15 or later. Run this in the project's folder, and open
+http://127.0.0.1:8080.
 
-1. Pick a spore from the tray, and click the straw or press **Sow**. A dish holds four, and a spore
-   is never used up.
-2. **Mist** the dish, and again when it dries. Nothing dies: a dry dish just waits.
-3. Watch where the colonies meet. A golden seam is a match. Otherwise they thin out (same gene A),
-   build a wall (same B) or mingle (both the same).
-4. The notebook marks the sure and the hopeless partners of the spore in your hand. Choose a name
-   there to see the results that it went by. It reasons only from those and from how four sisters
-   split a gene, and not from shared parents or descent. Even those two facts can settle a pairing
-   that it leaves open.
-5. Caps dissolve overnight, and at dawn each new strain goes into the **Album**. Its shade blends its
-   parents' pigments, and its pattern shows both of their drips. Take four spores from it, and go on.
-   Each generation has a heading there, and may take several rows.
+    stet run --watch
 
-Nine letters ask for particular inks, and the matchmaker plans toward any that you choose. You can
-rename strains, and save the album as a picture. Time passes only while the bench is open and
-something is happening, and the game is kept in the browser.
+A new garden has four sister spores from each of three wild strains. They're dealt at random, but
+every spore matches at least one of its sisters, so these steps work with any deal.
 
-Two strains can't have names that differ only in case, spacing or the usual characters that don't
-show. A few that can be pasted in, such as U+2800 and U+202E, get past that. If a saved garden can't
-be read, the page says so and starts a new one, and the first change moves the old text to the storage
-key `garden.unread`.
+1. In the spore tray, pick Barn's spore 1, and press **Sow** under the first dish. Sow Barn's spores
+   2, 3 and 4 in that dish in the same way.
+2. Press **Mist** under the dish. The threads spread, and meet after about seven seconds.
+3. At 17:00 the dish says "Dry. Mist it to make it grow". Press **Mist** again, and wait for dawn.
+4. At 06:00 on day 2, the morning's dialog shows from one to four new strains. The first is Agatha.
+5. Press Agatha's **Take four spores**, and then **Back to the bench**. Her spores are now first in
+   the tray, and her portrait is in the **Album**, where you can choose an ink to breed next.
 
-REVIEWS.md has other known faults. Of its points, only these have been mended: the unseen join, the
-lost click, +4, the blank pictures and the zoomed album.
+## Rules that must always hold
 
-## The tray
+1. Two colonies fruit together only when both mating genes differ.
+2. Each set of four sister spores carries exactly two copies of each parent's version of every gene.
+   If both parents have the same version, all four sisters have it.
+3. The notebook rules out a pairing only from results that you have seen.
+4. The page shows nothing of the mating genes, except by what colonies do when they meet.
+5. The matchmaker's plan goes only by looks, the album, where you've sown and the results you've
+   seen. Where the next pair would go also follows how far the dishes have grown, but gives away no
+   mating gene and no unseen meeting.
+6. A pair that the plan lists is never ruled out, and if it fruits it gives the ink shown.
+7. Until the goal is reached, the plan has a step that can bring it nearer.
+8. A pair's button in the plan never throws out a cap, ink that hasn't reached the album, an unseen
+   meeting, or colonies that are still going to meet.
+9. A press of that button changes one dish at most, and that's the one that the plan named.
+10. Another window's clock never undoes what you did without your being told.
 
-The newest set comes first, except that **+4 puts its new set in the place of the one that you
-pressed,** which moves along. So that spot is still a +4 for the same strain, with the new four
-beside it. The tray keeps its scroll and its search, and shows the new set even if none of the four
-has the looks that you searched for. The order is kept with the garden. Spores from anywhere else
-clear the search and scroll the tray to its top. A spore's name and number never depend on the
-order.
+## The other rules
 
-**The limit.** The plan is above the tray, so if new spores make it grow or shrink, the whole tray
-may move.
+### The bench
 
-## The pictures
+- You sow the spore in your hand by clicking the straw or pressing Sow. A dish holds four colonies,
+  and a spore is never used up.
+- Colonies grow while their dish is damp. Nothing dies, so a dry dish just waits.
+- Two colonies that match join in a golden seam, and raise a cap. Otherwise they thin out (same A),
+  build a wall (same B) or mingle (both the same).
+- Caps dissolve overnight, and at dawn each new strain goes into the album.
+- Names and labels are drawn in front of the caps, and clear of each other.
+- Time passes only while something is happening and the bench is open, with neither the morning's
+  dialog nor the question about clearing a dish over it. A hidden tab's clock stops, and doesn't
+  catch up.
 
-In a zoomed album, a swipe moves the picture. One that starts with the picture already at its top or
-its foot scrolls the page instead, so swipes reach every portrait, its name and the zoom buttons. That
-takes `touch-action: pan-up` and `pan-down`, which Safari and Firefox may lack. A portrait that takes
-the keyboard's focus comes into view, at the same zoom.
+### What counts as seen
 
-If the browser restarts its graphics, every picture comes back by itself, paused or not. A dish's
-threads are grown again up to where they were, as they are after a reload, so single threads can take
-another course if its spores were sown at different times.
+- A meeting is seen once the spot where the two met is on the screen, with the bench open, the tab
+  showing and no dialog up. That may be long after they met, with the clock paused or idle.
+- A join is also seen once the words that name its parents have been on the screen, whole, in the
+  morning's dialog. If that's closed first, the meeting stays unseen until you look in its dish.
+- The clock doesn't wait for a look. Colonies meet, caps ripen and strains enter the album all the
+  same.
+- A pair's result is written once, is dated the day that it's seen, and stays. Until then the
+  notebook, its reasons, the tray's marks, the plan and the Results screen know nothing of it. The
+  guide, which is the line of advice over the dishes, says only that threads have met in that dish,
+  and doesn't even ask for it to be misted.
+- While a dish has an unseen meeting, the bench offers a button such as **Look in dish 3**, whatever
+  the outcome, and even if that pair has a result from another meeting.
+- A dish's Clear button drops its unseen meetings without a result.
 
-## Two windows
+### The notebook
 
-Tabs and windows share one garden. Each runs its own clock, and saves at every press, on the hour and
-when it's paused. A tab that has fallen behind takes up the newer garden, and says that the click
-which found that out wasn't carried out.
+The notebook marks the sure and the hopeless partners of the spore in your hand. Choosing a name
+there shows the results that it went by. It reasons only from results and from how four sisters
+split a gene, and not from shared parents or descent.
 
-This must always hold: **another window's clock never undoes what you did without your being told.**
-A browser has no lock on its storage, so a window can save just before it hears of another's press.
-The garden therefore counts each window's changes. A window that's handed one with some missing takes
-it up, and says how many weren't done. Of two presses in two windows at the same instant, one stays
-done, and the other's window says that it wasn't.
+### The album
 
-**The limit.** A window that's closed within a moment of a press is no longer there to say that it
-was undone. A meeting that was just seen can go back to unseen in the same way, without a word, and
-is seen again if it's still on the screen.
+- A strain's shade blends its parents' pigments, and its pattern shows both of their drips. You can
+  take its spores, four at a time.
+- Each generation has a heading, and may take several rows. You can save the album as a picture.
+- You can rename a strain. Two strains can't have names that differ only in case, spacing or the
+  usual characters that don't show.
+- In a zoomed album, a swipe moves the picture. One that starts with the picture already at its top
+  or its foot scrolls the page instead, so swipes reach every portrait, its name and the zoom
+  buttons. A portrait that takes the keyboard's focus comes into view, at the same zoom.
 
-## The matchmaker
+### The tray
 
-**The goal** is an ink, a shade alone or a pattern alone. Choose it in the Album's chart of all 100
+- The newest set comes first, except that **+4** puts its new set in the place of the one that you
+  pressed, which moves along. So that spot is still a +4 for the same strain, with the new four
+  beside it.
+- After a +4, the tray keeps its scroll and its search, and shows the new set even if none of the
+  four has the looks that you searched for. Spores from anywhere else clear the search and scroll
+  the tray to its top.
+- A spore's name and number never depend on the order.
+
+### The matchmaker
+
+The *goal* is an ink, a shade alone or a pattern alone. There's one at most, and none at first, and
+it stays until you change it, drop it or start over. You choose it in the Album's chart of all 100
 inks, where the arrow keys move and Enter or Space chooses, or by an open letter's button. The bench
-still shows only the next letter. The museum's button chooses the shelf's first missing shade, and
-the goal stays that shade once it's found. There's one goal at most, and none at first. It's kept
-with the garden, in every tab, until it's changed or dropped, or you start over.
+shows only the next letter. The museum's button chooses the shelf's first missing shade, and the
+goal stays that shade once it's found.
 
-A goal takes two parents with certain looks, which are its *halves*. An ink with two pigments and two
-drips can be split into halves in two ways, and both count. A strain *sheds* a half if its ink has
-that pigment and that drip. The bench shows the first of these that applies:
+A goal takes two parents with certain looks, which are its *halves*. An ink with two pigments and
+two drips can be split into halves in two ways, and both count. A strain *sheds* a half if its ink
+has that pigment and that drip. The plan on the bench is the first of these that applies.
 
-1. **Reached,** by the album's earliest strain that meets the goal.
-2. **Sow** one of the tray's pairs that would give it, unless the notebook rules that pair out. Sure
-   pairs come first, and then they go by the older spore, and then by the other. Five at most are
-   shown, with the total.
-3. **Take spores,** if both halves are shed. It's for the half that the tray has fewer of, from the
-   strain that sheds it most often, and the earliest of those.
-4. **Breed a parent first,** for each half that no strain sheds, from the pairs in which one has its
-   pigment and the other its drip. If none is left, take spores as in 3, for the pigment or the drip.
+1. The goal is **reached**, by the album's earliest strain that meets it.
+2. You **sow** one of the tray's pairs that would give it and aren't ruled out. Sure pairs come
+   first, and then they go by the older spore, and then by the other. Five at most are shown, with
+   the total.
+3. You **take spores**, if both halves are shed. They're for the half that the tray has fewer of,
+   from the strain that sheds it most often, and the earliest of those.
+4. You **breed a parent first**, for each half that no strain sheds, from the pairs in which one has
+   its pigment and the other its drip. If none is left, you take spores as in 3, for the pigment or
+   the drip.
 
 Steps 3 and 4 go by the split with fewer halves that no strain sheds, and then with fewer that the
-tray lacks. **Other ties go by the order of the recipe,** such as "woad + madder, beads + feather":
+tray lacks. Other ties go by the order of the recipe, such as "woad + madder, beads + feather".
 
 - Of two splits, it's the one that puts the first pigment with the first drip (woad beads).
 - Of two halves, it's the one with the first pigment, or for a pattern alone the first drip. That
@@ -106,196 +132,191 @@ tray lacks. **Other ties go by the order of the recipe,** such as "woad + madder
 - Of a half's pigment and its drip, it's the pigment.
 - Of four sisters, the one with the lower number counts as the older.
 
-**A pair's button** sows both in the first bare dish. With none bare, it clears the first *finished*
-dish without asking, and sows them there. It brings that dish into view, and leaves it dry. The spore
+A listed pair shows its ink and names each dish that it already shares, and can still be sown. Its
+button sows both spores in the first bare dish. With none bare, it clears the first *finished* dish
+without asking, and sows them there. It brings that dish into view and leaves it dry, and the spore
 in your hand stays there. With no dish bare or finished, it says that no dish is free, and changes
-nothing. A pair shows its ink and names each dish that it already shares, and can still be sown. Each
-press counts, so a double click can take two dishes.
+nothing.
 
-A dish is finished when it has nothing more to give. Its caption then says "Its ink is in the album",
-"Those that met only touched" or "No room for a partner". **A dish with an unseen meeting isn't
-finished, whatever its caption says.** It still has that result to give, and to call it free would
-tell you that the pair hadn't joined. "No room for a partner" can come a little early, while a click
-at the far rim would still sow one.
+A dish is finished when its caption says "Its ink is in the album", "Those that met only touched" or
+"No room for a partner", and it has no unseen meeting. Such a meeting still has its result to give,
+and to call its dish free would tell you that the pair hadn't joined.
 
-Whenever the plan lists pairs, it says once where the next would go: "Next pair: dish 2", "Next pair:
-dish 2, which will be cleared" or "No dish is free". On a phone, that line may scroll away. The guide
-doesn't go by the plan, and may say "Clear a dish" when a pair's button would do that for you.
+Whenever the plan lists pairs, it says once where the next would go: "Next pair: dish 2", "Next
+pair: dish 2, which will be cleared" or "No dish is free".
 
-These must always hold:
+### Saving, and other windows
 
-- The plan goes only by looks, the album, where you've sown and the results you've seen. Where the
-  next pair would go also follows how far the dishes have grown, but gives away no mating gene and no
-  unseen meeting.
-- A listed pair is never ruled out, and if it fruits it gives the ink shown.
-- Until the goal is reached, there's a step that can bring it nearer.
-- A pair's button never throws out a cap, ink that hasn't reached the album, an unseen meeting, or
-  colonies that are still going to meet.
-- A press changes one dish at most, and that's the one that the plan named.
+- The garden is kept in the browser, and every tab and window shares it. That includes the goal, the
+  tray's order and which meetings have been seen. Starting over replaces it.
+- Each window runs its own clock, and saves at every press, on the hour and when it's paused.
+- A window that has fallen behind takes up the newer garden, and says that the press which found
+  that out wasn't done.
+- A browser has no lock on its storage, so a window can save just before it hears of another's
+  press. The garden therefore counts each window's changes. A window that's handed one with some
+  missing takes it up, and says how many weren't done. Of two presses in two windows at the same
+  instant, one stays done, and the other's window says that it wasn't.
+- A saved garden is checked as it's read. It's refused if a cap, a strain, a set of sisters or a
+  result goes against the genes, or if a seen meeting has no result. A saved meeting that doesn't
+  say whether it was seen counts as seen.
+- If a saved garden can't be read, the page says so and starts a new one. The first change then
+  moves the old text to the storage key `garden.unread`.
+- If the browser restarts its graphics, every picture comes back by itself, paused or not.
 
-## What counts as seen
+## Limits
 
-- A meeting is seen once the spot where the two met is on the screen, with the bench open, the tab
-  showing and no dialog up. That may be long after they met, with the clock paused or idle.
-- A join is also seen once the words that name its parents have been on the screen, whole, in the
-  morning's dialog. If that's closed first, the meeting stays unseen until you look in its dish. Its
-  strain enters the album at dawn either way.
-- A pair's result is written once, is dated the day that it's seen, and stays. Until then the
-  notebook, its reasons, the tray's marks, the plan and the Results screen know nothing of it. The
-  guide says only that threads have met in that dish, and doesn't even ask for it to be misted.
-- The clock doesn't wait for a look. Colonies meet and caps ripen all the same.
-- While a dish has an unseen meeting, the bench offers a button such as **Look in dish 3**, whatever
-  the outcome, and even if that pair has a result from another meeting.
-- A dish's Clear button drops its unseen meetings without a result. A pair's button never does.
-- An unseen meeting stays unseen through a reload, and one that's seen in any tab is seen in all.
-  In a garden that was saved before this rule, every meeting is seen.
+### Browsers
 
-**The limit.** The page can't know what the player watched. A spot or a line of parents counts if it's
-on the screen for one frame, even under a toast or behind another window. And a player can learn of a
-meeting that doesn't count yet: from the dish's caption, its description for a screen reader, a cap
-that stands into view, the question about clearing it, or a clock that runs on into the night.
-**Reading a strain's parents in the Album doesn't count,** so the notebook can leave open a pair
-whose strain is there.
+- Stet's pages are experimental, and the game has been tried only in Chromium. Swipes in a zoomed
+  album need `touch-action: pan-up` and `pan-down`, which Safari and Firefox may lack.
+- The genes are in the browser's storage, for anyone who goes looking. Nothing checks that you
+  really saw a saved garden's results.
+- A window that's closed within a moment of a press is no longer there to say that it was undone. A
+  meeting that was just seen can go back to unseen in the same way, without a word, and is seen
+  again if it's still on the screen.
 
-## The rules, and what's proved
+### Dishes
 
-The rules are in site/src/rules, which has no vars or views. The canvas code is in paint/, the
-markup in views/, and the state in game.stet. A *tick* is one step of the game's clock, and there
-are 30 in each of its hours.
+- In a crowded dish, two colonies that share only a very short border can fail to meet.
+- "No room for a partner" can come a little early, while a click at the far rim would still sow one.
+- A cap at the back rim of a dish can have its top sliced off in the picture.
+- After a reload or a restart of the graphics, a dish's threads are grown again up to where they
+  were. Single threads can take another course if its spores were sown at different times.
 
-**The proofs don't cover saving.** Where they say that a strain, a result, a dish or the goal is
-kept, that's while you play one garden in one tab. Starting over replaces the garden. That it
-survives a reload, or play in another tab, is only tested. It's proved that a tab shows a message
-whenever it takes up a garden that lacks a change which it had counted, and that neither the clock
-nor a look alters the count. That every press is counted, and that a tab hears of another's save, is
-only tested.
+### Results
 
-**Two colonies fruit together only when both mating genes differ.** Proved:
+- The page can't know what you watched. A spot or a line of parents counts if it's on the screen for
+  one frame, even under a toast or behind another window.
+- You can learn of a meeting that doesn't count yet: from the dish's caption, its description for a
+  screen reader, a cap that stands into view, the question about clearing it, or a clock that runs
+  on into the night. Reading a strain's parents in the Album doesn't count either, so the notebook
+  can leave open a pair whose strain is there.
+- The notebook can leave open a pairing that its results and the rule about sisters would settle.
+- In a very full notebook, the page freezes while it finds a reason. That has taken up to 0.7
+  seconds with 400 spores and 300 results, and 26 seconds with 1,200 spores and 1,000 results.
+- The search on the Results screen takes each word by itself, so a row for Barn 4 × Stable 1 is
+  among those that "Barn 1" finds.
 
-- Colonies that have met have a cap exactly when both genes differ. The two parents of every strain
-  differ at both.
-- Two colonies meet only if they're in the same dish and have spread far enough to reach each other.
-  Their meeting stays until the dish is cleared.
-- Collected ink always has its strain in the album, and no new strain gets there any other way.
-  After that, only the strain's name can change.
-- A caption speaks of touching, caps or ink only if the dish has them.
+### Planning
 
-Only tested: how far colonies spread, that the glass or a third colony can keep two apart, how a cap
-ripens into ink, and that colonies which touch do meet. In a crowded dish, two that share only a
-very short border can fail to meet.
+- Each press of a pair's button counts, so a double click can take two dishes.
+- The plan is above the tray, so if new spores make it grow or shrink, the whole tray may move.
+- On a phone, the line that names the next pair's dish may scroll away.
+- The guide doesn't go by the plan, and may say "Clear a dish" when a pair's button would do that.
 
-**Each set of four sister spores carries exactly two copies of each parent's version of every gene.**
-Proved for every set in the album, and for all four genes. If both parents have the same version,
-all four sisters have it. It's also proved that a spore never changes, that every spore can fruit
-with one of its sisters, and that in each new set every gene is split by a random draw of its own,
-from all six ways. That the draws come out even and unrelated is only tested.
+### Strains and their pictures
 
-**The notebook rules out a pairing only from results the player has seen.** Its reasoning is given
-the results and the number of sets, and never a genome. Proved:
+- A long album shrinks, on the screen and in its saved picture, and zooming adds no detail. With 400
+  strains, an ink's name is about 5 pixels high.
+- Lines of descent can lie on top of each other where they pass a row. Pointing at a portrait sorts
+  them out, but in the saved picture some parents can't be told.
+- A few invisible characters that can be pasted in, such as U+2800 and U+202E, get past the rule on
+  names.
 
-- It rules out a pairing only if those results and the rule about sisters leave it no way to fruit.
-  It calls one sure only if they leave it no way to fail.
-- So it never rules out a pair that would really fruit, or calls one sure that wouldn't.
-- The evidence for a verdict is taken from the results. It has that pair's own meeting, or else it
-  leads to the same verdict by itself.
-- A new garden has no results, and a new meeting is unseen. Only seeing a meeting adds a result. It
-  adds that meeting's own, with that day's date, unless the pair has one.
-- Every meeting that has been seen has a result, and no result is ever changed or removed.
-- The clock ticks only while the bench is open, with neither the morning's dialog nor the question
-  about clearing a dish over it.
-- A meeting becomes seen in just two ways. Either the bench is open like that, and the page's check
-  has just found its spot on the screen. Or a strain is in the morning's dialog, and the check has
-  just found its parents' names on the screen. That counts for their meetings and no others.
-- Sowing, misting, clearing, taking spores and renaming make no meeting.
+## What is proved, and what is only tested
+
+The proofs are about one garden in one tab. That it survives a reload, or play in another tab, is
+only tested. The proofs say nothing of calls that panic, or of the JavaScript that Stet generates,
+and those in site/src/game rest on Stet's experimental model of a page.
+
+**Fruiting (rule 1).** It's proved that colonies which have met have a cap exactly when both genes
+differ, and that every strain's parents differ at both. It's also proved that colonies meet only
+when they've spread far enough in one dish, that a meeting stays until its dish is cleared, and that
+a caption speaks only of touches, caps or ink that are there. It's proved that collected ink always
+has its strain in the album, that no new strain gets there any other way, and that after that only
+its name can change. How far colonies spread, what keeps two apart, that those which touch do meet,
+and how a cap ripens are only tested.
+
+**Sisters (rule 2).** The rule is proved for every set and all four genes. It's also proved that a
+spore never changes, that it can fruit with one of its sisters, and that each gene is split by a
+random draw of its own, from all six ways. That the draws come out even and unrelated is only
+tested.
+
+**The notebook (rule 3).** It's given the results and the number of sets, and never a genome. These
+things are proved.
+
+- It rules out a pairing, or calls one sure, only if the results and rule 2 leave no other outcome.
+  So it's never wrong. The results that it cites include that pair's own, or else lead to the same
+  verdict by themselves.
+- A new garden has no results, and a new meeting is unseen. Only seeing a meeting adds a result,
+  which is that meeting's own. Every seen meeting has one, which is dated and kept as the rules say.
+- A meeting becomes seen only in the two ways that the rules give, just after the page's check has
+  found its spot or its parents' names on the screen.
+- Only the clock makes a meeting, and it ticks only while the bench is open with neither dialog over
+  it.
 - The guide's advice is the same however the meetings went in a dish that has an unseen one.
 
-Only tested: that the checks of the screen are right and are made in time, that the dialog draws
-each new strain with its own parents' names, the Look buttons, that a hidden tab's clock stops and doesn't
-catch up, that names and labels are drawn in front of the caps and clear of each other, and that the
-page shows the notebook's verdicts on the right spores. A notebook that concluded nothing would meet
-the claims. That it does draw conclusions is only tested.
+A notebook that concluded nothing would meet those claims. It's only tested that it does draw
+conclusions, that the page shows them on the right spores, that the checks of the screen are right
+and in time, and that the dialog draws each strain with its own parents' names.
 
-**The page shows nothing of the mating genes, except by what colonies do when they meet.** The tray
-and the pictures are given a spore's looks, and not its genome.
+**Hidden genes (rule 4).** The compiler checks that only the album can read the genes, and that it
+hands out a genome only for a spore's looks, for the Results screen's sample dishes, and when the
+clock makes colonies meet or collects their ink. Saving also encodes and compares the genes. The
+compiler checks that a view can't do that by `json.encode` or the storage, or take a set of sisters
+out of the album.
 
-- The compiler checks that only the album can read the fields that hold the genes. It also checks
-  that the one call which hands out a genome is used only for a spore's looks, for the sample
-  dishes on the Results screen, and during a tick, when two colonies meet or their ink goes into the
-  album. Saving also encodes the genes, and compares them to tell one garden from another.
-- The compiler checks that a view can't take a set of sisters out of the album, to compare it with
-  another, and can't call `json.encode` or use the storage.
-- Proved: with other mating genes, a dish would grow in just the same way until its next meeting,
-  and that would come at the same tick. Given the same dishes and results, these would be the same
-  too: each spore's looks and name, each strain's ink, the guide's advice, the dishes' descriptions
-  and the notebook's account of each result. A dish's caption is worked out from the dish alone.
-- No claim can say what a view draws, and there are other ways to encode an album. So a test opens
-  two gardens that differ only in their mating genes. On all three screens, it compares the text,
-  the whole markup with every attribute and style, and a sample of the canvases' pixels. The page
-  hands it the markup in answer to an `inspect` event, which nothing else sends. It would miss a
-  leak that's the same in both gardens, or that shows only in a state that it doesn't visit.
+It's proved that with other mating genes, a dish would grow in the same way until its next meeting,
+which would come at the same moment. Given the same dishes and results, each spore's looks and name,
+each strain's ink, the guide's advice, and the words for a dish or a result would be the same too.
 
-The genes are in the browser's storage, for anyone who goes looking.
+What a view draws is only tested, by comparing the text, the markup and some pixels of two gardens
+that differ only in their mating genes. That would miss a leak that's the same in both, or that
+shows only in a state that the test doesn't visit.
 
-**The plan is sound, and gives nothing away.** The matchmaker is given each spore's looks, each
-strain's ink and the notebook, and never a genome or a dish. Proved:
+**The plan (rules 5 to 7).** The matchmaker is given looks, inks and the notebook, and never a
+genome or a dish. The three rules are proved of what it works out, and of the choice of the next
+pair's dish. The proof of rule 7 needs the album's three wild strains. These things are proved too.
 
-- Two gardens with the same results, whose albums differ only in mating genes, have the same plan,
-  whatever is in their dishes, apart from where the next pair would go. The dishes that a pair names
-  go only by where its spores were sown.
-- A listed pair isn't ruled out, and is marked as sure exactly when the notebook says so. If it
-  raises a strain, that has the ink shown, which meets the goal or sheds the half that's missing.
 - A goal is called reached exactly when a strain meets it, and the earliest is named. Otherwise, if
   any pair that isn't ruled out would give it, the plan is to sow for it.
-- Until then there's a step, so long as the album has its three wild strains. A step to sow lists
-  from one to five pairs. A step to take spores is for a half of the goal, or a missing half's
-  pigment or drip, and names the earliest of the strains that shed it most often.
-- A strain that sheds some looks can give them in a spore that fruits with any given partner.
+- A step to sow lists from one to five pairs, whose ink meets the goal or sheds the missing half. A
+  pair is marked as sure exactly when the notebook says so.
+- A step to take spores is for a half of the goal, or a missing half's pigment or drip, and names
+  the earliest of the strains that shed it most often. That strain can give those looks in a spore
+  that fruits with any given partner.
 - Only choosing or dropping the goal changes a garden's goal.
 
-Only tested, against a slow model: the order of the pairs, their total, which split and which half
-the plan goes by, and whether the odds are 4, 2 or 1. Also only tested: that following the plan does
-reach each of the 120 goals and sows no pair twice, that the page gives the matchmaker the current
-album and notebook and shows what it says, the chart, every button and the layout.
+The order of the pairs, their total, the odds, and which split and half the plan goes by are only
+tested, against a slow model. It's also only tested that following the plan reaches all 120 goals
+and sows no pair twice, and that the page shows the plan for the current album and notebook.
 
-The plan is worked out when the goal, the album or the results change, and not at each tick. With 400
-spores that took about 4 ms as JavaScript, and up to 50 ms under Chromium's profiler. That was
-measured by hand, and no test times it.
+**A pair's button (rules 8 and 9).** The two rules and the choice of dish are proved of the step
+that sows a pair, which leaves just those two spores there and doesn't mist them. The proofs rely on
+a forecast of which colonies will meet, and on a check that a lone colony has left no room. Both are
+only tested, and the captions go by them too, so if either were wrong, the button could clear
+colonies that you still wanted. It's also only tested that the button sows the pair that it shows,
+and that the plan's line names that dish.
 
-**A pair's button throws out nothing that you still need.** Proved:
+**Other windows (rule 10).** It's proved that a window shows a message whenever it takes up a garden
+that lacks a change which it had counted, and that neither the clock nor a look alters the count.
+That every press is counted, and that a window hears of another's save, is only tested.
 
-- The dish that's worked out for the next pair is the first bare one, or else the first finished one,
-  and there's none only if no dish is either. A dish is finished exactly when it has one of the three
-  captions and no unseen meeting.
-- Sowing a pair leaves just its two spores in that dish, and changes no other. A finished dish starts
-  afresh and dry, and a bare one isn't misted. With no dish free, none changes.
-- It never removes an unseen meeting, or a cap whose ink hasn't been collected. It leaves alone any
-  dish in which the game forecasts that more colonies will meet.
-- Which dish is next goes by the dishes alone. It's the same however the meetings went in a dish that
-  has an unseen one, and the same as if that dish were still growing.
+**Everything else** is only tested, except that the tray is proved to have every set once. That
+includes inks, names, letters, the controls, the layout and the steps to a first strain. The tests
+read back text, sample pixels, run the rules as JavaScript too, and drive a real Chromium through a
+restart of its graphics. The sky, the shapes of the drips, most of the threads, the words of the
+album's headings and how the saved picture looks were checked only by eye. No test times anything.
 
-That forecast is only tested, and so is the check that a lone colony has left no room for a partner.
-The captions go by the same two, so if either were wrong, the button could clear colonies that you
-still wanted and the proofs would still hold.
+## The code
 
-Also only tested: that the button sows the pair that it shows and does nothing else, that the plan's
-line names that dish and keeps up, in a second tab too, that the dish comes into view with no old
-threads, and that the seven letters for inks can be answered without Clear. The line is worked out at
-each tick, which took about 0.1 ms or less as JavaScript with four colonies in every dish. That was
-measured by hand.
+The game is written in Stet, and is in site/src. Most files have their tests beside them.
 
-**Where the proofs stop.** A saved garden, or another tab's, is checked as it's read. It's refused if
-a cap, a strain, a set of sisters or a result goes against the genes, or if a seen meeting has no
-result. Nothing checks that you really saw its results. The proofs say nothing of calls that panic,
-or of the JavaScript that Stet generates, and those in game.stet rest on Stet's experimental model of
-a page. The rules' tests also run as JavaScript, under `stet test --scripts`.
+| Place | What it has |
+|-|-|
+| app.stet | The page, and the claims on who may run the clock, see a meeting, deal spores or read a gene |
+| rules/ | The rules and their proofs, with no vars or views |
+| game/ | The page's state, the player's actions, the clock, the watch for what's seen, saving and dealing |
+| views/ | The markup and its styles |
+| paint/ | What's drawn on the canvases, and where |
+| helpers.tests | The gardens and the steps that tests share |
 
-Everything else is only tested: inks, names, letters, the controls, the tray's order (though it's
-proved to have every set once), the album's zoom, and what's written and drawn, for which the tests
-read back text and sample pixels. Two scripts drive a real Chromium: one restarts its graphics, and
-the slow one plays in two windows. The sky, the shapes of the drips, most of the threads, the words
-of the album's headings and the saved picture were checked only by eye.
+A change has to pass the first two of these commands, and the tests need Chromium. The third plays
+in two windows, and takes about six minutes.
 
-## Stet's parts
+    stet prove --thorough
+    stet test --thorough --scripts
+    stet build && SITE=site/tmp/site site/slow/two_windows.mjs
 
 The page uses the starter's look, icons, tabs, dialog, toasts, extra/data_table for the results, and
 extra/zoomable for the album. It leaves extra/tree_view, because a strain has two parents and the

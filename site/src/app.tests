@@ -1,5 +1,6 @@
 import test_tabs { css, open_tab, wait }
-import ./helpers { clock_face, first_condition, sow }
+import ./helpers { clock_face, first_condition, known_deal, sow }
+import ./rules/genes { Deal, Split }
 
 with test_tabs
 
@@ -45,6 +46,31 @@ test "a dish says what it needs, from bare straw to ink" {
   expect first_condition(tab) == "Dissolving into ink"
   wait(8s)
   expect first_condition(tab) == "Its ink is in the album"
+}
+
+// Between them, these deals raise each number of strains from one to four.
+test "README.md's steps to a first strain work as they're written" {
+  set_time_limit(120s)
+  (mating_a, mating_b, strains) = each(
+    (Split.even, Split.outer, 1),
+    (Split.front, Split.even, 2),
+    (Split.even, Split.odd, 3),
+    (Split.front, Split.front, 4),
+  )
+  tab = helpers.open_garden(helpers.dealt_garden([Deal { ..known_deal, mating_a, mating_b }; 3]))
+  sow(tab, 1, ["Barn 1", "Barn 2", "Barn 3", "Barn 4"])
+  tab.click("Mist dish 1")
+  wait(10s)
+  expect clock_face(tab) == "Day 1, 17:00"
+    and first_condition(tab) == "Dry. Mist it to make it grow"
+  tab.click("Mist dish 1")
+  wait(14s)
+  expect clock_face(tab) == "Day 2, 06:00" and tab.count(css(".strain")) == strains
+  expect tab.texts(css(".strain h3"))[0] == "Agatha"
+  for control in ["Take four spores from Agatha", "Back to the bench"] { tab.click(control) }
+  expect tab.texts(css(".tray h3"))[0].starts_with("Agatha ")
+  tab.click("Album")
+  expect tab.count(css(".page button[aria-label^='Agatha,']")) == 1
 }
 
 test "the clock can be paused and hurried" {

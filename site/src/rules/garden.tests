@@ -1,5 +1,6 @@
 import random
 import ../helpers { known_deal, known_garden, plant, watch }
+import ./genes { Split }
 import ./wording
 
 fn with_pair(one: Size, other: Size) -> Garden {
@@ -23,6 +24,21 @@ test "a match reaches the album at dawn, and then the clock waits" {
   expect garden.results == [Result { one: 3, other: 11, reaction: :joined, day: 1 }]
   expect garden.album.strains[3..].map(strain => (strain.parents, strain.day))
     == [(some((3, 11)), 2)]
+}
+
+// README.md's steps to a first strain rely on this.
+test "four sisters in one dish raise Agatha after two mistings, however they were dealt" {
+  (mating_a, mating_b) = (Split.all[each(0..6)], Split.all[each(0..6)])
+  var garden = helpers.dealt_garden([Deal { ..known_deal, mating_a, mating_b }])
+  for spore in 0..4 { garden.sow(0, spore, garden.dishes[0].good_spot()) }
+  garden.mist(0)
+  settle(edit garden)
+  expect clock.describe(garden.time) == "Day 1, 17:00"
+  expect wording.condition(garden.dishes[0]) == :thirsty
+  garden.mist(0)
+  settle(edit garden)
+  expect clock.describe(garden.time) == "Day 2, 06:00"
+  expect 1 <= garden.album.strains.size - 3 <= 4 and garden.album.strains[3].name == "Agatha"
 }
 
 test "colonies that merely touch leave a result and no strain" {
