@@ -428,8 +428,10 @@ test "a spot that a pinch has pushed off the screen isn't seen" {
   var planted = known_garden()
   plant(edit planted, "Barn 1", "Barn 2")
   tab = open_garden(planted, size: phone)
-  tab.finger_down(css(".tray"), 170.0, 150.0)
-  tab.finger_down(css(".tray"), 200.0, 150.0, finger: 2)
+
+  // How far a narrow pinch zooms varies from run to run, but this one zooms all the way.
+  tab.finger_down(css(".tray"), 10.0, 150.0)
+  tab.finger_down(css(".tray"), 40.0, 150.0, finger: 2)
   tab.finger_move(css(".tray"), 360.0, 150.0, finger: 2)
   wait(4s)
   expect saved_garden(tab).unseen_count() == 1
