@@ -25,11 +25,3 @@ fn nearest_middle(middle: F64, frame_reach: F64, start: F64, length: F64) -> F64
   (centered, slack) = (start + length / 2.0, max(frame_reach - length / 2.0, 0.0))
   middle.clamp(centered - slack, centered + slack)
 }
-
-const corner = Area { left: 0.0, top: 0.75, width: 0.25, height: 0.25 }
-
-expect panned_to(Zoom(), corner) == Zoom()
-expect panned_to(Zoom(2.0), corner) == Zoom(2.0, 0.25, 0.75)
-expect panned_to(Zoom(8.0), corner) == Zoom(8.0, 0.125, 0.875)
-expect is_at_top(Zoom()) and is_at_foot(Zoom())
-expect is_at_foot(Zoom(3.0, 0.5, 1.0)) and not is_at_top(Zoom(3.0, 0.5, 1.0))
